@@ -1,0 +1,14 @@
+# Notes
+
+## Open questions about the spec
+- **How fast may the kiln come down to the annealing temperature?** The spec gives no rate above it. The first segment goes there at full speed, as published schedules do, and the schedule says that the piece has to be hot already. That segment carries the hold, and counts toward the controller's limit.
+- **Does the scaling apply to a piece that's thinner than the reference?** The spec sets no floor, so it does: the hold gets shorter and the rates get faster.
+- **May a long hold be spread over several segments?** The spec says to refuse when the controller can't hold long enough, so it isn't spread, even if there are segments to spare.
+
+## Rules that must always hold
+1. My glass is never cooled faster than is safe for its thickness, at any temperature from the annealing point to the end of the last stage.
+2. My glass is never held for less time than its thickness needs, or below its annealing temperature.
+3. I can enter the schedule as it's printed: it has no more segments than my controller takes, and every number is on the controller's steps and within its limits.
+4. When stages have to merge, no other choice of merges would have finished sooner.
+5. I'm refused only when my controller can't run a safe schedule, and then I'm told why and get no schedule.
+6. A mistake in my glass file is reported, and never guessed at or skipped.
