@@ -1,0 +1,103 @@
+// A glass's properties, and the file that they're read from.
+import ./units { Hold, Rate, Temperature, Thickness }
+
+pub table Scale | symbol: Str {
+  celsius       | "C"
+  fahrenheit    | "F"
+}
+
+// `rate` is the fastest safe cooling between these temperatures, at the reference thickness.
+pub data Stage { top: Temperature, bottom: Temperature, rate: Rate } where bottom < top
+
+// The stages run down from the annealing temperature, with no gaps.
+pub data Glass { scale: Scale, reference: Thickness, hold: Hold, stages: List<Stage> }
+  where stages.size > 0, every i in 1..stages.size { stages[i].top == stages[i - 1].bottom }
+
+pub fn Glass.annealing_temperature(self) -> Temperature { @stages[0].top }
+pub fn Glass.final_temperature(self) -> Temperature { @stages[@stages.size - 1].bottom }
+
+// `line_number` is none if the mistake is that a line is missing.
+pub data FileError { line_number: Int?, message: Text }
+
+pub fn parse(text: Str) -> Glass {
+  var draft = Draft {}
+  for index, line in text.lines() {
+    (content, _comment) = line.cut('#')
+    draft.add_line(content.words().list()) catch e {
+      fail FileError { line_number: index + 1, message: e.message }
+    }
+  }
+
+  scale = draft.scale else fail missing("scale C")
+  reference = draft.reference else fail missing("reference 6mm")
+  if draft.anneal is none { fail missing("anneal 482") }
+  hold = draft.hold else fail missing("hold 1h")
+  if draft.stages.is_empty() { fail missing("cool to 427 at 83") }
+  Glass { scale, reference, hold, stages: draft.stages }
+}
+
+fn missing(example: Str) -> FileError {
+  FileError { line_number: none, message: "a line like `{example}` is missing" }
+}
+
+// What the lines so far have said.
+type Draft {
+  scale: Scale? = none,
+  reference: Thickness? = none,
+  anneal: Temperature? = none,
+  hold: Hold? = none,
+  stages: List<Stage> = [],
+}
+
+type LineError { message: Text }
+
+fn Draft.add_line(edit self, words: [Str]) {
+  [keyword, ..] = words else return
+  value = words[1..].join(" ")
+  match keyword {
+    "scale" => {
+      scale = Scale.all.first_where(known => known.symbol == value)
+        else fail invalid("the scale", "C or F")
+      set_once(edit @scale, keyword, scale)
+    }
+    "reference" => {
+      reference = Thickness.read(value) else fail invalid("the reference", units.thickness_form)
+      set_once(edit @reference, keyword, reference)
+    }
+    "anneal" => set_once(edit @anneal, keyword, parse_temperature(value))
+    "hold" => {
+      hold = Hold.read(value) else fail invalid("the hold", units.hold_form)
+      set_once(edit @hold, keyword, hold)
+    }
+    "cool" => @add_stage(words)
+    else => fail LineError { message: "expected scale, reference, anneal, hold or cool" }
+  }
+}
+
+fn Draft.add_stage(edit self, words: [Str]) {
+  ["cool", "to", bottom_text, "at", rate_text] = words
+    else fail LineError { message: "expected `cool to TEMPERATURE at RATE`" }
+  bottom = parse_temperature(bottom_text)
+  rate = units.read_rate(rate_text) else fail invalid("the rate", units.rate_form)
+  top = @stages.last()?.bottom
+    else @anneal
+    else fail LineError { message: "the `anneal` line has to come before the stages" }
+  if bottom >= top {
+    fail LineError {
+      message: "this stage has to end below {units.degrees_text(top)}, where it starts",
+    }
+  }
+
+  @stages.push(Stage { top, bottom, rate })
+}
+
+fn parse_temperature(text: Str) -> Temperature {
+  units.read_temperature(text) else fail invalid("the temperature", units.temperature_form)
+}
+
+fn set_once<T>(edit property: T?, keyword: Str, take value: T) {
+  if property is not none { fail LineError { message: "`{keyword}` is given twice" } }
+  property = value
+}
+
+fn invalid(what: Str, form: Str) -> LineError { LineError { message: "{what} must be {form}" } }
