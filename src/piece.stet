@@ -1,0 +1,39 @@
+// What a piece of a given thickness needs: holds grow with the square of its thickness, and rates
+// shrink by the same factor.
+import ./glass { Glass, Stage }
+import ./units { Thickness }
+
+pub data Piece { glass: Glass, thickness: Thickness }
+
+// These three state the rule for the claims, with no division and so no rounding. They share no
+// code with the functions that they check.
+spec fn exact_square(thickness: Thickness) -> Int {
+  length = thickness.amount.units * if thickness.unit is :inch { 254 } else { 10 }
+  length * length
+}
+
+pub spec fn Piece.is_safe_rate(self, stage: Stage, rate_units: Int) -> Bool {
+  rate_units * exact_square(@thickness) <= stage.rate.units * exact_square(@glass.reference)
+}
+
+pub spec fn Piece.is_long_enough(self, minutes: Int) -> Bool {
+  minutes * exact_square(@glass.reference) >= @glass.hold.minutes * exact_square(@thickness)
+}
+
+// The fastest safe rate for a stage, rounded down to a whole number of a Rate's units. For an
+// extreme thickness it can be 0, or too large to be a Rate.
+pub fn Piece.safe_rate_units(self, stage: Stage) -> i128 {
+  claim result >= 0
+  claim every rate_units: Int { @is_safe_rate(stage, rate_units) == (rate_units <= result) }
+
+  i128(stage.rate.units) * @glass.reference.squared() / @thickness.squared()
+}
+
+// The shortest safe hold, rounded up to a whole minute.
+pub fn Piece.needed_minutes(self) -> i128 {
+  claim result >= 1
+  claim every minutes: Int { @is_long_enough(minutes) == (minutes >= result) }
+
+  reference = @glass.reference.squared()
+  (i128(@glass.hold.minutes) * @thickness.squared() + reference - 1) / reference
+}

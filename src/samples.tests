@@ -1,0 +1,14 @@
+// Values that several modules' tests start from.
+import ./glass
+import ./piece { Piece }
+import ./units { Thickness }
+
+pub const three_stages = "cool to 427 at 80\ncool to 371 at 150\ncool to 21 at 500"
+
+// A piece of a glass that's held for an hour at 6mm.
+pub fn piece_of(thickness: Str, stages: Str = three_stages, anneal: Str = "482") -> Piece {
+  Piece {
+    glass: glass.parse("scale C\nreference 6mm\nhold 1h\nanneal {anneal}\n{stages}"),
+    thickness: Thickness.read(thickness) else panic("a test gave a bad thickness"),
+  }
+}
