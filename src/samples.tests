@@ -1,7 +1,8 @@
 // Values that several modules' tests start from.
+import ./controller { Controller }
 import ./glass
 import ./piece { Piece }
-import ./units { Thickness }
+import ./units { Hold, Thickness }
 
 pub const three_stages = "cool to 427 at 80\ncool to 371 at 150\ncool to 21 at 500"
 
@@ -11,4 +12,15 @@ pub fn piece_of(thickness: Str, stages: Str = three_stages, anneal: Str = "482")
     glass: glass.parse("scale C\nreference 6mm\nhold 1h\nanneal {anneal}\n{stages}"),
     thickness: Thickness.read(thickness) else panic("a test gave a bad thickness"),
   }
+}
+
+// Whole degrees, whole degrees an hour and whole minutes, with segments to spare.
+pub const typical = Controller {
+  segments: 8,
+  temperature_step: 1,
+  rate_step: 1,
+  slowest_rate: 1,
+  fastest_rate: 9999,
+  hold_step: Hold { minutes: 1 },
+  longest_hold: Hold { minutes: 5999 },
 }

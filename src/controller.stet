@@ -1,0 +1,84 @@
+// What a kiln controller accepts, and rounding to its steps.
+import ./units { Degrees, Hold, Rate, Temperature }
+
+pub type SegmentCount = Int where it >= 1
+pub type TemperatureStep = Degrees where 0 < it <= 1_000_000
+
+// A temperature on the controller's steps. Rounding up can take it past a Temperature's range.
+pub type Target = Degrees where 0 <= it <= 2_000_000
+
+// The steps count from zero. `fastest_rate` and `longest_hold` needn't be on a step.
+pub data Controller {
+  segments: SegmentCount,
+  temperature_step: TemperatureStep,
+  rate_step: Rate,
+  slowest_rate: Rate,
+  fastest_rate: Rate,
+  hold_step: Hold,
+  longest_hold: Hold,
+} where slowest_rate.units % rate_step.units == 0, slowest_rate <= fastest_rate
+
+pub spec fn Controller.takes_target(self, target: Degrees) -> Bool {
+  target.units % @temperature_step.units == 0
+}
+
+pub spec fn Controller.takes_rate(self, rate_units: Int) -> Bool {
+  rate_units % @rate_step.units == 0 and @slowest_rate.units <= rate_units <= @fastest_rate.units
+}
+
+pub spec fn Controller.takes_hold(self, minutes: Int) -> Bool {
+  minutes % @hold_step.minutes == 0 and 0 < minutes <= @longest_hold.minutes
+}
+
+pub fn Controller.target_at_most(self, temperature: Temperature) -> Target {
+  claim @takes_target(result) and result <= temperature < result + @temperature_step
+
+  step = @temperature_step.units
+  Degrees.units(temperature.units / step * step)
+}
+
+pub fn Controller.target_at_least(self, temperature: Temperature) -> Target {
+  claim @takes_target(result) and result - @temperature_step < temperature <= result
+
+  step = @temperature_step.units
+  Degrees.units(temperature.units.ceil_div(step) * step)
+}
+
+// The controller's fastest rate that isn't over the limit, or none if it can't go that slowly.
+pub fn Controller.rate_at_most(self, limit_units: i128) -> Rate? {
+  claim (result is none) == (limit_units < @slowest_rate.units)
+  claim if result is some(rate) {
+    @takes_rate(rate.units)
+      and rate.units <= limit_units
+      and rate.units + @rate_step.units > min(limit_units, @fastest_rate.units)
+  }
+
+  if limit_units < @slowest_rate.units { return none }
+  step = @rate_step.units
+  capped = Int(min(limit_units, i128(@fastest_rate.units)))
+  units.DegreesPerHour.units(capped / step * step)
+}
+
+// The longest hold that's on a step. It's 0 if the step itself is too long.
+pub fn Controller.longest_minutes(self) -> Int {
+  claim result == 0 or @takes_hold(result)
+  claim every minutes: Int {
+    if @takes_hold(minutes) { minutes <= result }
+  }
+
+  @longest_hold.minutes / @hold_step.minutes * @hold_step.minutes
+}
+
+// The controller's shortest hold that lasts this long, or none if it can't hold that long.
+pub fn Controller.hold_at_least(self, minutes: i128) -> Hold? {
+  require minutes >= 1
+
+  claim (result is none) == (minutes > @longest_minutes())
+  claim if result is some(hold) {
+    @takes_hold(hold.minutes) and hold.minutes - @hold_step.minutes < minutes <= hold.minutes
+  }
+
+  if minutes > @longest_minutes() { return none }
+  step = @hold_step.minutes
+  Hold { minutes: Int(minutes).ceil_div(step) * step }
+}

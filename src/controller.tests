@@ -1,0 +1,36 @@
+import ./samples { typical }
+
+const coarse = Controller {
+  ..typical,
+  temperature_step: 5,
+  rate_step: 10,
+  slowest_rate: 20,
+  fastest_rate: 995,
+  hold_step: Hold { minutes: 15 },
+  longest_hold: Hold { minutes: 100 },
+}
+
+test "a rate rounds down, however close the next step is" {
+  expect coarse.rate_at_most(39_9999) == 30
+  expect coarse.rate_at_most(40_0000) == 40
+}
+
+test "a rate over the controller's range becomes its fastest step" {
+  expect coarse.rate_at_most(each(995_0000, i128.max_value())) == 990
+}
+
+test "a rate under the controller's range is never rounded up to it" {
+  expect coarse.rate_at_most(20_0000) == 20
+  expect coarse.rate_at_most(each(19_9999, 0)) is none
+}
+
+test "a hold rounds up, but not past the longest" {
+  expect coarse.hold_at_least(each(1, 15)) == Hold { minutes: 15 }
+  expect coarse.hold_at_least(each(76, 90)) == Hold { minutes: 90 }
+  expect coarse.hold_at_least(each(91, 100, i128.max_value())) is none
+}
+
+test "a temperature rounds either way, and stays if it's on a step" {
+  expect (coarse.target_at_most(482.5), coarse.target_at_least(482.5)) == (480, 485)
+  expect (coarse.target_at_most(480), coarse.target_at_least(480)) == (480, 480)
+}
