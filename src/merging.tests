@@ -1,0 +1,43 @@
+import ./units { Rate }
+
+// Ramps down from `start`, each given as its end and its rate.
+fn ramps_from(start: Target, steps: [(Target, Rate)]) -> List<Ramp> {
+  var made = List<Ramp>()
+  for (bottom, rate) in steps {
+    made.push(Ramp { top: made.last()?.bottom else start, bottom, rate })
+  }
+
+  made
+}
+
+test "the merge that adds the least time is taken" {
+  // The first two would add 2.5 hours, and the last two 17.15.
+  expect quickest_ends(ramps_from(500, [(450, 10), (400, 20), (50, 1000)]), 2) == [400, 50]
+
+  // Here the last stage is short, so it's cheap to slow down.
+  expect quickest_ends(ramps_from(500, [(450, 10), (400, 20), (390, 1000)]), 2) == [450, 390]
+}
+
+test "no merges keep every end, and all of them keep only the last" {
+  three = ramps_from(500, [(450, 30), (400, 10), (50, 20)])
+  expect quickest_ends(three, 3) == [450, 400, 50]
+  expect quickest_ends(three, 1) == [50]
+}
+
+test "the best two merges needn't include the cheapest one" {
+  // The middle pair adds only 2.5 hours, but with any second merge that comes to 9.25 or more. The
+  // two outer pairs add 5 and 3.
+  four = ramps_from(500, [(490, 1), (480, 2), (470, 4), (455, 20)])
+  expect quickest_ends(four, 3) == [490, 470, 455]
+  expect quickest_ends(four, 2) == [480, 455]
+}
+
+test "a tie goes to the merge at the higher temperature" {
+  expect quickest_ends(ramps_from(30, [(20, 7), (10, 3), (0, 7)]), 2) == [10, 0]
+}
+
+test "a difference that's too small for a float still decides" {
+  // The two ways differ by one part in 10^26.
+  three = ramps_from(1_000_000, [(999_999, 1_000_000), (1, 0.0001), (0, 999_999.9999)])
+  expect quickest_ends(three, 2) == [999_999, 0]
+}
