@@ -1,0 +1,112 @@
+// Plans a piece's schedule for a controller, or says why there's none.
+import ./controller { Controller, Target }
+import ./glass { Stage }
+import ./merging
+import ./piece { Piece }
+import ./ramps { Ramp }
+import ./units { Hold }
+
+// The first segment goes to `hold_temperature` and holds there, and each ramp is one more.
+// `unmerged` is what the ramps would be if the controller had segments to spare.
+pub data Schedule { hold_temperature: Target, hold: Hold, ramps: List<Ramp>, unmerged: List<Ramp> }
+
+// `stage_too_slow` holds the stage's index.
+pub type Obstacle = too_few_segments | hold_too_long | stage_too_slow(Size)
+pub data Refusal { obstacles: List<Obstacle> }
+
+pub fn plan(work: Piece, kiln: Controller) -> Schedule {
+  claim succeeds == is_possible(work, kiln)
+  claim if succeeds { result.never_cools_too_fast(work) }
+  claim if succeeds { result.holds_enough(work) }
+  claim if succeeds { result.fits(kiln) }
+  claim if succeeds { result.rounds_no_further_than_needed(work, kiln) }
+
+  obstacles = find_obstacles(work, kiln)
+  if not obstacles.is_empty() { fail Refusal { obstacles } }
+
+  hold = kiln.hold_at_least(work.needed_minutes()) else panic("the hold was checked")
+  stages = rounded_stages(work, kiln)
+
+  // Rounding down would drop into the first stage at full speed, and relax stress more slowly.
+  start = kiln.target_at_least(work.glass.annealing_temperature())
+  unmerged = ramps.through(start, ramps.stage_ends(stages, kiln), stages)
+  room = kiln.segments - 1
+  merged = if unmerged.size <= room {
+    unmerged
+  } else {
+    ramps.through(start, merging.quickest_ends(unmerged, room), stages)
+  }
+
+  Schedule { hold_temperature: start, hold, ramps: merged, unmerged }
+}
+
+fn find_obstacles(work: Piece, kiln: Controller) -> List<Obstacle> {
+  claim result.is_empty() == is_possible(work, kiln)
+
+  var obstacles = List<Obstacle>()
+  if kiln.segments < 2 { obstacles.push(:too_few_segments) }
+  if kiln.hold_at_least(work.needed_minutes()) is none { obstacles.push(:hold_too_long) }
+  for index, stage in work.glass.stages {
+    if kiln.rate_at_most(work.safe_rate_units(stage)) is none {
+      obstacles.push(:stage_too_slow(index))
+    }
+  }
+
+  obstacles
+}
+
+// The glass's stages, each with the fastest rate of the controller's that's safe for this piece.
+fn rounded_stages(work: Piece, kiln: Controller) -> List<Stage> {
+  work.glass.stages.map(stage => {
+    rate = kiln.rate_at_most(work.safe_rate_units(stage)) else panic("the rates were checked")
+    Stage { ..stage, rate }
+  })
+}
+
+// The rest of this file states the rules that `plan` claims.
+
+// There's a segment to hold and one to cool, the longest hold is long enough, and the slowest rate
+// is slow enough.
+spec fn is_possible(work: Piece, kiln: Controller) -> Bool {
+  kiln.segments >= 2
+    and work.is_long_enough(kiln.longest_minutes())
+    and every stage in work.glass.stages { work.is_safe_rate(stage, kiln.slowest_rate.units) }
+}
+
+// The ramps run without a gap from the hold to the end of the last stage, and each is safe for
+// every stage that it passes through.
+spec fn Schedule.never_cools_too_fast(self, work: Piece) -> Bool {
+  ramps.are_joined(@hold_temperature, @ramps)
+    and @ramps[@ramps.size - 1].bottom <= work.glass.stages[work.glass.stages.size - 1].bottom
+    and every ramp in @ramps {
+      every stage in work.glass.stages {
+        if ramp.passes_through(stage) { work.is_safe_rate(stage, ramp.rate.units) }
+      }
+    }
+}
+
+spec fn Schedule.holds_enough(self, work: Piece) -> Bool {
+  work.is_long_enough(@hold.minutes) and @hold_temperature >= work.glass.stages[0].top
+}
+
+spec fn Schedule.fits(self, kiln: Controller) -> Bool {
+  1 + @ramps.size <= kiln.segments
+    and kiln.takes_target(@hold_temperature)
+    and kiln.takes_hold(@hold.minutes)
+    and every ramp in @ramps {
+      kiln.takes_target(ramp.bottom) and kiln.takes_rate(ramp.rate.units)
+    }
+}
+
+// One step cooler or shorter would spoil the hold, and one step faster would be too fast for the
+// glass or the controller.
+spec fn Schedule.rounds_no_further_than_needed(self, work: Piece, kiln: Controller) -> Bool {
+  @hold_temperature - kiln.temperature_step < work.glass.stages[0].top
+    and not work.is_long_enough(@hold.minutes - kiln.hold_step.minutes)
+    and every ramp in @ramps {
+      faster = ramp.rate.units + kiln.rate_step.units
+      faster > kiln.fastest_rate.units or any stage in work.glass.stages {
+        ramp.passes_through(stage) and not work.is_safe_rate(stage, faster)
+      }
+    }
+}

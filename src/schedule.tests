@@ -1,0 +1,55 @@
+import ./samples { piece_of, typical }
+
+fn summary(work: Piece, kiln: Controller) -> Text {
+  planned = plan(work, kiln)
+  var parts: List<Text> = ["{planned.hold} at {units.degrees_text(planned.hold_temperature)}"]
+  for ramp in planned.ramps {
+    parts.push("{units.rate_text(ramp.rate)} to {units.degrees_text(ramp.bottom)}")
+  }
+
+  parts.join(", ")
+}
+
+fn obstacles_to(work: Piece, kiln: Controller) -> List<Obstacle> {
+  _ = plan(work, kiln) catch refusal { return refusal.obstacles }
+  []
+}
+
+test "with just enough segments, each stage has its own" {
+  expect summary(piece_of("12mm"), Controller { ..typical, segments: 4 })
+    == "4h00m at 482, 20 to 427, 37 to 371, 125 to 21"
+}
+
+test "the hold takes a segment, and stages merge to fit the rest" {
+  expect summary(piece_of("12mm"), Controller { ..typical, segments: 3 })
+    == "4h00m at 482, 20 to 371, 125 to 21"
+  expect summary(piece_of("12mm"), Controller { ..typical, segments: 2 })
+    == "4h00m at 482, 20 to 21"
+}
+
+test "merges are chosen by the rounded rates" {
+  // Before rounding, merging the last two would be cheaper. After it, the first two cost nothing.
+  work = piece_of("6mm", "cool to 400 at 10\ncool to 300 at 19\ncool to 290 at 20")
+  expect summary(work, Controller { ..typical, segments: 3, rate_step: 10, slowest_rate: 10 })
+    == "1h00m at 482, 10 to 300, 20 to 290"
+}
+
+test "an annealing temperature between two steps is rounded up" {
+  expect summary(piece_of("6mm"), Controller { ..typical, temperature_step: 5 })
+    == "1h00m at 485, 80 to 425, 150 to 370, 500 to 20"
+}
+
+test "a thin piece cools no faster than the controller can be set" {
+  expect summary(piece_of("1mm"), typical) == "0h02m at 482, 2880 to 427, 5400 to 371, 9999 to 21"
+}
+
+test "a controller that's exactly at its limits is accepted" {
+  kiln = Controller { ..typical, slowest_rate: 20, longest_hold: Hold { minutes: 240 } }
+  expect obstacles_to(piece_of("12mm"), kiln) == []
+  expect obstacles_to(piece_of("12.0001mm"), kiln) == [:hold_too_long, :stage_too_slow(0)]
+}
+
+test "a refusal lists every obstacle" {
+  expect obstacles_to(piece_of("100mm"), Controller { ..typical, segments: 1 })
+    == [:too_few_segments, :hold_too_long, :stage_too_slow(0), :stage_too_slow(1)]
+}
