@@ -1,0 +1,62 @@
+import ./samples { piece_of, typical }
+import ./units { Hold }
+
+fn wording(work: Piece, kiln: Controller) -> Text {
+  planned = schedule.plan(work, kiln) catch refusal { return refusal_text(refusal, work, kiln) }
+  schedule_text(planned, work)
+}
+
+test "a schedule has a row for each segment, and says what merging cost" {
+  expect wording(piece_of("12mm"), Controller { ..typical, segments: 3 }) == """
+    Annealing schedule for a piece 12mm thick
+
+    Segment  Rate °C/h  Target °C   Hold  Elapsed
+          1       full        482  4h00m    4h00m
+          2         20        371      -    9h33m
+          3        125         21      -   12h21m
+
+    Segment 1 is for glass that's already at 482°C or hotter.
+    Don't heat cold glass with it.
+    Stages were merged at the slower rate to fit 3 segments, which adds 1h17m.
+
+    """
+}
+
+test "a schedule with no merges mentions none" {
+  expect not wording(piece_of("12mm"), Controller { ..typical, segments: 4 }).contains("merged")
+}
+
+test "a refusal gives each limit beside what the piece needs" {
+  expect wording(piece_of("70mm"), Controller { ..typical, segments: 1 }) == """
+    this controller can't safely anneal a piece 70mm thick:
+    - It takes only 1 segment, but the piece needs one to hold and one to cool.
+    - Its longest hold is 99h59m, but the piece needs 136h07m.
+    - Its slowest rate is 1°C/h, but from 482 to 427°C the piece needs 0.5877°C/h or slower.
+    """
+}
+
+test "the longest hold that's named is one that the controller can be set to" {
+  kiln = Controller {
+    ..typical,
+    hold_step: Hold { minutes: 45 },
+    longest_hold: Hold { minutes: 70 },
+  }
+
+  expect wording(piece_of("6mm"), kiln).ends_with("is 0h45m, but the piece needs 1h00m.")
+}
+
+test "a rate that's too small to print isn't shown as 0" {
+  expect wording(piece_of("1000000in"), typical).ends_with("needs less than 0.0001°C/h.")
+}
+
+test "the slowest possible schedule can be printed" {
+  work = piece_of("6mm", "cool to 0 at 0.0001", "1000000")
+  kiln = Controller {
+    ..typical,
+    temperature_step: 999_999,
+    rate_step: 0.0001,
+    slowest_rate: 0.0001,
+  }
+
+  expect wording(work, kiln).contains(" 19999980001h00m\n")
+}
