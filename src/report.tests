@@ -1,5 +1,6 @@
 import ./samples { piece_of, typical }
-import ./units { Hold }
+import ./controller { SegmentCount, TemperatureStep }
+import ./units { Hold, Rate, Temperature, Thickness }
 
 fn wording(work: Piece, kiln: Controller) -> Text {
   planned = schedule.plan(work, kiln) catch refusal { return refusal_text(refusal, work, kiln) }
@@ -59,4 +60,31 @@ test "the slowest possible schedule can be printed" {
   }
 
   expect wording(work, kiln).contains(" 19999980001h00m\n")
+}
+
+test "numbers from anywhere in their ranges get a schedule or a refusal" (
+  boundaries: List<(Temperature, Rate)>,
+  thickness: Thickness?,
+  segments: SegmentCount,
+  temperature_step: TemperatureStep,
+) {
+  var stages = "", top: Temperature = 1_000_000
+  for (bottom, rate) in reverse boundaries.sorted_by(boundary => boundary.0) {
+    if bottom < top { stages += "cool to {bottom} at {rate}\n" }
+    top = bottom
+  }
+
+  if stages.is_empty() { return }
+  work = piece_of(if thickness is some(given) { "{given}" } else { "6mm" }, stages, "1000000")
+  kiln = Controller {
+    ..typical,
+    segments,
+    temperature_step,
+    rate_step: 0.0001,
+    slowest_rate: 0.0001,
+    fastest_rate: 1_000_000,
+  }
+
+  text = wording(work, kiln)
+  expect text.starts_with("Annealing schedule") or text.contains("thick:\n- ")
 }

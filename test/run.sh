@@ -42,3 +42,11 @@ expect_text err 'no such file or folder'
 
 expect_exit 0 "$PROGRAM" --help
 expect_text out usage
+
+# Far more stages than any real glass has. Their rates all differ, which makes exact times costly.
+awk 'BEGIN {
+  print "scale C\nreference 6mm\nanneal 1020\nhold 1h"
+  for (i = 1; i <= 1000; i++) printf "cool to %d at %d.%04d\n", 1020 - i, i, i * 7919 % 10000
+}' > long
+expect_exit 0 "$PROGRAM" 6mm long --segments 9 --rate-step 0.0001
+expect_text out 'to fit 9 segments'
