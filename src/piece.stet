@@ -37,3 +37,17 @@ pub fn Piece.needed_minutes(self) -> i128 {
   reference = @glass.reference.squared()
   (i128(@glass.hold.minutes) * @thickness.squared() + reference - 1) / reference
 }
+
+// Whatever the formula is, getting this backward would crack the thickest and costliest pieces.
+pub proof fn thicker_is_never_rushed(thin: Piece, thick: Piece, stage: Stage) {
+  require thin.glass == thick.glass
+  require thin.thickness.unit == thick.thickness.unit
+  require thin.thickness.amount <= thick.thickness.amount
+
+  claim thick.safe_rate_units(stage) <= thin.safe_rate_units(stage)
+  claim thick.needed_minutes() >= thin.needed_minutes()
+
+  prove exact_square(thin.thickness) <= exact_square(thick.thickness)
+  prove thin.is_safe_rate(stage, thick.safe_rate_units(stage))
+  prove thin.is_long_enough(thick.needed_minutes())
+}
