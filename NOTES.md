@@ -12,3 +12,11 @@
 4. When stages have to merge, no other choice of merges would have finished sooner.
 5. I'm refused only when my controller can't run a safe schedule, and then I'm told why and get no schedule.
 6. A mistake in my glass file is reported, and never guessed at or skipped.
+
+## Other rules that a user would notice
+- An annealing temperature that's between two of the controller's steps is rounded up, and the first stage's rate covers the difference. The last target is rounded down.
+- A stage boundary that's between two steps moves into the faster stage. A stage that's narrower than a step may get no segment of its own, but its rate is still respected.
+- Stages merge only when there are too many segments, and then only as often as it takes to fit. Neighbors with the same rate otherwise stay apart.
+- Merges are compared by the rounded rates, since those are what the kiln runs. In a tie, the hotter stages merge.
+- A refusal lists every limit that's in the way, and not just the first.
+- Temperatures can't be negative, and a hold can't be zero.
