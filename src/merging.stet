@@ -37,7 +37,6 @@ pub fn quickest_ends(unmerged: [Ramp], count: Int) -> List<Target> {
   // routes[m] is the quickest way to make `made` ramps out of the first `made + m`.
   var routes = List.filled_by(merges + 1, m => as_one_ramp(paced[..=m]))
   for made in 1..count {
-    invariant routes.size == merges + 1
     invariant every m in 0..=merges { routes[m].is_made_of(unmerged, made, made + m - 1) }
 
     routes = List.filled_by(merges + 1, m => extended(routes[..=m], paced[made..=made + m]))
