@@ -22,8 +22,7 @@ pub data FileError { line_number: Int?, message: Text }
 pub fn parse(text: Str) -> Glass {
   var draft = Draft {}
   for index, line in text.lines() {
-    (content, _comment) = line.cut('#')
-    draft.add_line(content.words().list()) catch e {
+    draft.add_line(line) catch e {
       fail FileError { line_number: index + 1, message: e.message }
     }
   }
@@ -51,7 +50,20 @@ type Draft {
 
 type LineError { message: Text }
 
-fn Draft.add_line(edit self, words: [Str]) {
+// Editors may end a line at these too, and show the rest of a comment as a line of its own.
+const other_line_breaks: List<Text> = ["\r", "\u{b}", "\u{c}", "\u{85}", "\u{2028}", "\u{2029}"]
+
+fn may_hide_a_line(comment: Str) -> Bool {
+  other_line_breaks.any(line_break => comment.trim_end().contains(line_break))
+}
+
+fn Draft.add_line(edit self, line: Str) {
+  (content, comment) = line.cut('#')
+  if may_hide_a_line(comment else "") {
+    fail LineError { message: "this comment has a line break that isn't LF or CR LF" }
+  }
+
+  words = content.words().list()
   [keyword, ..] = words else return
   value = words[1..].join(" ")
   match keyword {

@@ -65,6 +65,18 @@ test "a line that isn't understood is never skipped" {
     == (7, "expected `cool to TEMPERATURE at RATE`")
 }
 
+// An editor may show any of these as the end of a line. If the comment ran on past it, the slow
+// stage would be lost, and the next one's rate would cover its temperatures.
+test "a comment can't hide the line after it" {
+  line_break = each("\r", "\u{b}", "\u{c}", "\u{85}", "\u{2028}", "\u{2029}")
+  expect mistake("cool to 427", "# slowly{line_break}cool to 427")
+    == (7, "this comment has a line break that isn't LF or CR LF")
+}
+
+test "a spare CR at the end of a comment hides nothing" {
+  expect parse(sample.replace("\n", "\r\r\n")) == parse(sample)
+}
+
 test "stages have to go down from the annealing temperature" {
   expect mistake("427", "482") == (7, "this stage has to end below 482, where it starts")
   expect mistake("371", "430") == (8, "this stage has to end below 427, where it starts")
