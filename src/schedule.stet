@@ -16,6 +16,7 @@ pub data Refusal { obstacles: List<Obstacle> }
 
 pub fn plan(work: Piece, kiln: Controller) -> Schedule {
   claim succeeds == is_possible(work, kiln)
+  claim if fails Refusal(refusal) { lists_real_obstacles(refusal.obstacles, work, kiln) }
   claim if succeeds { result.never_cools_too_fast(work) }
   claim if succeeds { result.holds_enough(work) }
   claim if succeeds { result.fits(kiln) }
@@ -42,11 +43,17 @@ pub fn plan(work: Piece, kiln: Controller) -> Schedule {
 
 fn find_obstacles(work: Piece, kiln: Controller) -> List<Obstacle> {
   claim result.is_empty() == is_possible(work, kiln)
+  claim lists_real_obstacles(result, work, kiln)
 
   var obstacles = List<Obstacle>()
   if kiln.segments < 2 { obstacles.push(:too_few_segments) }
   if kiln.hold_at_least(work.needed_minutes()) is none { obstacles.push(:hold_too_long) }
   for index, stage in work.glass.stages {
+    invariant every obstacle: Obstacle {
+      is_ahead = obstacle is :stage_too_slow(later) and later >= index
+      obstacles.count_of(obstacle) == Int(obstacle.is_real(work, kiln) and not is_ahead)
+    }
+
     if kiln.rate_at_most(work.safe_rate_units(stage)) is none {
       obstacles.push(:stage_too_slow(index))
     }
@@ -71,6 +78,22 @@ spec fn is_possible(work: Piece, kiln: Controller) -> Bool {
   kiln.segments >= 2
     and work.is_long_enough(kiln.longest_minutes())
     and every stage in work.glass.stages { work.is_safe_rate(stage, kiln.slowest_rate.units) }
+}
+
+spec fn Obstacle.is_real(self, work: Piece, kiln: Controller) -> Bool {
+  match self {
+    :too_few_segments => kiln.segments < 2
+    :hold_too_long => not work.is_long_enough(kiln.longest_minutes())
+    :stage_too_slow(index) => index < work.glass.stages.size
+      and not work.is_safe_rate(work.glass.stages[index], kiln.slowest_rate.units)
+  }
+}
+
+// Each real obstacle is listed once, and nothing else is.
+spec fn lists_real_obstacles(listed: [Obstacle], work: Piece, kiln: Controller) -> Bool {
+  every obstacle: Obstacle {
+    listed.count_of(obstacle) == Int(obstacle.is_real(work, kiln))
+  }
 }
 
 // The ramps run without a gap from the hold to the end of the last stage, and each is safe for
