@@ -12,11 +12,12 @@ data Paced { ramp: Ramp, pace: Nat }
 // One way to merge the first few ramps: where each merged ramp ends, and the time that they take.
 data Route { ends: List<Target>, time: Nat }
 
-// It has `count` of the ramps' ends, and that of ramps[last] is among them.
+// It has `count` of the ramps' ends, in order, and finishes with that of ramps[last].
 spec fn Route.is_made_of(self, unmerged: [Ramp], count: Int, last: Int) -> Bool {
-  @ends.size == count
+  @ends.size == count > 0
     and 0 <= last < unmerged.size
-    and @ends.has(unmerged[last].bottom)
+    and @ends[count - 1] == unmerged[last].bottom
+    and ramps.go_down(unmerged[0].top, @ends)
     and every end in @ends {
       any ramp in unmerged { ramp.bottom == end }
     }
@@ -26,11 +27,14 @@ spec fn Route.is_made_of(self, unmerged: [Ramp], count: Int, last: Int) -> Bool 
 // one whose last ramp starts lowest, and so on upward.
 pub fn quickest_ends(unmerged: [Ramp], count: Int) -> List<Target> {
   require 1 <= count <= unmerged.size
+  proved require ramps.are_joined(unmerged[0].top, unmerged)
 
+  claim ramps.go_down(unmerged[0].top, result)
   claim result.size == count
   claim every end in result { unmerged.any(ramp => ramp.bottom == end) }
-  claim result.has(unmerged[unmerged.size - 1].bottom)
+  claim result[count - 1] == unmerged[unmerged.size - 1].bottom
 
+  proof ramps.ramps_descend(unmerged[0].top, unmerged)
   paced = with_paces(unmerged)
   merges = unmerged.size - count
 

@@ -1,5 +1,7 @@
 // Lays cooling ramps over the stages. Choosing where the ramps end is kept apart from choosing
 // their rates, so that any choice of ends gives safe ramps.
+part proofs/ramps
+
 import ./controller { Controller, Target }
 import ./glass { Stage }
 import ./units { Rate }
@@ -25,10 +27,74 @@ pub spec fn are_joined(start: Target, ramps: [Ramp]) -> Bool {
     and every i in 1..ramps.size { ramps[i].top == ramps[i - 1].bottom }
 }
 
+// The stages run down from `start`, or from less than a step below it, with no gaps.
+pub spec fn begin_near(start: Target, stages: [Stage], kiln: Controller) -> Bool {
+  stages.size > 0
+    and kiln.takes_target(start)
+    and start - kiln.temperature_step < stages[0].top <= start
+    and every i in 1..stages.size { stages[i].top == stages[i - 1].bottom }
+}
+
+// Each end is the bottom of its stage, moved by less than a step into the faster of the two stages
+// that meet there.
+spec fn are_stage_ends(ends: [Target], stages: [Stage], kiln: Controller) -> Bool {
+  opaque
+  ends.size == stages.size and every i in 0..stages.size {
+    kiln.takes_target(ends[i])
+      and if i + 1 < stages.size and stages[i + 1].rate < stages[i].rate {
+        ends[i] - kiln.temperature_step < stages[i].bottom <= ends[i]
+      } else {
+        ends[i] <= stages[i].bottom < ends[i] + kiln.temperature_step
+      }
+  }
+}
+
+// Each end is below the one before it, and the first is below `start`.
+pub spec fn go_down(start: Target, ends: [Target]) -> Bool {
+  every i in 0..ends.size {
+    ends[i] < if i == 0 { start } else { ends[i - 1] }
+  }
+}
+
+// A ramp stops at each end that's below `start`, and none runs past an end.
+pub spec fn stop_at_every_end(ramps: [Ramp], start: Target, ends: [Target]) -> Bool {
+  opaque
+  every end in ends {
+    (end >= start or any ramp in ramps { ramp.bottom == end })
+      and every ramp in ramps { end <= ramp.bottom or ramp.top <= end }
+  }
+}
+
+// A ramp for each stage, as nearly as the controller's steps allow.
+pub fn over_stages(start: Target, stages: [Stage], kiln: Controller) -> List<Ramp> {
+  proved require begin_near(start, stages, kiln)
+
+  spec final = stages[stages.size - 1].bottom
+  claim are_joined(start, result) and result[result.size - 1].bottom <= final
+  claim result.size <= stages.size
+  claim every ramp in result { ramp.has_slowest_rate(stages) }
+  claim every ramp in result {
+    kiln.takes_target(ramp.bottom) and ramp.bottom + kiln.temperature_step > final
+  }
+
+  claim every stage in stages {
+    if kiln.takes_target(stage.bottom) {
+      any ramp in result { ramp.bottom == stage.bottom }
+    }
+  }
+
+  ends = stage_ends(stages, kiln)
+  ramps = through(start, ends, stages)
+  proof stages_descend(stages)
+  proof boundaries_are_kept(ramps, start, ends, stages, kiln)
+  ramps
+}
+
 // Where each stage's ramp ends, on the controller's steps. A boundary that's between two steps
 // moves into the faster stage, so that the slower rate covers the step that they share. The last
 // one moves down.
-pub fn stage_ends(stages: [Stage], kiln: Controller) -> List<Target> {
+fn stage_ends(stages: [Stage], kiln: Controller) -> List<Target> {
+  claim are_stage_ends(result, stages, kiln)
   claim every end in result { kiln.takes_target(end) }
   claim if stages.last() is some(last) {
     any end in result { end <= last.bottom }
@@ -62,13 +128,24 @@ pub fn through(start: Target, ends: [Target], stages: [Stage]) -> List<Ramp> {
   }
 
   claim every ramp in result { ramp.has_slowest_rate(stages) }
+  claim stop_at_every_end(result, start, ends)
 
   var ramps = List<Ramp>(), top = start
-  for bottom in reverse ends.sorted() {
+  rising = ends.sorted()
+  for at, bottom in reverse rising {
     invariant if ramps.last() is some(last) {
       are_joined(start, ramps) and last.bottom == top
     } else {
       top == start
+    }
+
+    invariant top == if at < rising.size { min(start, rising[at]) } else { start }
+    invariant every i in at..rising.size {
+      rising[i] >= start or any ramp in ramps { ramp.bottom == rising[i] }
+    }
+
+    invariant every ramp in ramps {
+      every end in rising { end <= ramp.bottom or ramp.top <= end }
     }
 
     if bottom >= top { continue }

@@ -1,4 +1,6 @@
 // Plans a piece's schedule for a controller, or says why there's none.
+part proofs/schedule
+
 import ./controller { Controller, Target }
 import ./glass { Stage }
 import ./merging
@@ -21,6 +23,8 @@ pub fn plan(work: Piece, kiln: Controller) -> Schedule {
   claim if succeeds { result.holds_enough(work) }
   claim if succeeds { result.fits(kiln) }
   claim if succeeds { result.rounds_no_further_than_needed(work, kiln) }
+  claim if succeeds { result.stops_with_last_stage(work, kiln) }
+  claim if succeeds { result.merges_only_to_fit(work, kiln) }
 
   obstacles = find_obstacles(work, kiln)
   if not obstacles.is_empty() { fail Refusal { obstacles } }
@@ -30,15 +34,33 @@ pub fn plan(work: Piece, kiln: Controller) -> Schedule {
 
   // Rounding down would drop into the first stage at full speed, and relax stress more slowly.
   start = kiln.target_at_least(work.glass.annealing_temperature())
-  unmerged = ramps.through(start, ramps.stage_ends(stages, kiln), stages)
-  room = kiln.segments - 1
-  merged = if unmerged.size <= room {
-    unmerged
-  } else {
-    ramps.through(start, merging.quickest_ends(unmerged, room), stages)
+  unmerged = ramps.over_stages(start, stages, kiln)
+  merged = merged_to_fit(start, unmerged, kiln.segments - 1, stages)
+  prove every ramp in merged { has_fastest_safe_rate(ramp, work, kiln) } by {
+    slowest_is_fastest_safe(ramp, stages, work, kiln)
   }
 
   Schedule { hold_temperature: start, hold, ramps: merged, unmerged }
+}
+
+fn merged_to_fit(start: Target, unmerged: [Ramp], room: Int, stages: [Stage]) -> List<Ramp> {
+  proved require room >= 1, ramps.are_joined(start, unmerged)
+  proved require every ramp in unmerged { ramp.has_slowest_rate(stages) }
+
+  claim if unmerged.size <= room { result == unmerged } else { result.size == room }
+  claim ramps.are_joined(start, result)
+  claim result[result.size - 1].bottom == unmerged[unmerged.size - 1].bottom
+  claim every ramp in result {
+    any kept in unmerged { kept.bottom == ramp.bottom }
+  }
+
+  claim every ramp in result { ramp.has_slowest_rate(stages) }
+
+  if unmerged.size <= room { return unmerged }
+  ends = merging.quickest_ends(unmerged, room)
+  merged = ramps.through(start, ends, stages)
+  proof ramps.each_end_has_its_ramp(merged, start, ends)
+  merged
 }
 
 fn find_obstacles(work: Piece, kiln: Controller) -> List<Obstacle> {
@@ -64,6 +86,12 @@ fn find_obstacles(work: Piece, kiln: Controller) -> List<Obstacle> {
 
 // The glass's stages, each with the fastest rate of the controller's that's safe for this piece.
 fn rounded_stages(work: Piece, kiln: Controller) -> List<Stage> {
+  claim are_rounded(result, work, kiln)
+  claim result.size == work.glass.stages.size
+  claim every i in 0..result.size {
+    result[i].top == work.glass.stages[i].top and result[i].bottom == work.glass.stages[i].bottom
+  }
+
   work.glass.stages.map(stage => {
     rate = kiln.rate_at_most(work.safe_rate_units(stage)) else panic("the rates were checked")
     Stage { ..stage, rate }
@@ -131,5 +159,28 @@ spec fn Schedule.rounds_no_further_than_needed(self, work: Piece, kiln: Controll
       faster > kiln.fastest_rate.units or any stage in work.glass.stages {
         ramp.passes_through(stage) and not work.is_safe_rate(stage, faster)
       }
+    }
+}
+
+// The last target is less than a step below the end of the last stage.
+spec fn Schedule.stops_with_last_stage(self, work: Piece, kiln: Controller) -> Bool {
+  every ramp in @ramps {
+    ramp.bottom + kiln.temperature_step > work.glass.stages[work.glass.stages.size - 1].bottom
+  }
+}
+
+// Before any merging, there's a ramp at most for each stage, and one ends at each boundary that's
+// on a step. Those ramps are kept if they fit, and otherwise every segment is used.
+spec fn Schedule.merges_only_to_fit(self, work: Piece, kiln: Controller) -> Bool {
+  @unmerged.size <= work.glass.stages.size
+    and (every stage in work.glass.stages {
+      if kiln.takes_target(stage.bottom) {
+        any ramp in @unmerged { ramp.bottom == stage.bottom }
+      }
+    })
+    and if @unmerged.size < kiln.segments {
+      @ramps == @unmerged
+    } else {
+      1 + @ramps.size == kiln.segments
     }
 }

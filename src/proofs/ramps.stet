@@ -1,0 +1,91 @@
+// Lemmas about ramps that are laid over stages.
+part of ramps
+
+proof fn targets_are_a_step_apart(kiln: Controller, low: Target, high: Target) {
+  require kiln.takes_target(low), kiln.takes_target(high)
+
+  claim if low < high { low + kiln.temperature_step <= high }
+}
+
+proof fn stages_descend(stages: [Stage]) {
+  require every i in 1..stages.size { stages[i].top == stages[i - 1].bottom }
+
+  claim every i in 0..stages.size {
+    stages[stages.size - 1].bottom <= stages[i].bottom and stages[i].top <= stages[0].top
+  }
+}
+
+// A boundary that's on a step ends a ramp, and no end is a step or more below the last stage.
+proof fn boundaries_are_kept(
+  ramps: [Ramp],
+  start: Target,
+  ends: [Target],
+  stages: [Stage],
+  kiln: Controller,
+) {
+  require begin_near(start, stages, kiln), are_stage_ends(ends, stages, kiln)
+  require stop_at_every_end(ramps, start, ends)
+
+  claim ends.size == stages.size
+  claim every end in ends { end + kiln.temperature_step > stages[stages.size - 1].bottom }
+  claim every stage in stages {
+    if kiln.takes_target(stage.bottom) {
+      any ramp in ramps { ramp.bottom == stage.bottom }
+    }
+  }
+
+  stages_descend(stages)
+  prove every i in 0..stages.size {
+    if kiln.takes_target(stages[i].bottom) { ends[i] == stages[i].bottom }
+  } by {
+    targets_are_a_step_apart(kiln, ends[i], stages[i].bottom)
+    targets_are_a_step_apart(kiln, stages[i].bottom, ends[i])
+  }
+}
+
+// Ends that are in order get one ramp each.
+pub proof fn each_end_has_its_ramp(ramps: [Ramp], start: Target, ends: [Target]) {
+  require go_down(start, ends), are_joined(start, ramps), stop_at_every_end(ramps, start, ends)
+  require every ramp in ramps { ends.has(ramp.bottom) }
+
+  claim ramps.size == ends.size
+  claim every i in 0..ends.size { ramps[i].bottom == ends[i] }
+
+  ends_descend(start, ends)
+  ramps_descend(start, ramps)
+  first_ends_match(ramps, start, ends, min(ramps.size, ends.size))
+  prove ends.has(ramps[ramps.size - 1].bottom)
+  prove any ramp in ramps { ramp.bottom == ends[ends.size - 1] }
+}
+
+proof fn first_ends_match(ramps: [Ramp], start: Target, ends: [Target], count: Int) {
+  require go_down(start, ends), are_joined(start, ramps), stop_at_every_end(ramps, start, ends)
+  require every ramp in ramps { ends.has(ramp.bottom) }
+  require 0 <= count <= min(ramps.size, ends.size)
+  decreases count
+
+  claim every i in 0..count { ramps[i].bottom == ends[i] }
+
+  if count > 0 {
+    first_ends_match(ramps, start, ends, count - 1)
+    ends_descend(start, ends)
+    prove ends[count - 1] <= ramps[count - 1].bottom
+    prove ends.has(ramps[count - 1].bottom)
+  }
+}
+
+proof fn ends_descend(start: Target, ends: [Target]) {
+  require go_down(start, ends)
+
+  claim every j in 0..ends.size {
+    ends[j] < start and every i in 0..j { ends[j] < ends[i] }
+  }
+}
+
+pub proof fn ramps_descend(start: Target, ramps: [Ramp]) {
+  require are_joined(start, ramps)
+
+  claim every j in 0..ramps.size {
+    ramps[j].top <= start and every i in 0..j { ramps[j].top <= ramps[i].bottom }
+  }
+}
