@@ -2,26 +2,20 @@
 //
 // Taking the cheapest merge again and again can miss the best set, so this uses dynamic
 // programming. Times are compared exactly, as whole multiples of one tiny unit.
+part proofs/merging
+
 import big { Nat }
 import ./controller { Target }
 import ./ramps { Ramp }
 
-// A ramp with its pace, which is the time that it takes for each unit of temperature.
-data Paced { ramp: Ramp, pace: Nat }
+// The ramps with their paces, which are the times that they take for each unit of temperature.
+type Paced { unmerged: List<Ramp>, paces: List<Nat>, clock: ProofOnly<Nat> }
+  claim are_in_order(@unmerged) and ramps.is_exact_for(@clock.value(), @unmerged)
+  claim @paces.size == @unmerged.size
+  claim every i in 0..@paces.size { @paces[i].value() == @unmerged[i].pace(@clock.value()) }
 
 // One way to merge the first few ramps: where each merged ramp ends, and the time that they take.
 data Route { ends: List<Target>, time: Nat }
-
-// It has `count` of the ramps' ends, in order, and finishes with that of ramps[last].
-spec fn Route.is_made_of(self, unmerged: [Ramp], count: Int, last: Int) -> Bool {
-  @ends.size == count > 0
-    and 0 <= last < unmerged.size
-    and @ends[count - 1] == unmerged[last].bottom
-    and ramps.go_down(unmerged[0].top, @ends)
-    and every end in @ends {
-      any ramp in unmerged { ramp.bottom == end }
-    }
-}
 
 // Where the ramps end once they've been merged down to `count`. Of equally quick ways, it takes the
 // one whose last ramp starts lowest, and so on upward.
@@ -33,75 +27,116 @@ pub fn quickest_ends(unmerged: [Ramp], count: Int) -> List<Target> {
   claim result.size == count
   claim every end in result { unmerged.any(ramp => ramp.bottom == end) }
   claim result[count - 1] == unmerged[unmerged.size - 1].bottom
+  claim any clock: Nat {
+    ramps.is_exact_for(clock.value(), unmerged)
+      and ticks_through(unmerged, clock.value(), result)
+        == least_ticks(unmerged, clock.value(), count, unmerged.size)
+  }
 
-  proof ramps.ramps_descend(unmerged[0].top, unmerged)
   paced = with_paces(unmerged)
   merges = unmerged.size - count
 
   // routes[m] is the quickest way to make `made` ramps out of the first `made + m`.
-  var routes = List.filled_by(merges + 1, m => as_one_ramp(paced[..=m]))
+  var routes = List.filled_by(merges + 1, m => paced.as_one_ramp(m))
   for made in 1..count {
-    invariant every m in 0..=merges { routes[m].is_made_of(unmerged, made, made + m - 1) }
+    invariant routes.size == merges + 1
+    invariant every m in 0..=merges { paced.is_quickest(routes[m], made, made + m) }
 
-    routes = List.filled_by(merges + 1, m => extended(routes[..=m], paced[made..=made + m]))
+    routes = List.filled_by(merges + 1, m => paced.extended(routes, made, made + m))
   }
 
+  prove paced.is_quickest(routes[merges], count, unmerged.size)
   routes[merges].ends
 }
 
 // The unit of time is chosen so that every pace is a whole number.
-fn with_paces(unmerged: [Ramp]) -> List<Paced> {
-  claim result.size == unmerged.size
-  claim every i in 0..unmerged.size { result[i].ramp == unmerged[i] }
+fn with_paces(unmerged: [Ramp]) -> Paced {
+  proved require unmerged.size > 0 and ramps.are_joined(unmerged[0].top, unmerged)
 
-  var common_multiple = Nat.from_u64(1)
-  for ramp in unmerged {
-    rate = whole_rate(ramp)
-    common_multiple = common_multiple.mul(divided(rate, rate.gcd(common_multiple)))
+  claim result.unmerged == unmerged
+
+  var clock = Nat.from_u64(1)
+  for at, ramp in unmerged {
+    invariant ramps.is_exact_for(clock.value(), unmerged[..at])
+
+    factor = missing_factor(clock, ramp.rate.units)
+    proof multiple_stays_exact(unmerged[..at], clock.value(), factor)
+    clock = clock.mul(Nat.from_u64(u64(factor)))
   }
 
-  unmerged.map(ramp => Paced { ramp, pace: divided(common_multiple, whole_rate(ramp)) })
+  proof ramps.ramps_descend(unmerged[0].top, unmerged)
+  paces = unmerged.map(ramp => divided(clock, ramp.rate.units).quotient)
+  Paced { unmerged, paces, clock: proof_only(clock) }
 }
 
-fn whole_rate(ramp: Ramp) -> Nat { Nat.from_u64(u64(ramp.rate.units)) }
+// The least that `number` can be multiplied by to become a multiple of `divisor`.
+fn missing_factor(number: Nat, divisor: Int) -> Int {
+  require divisor > 0
 
-fn divided(number: Nat, divisor: Nat) -> Nat {
-  division = number.div_rem(divisor) else panic("rates are above zero")
-  division.quotient
+  claim result > 0 and number.value() * result % divisor == 0
+
+  remainder = divided(number, divisor).remainder.to_u64() else panic("it's less than the divisor")
+  common = divisor.gcd(Int(remainder))
+  proof common_factor_divides(number.value(), divisor, common)
+  divisor / common
 }
 
-fn as_one_ramp(group: [Paced]) -> Route {
-  bottom = group[group.size - 1].ramp.bottom
-  slowest = group.min_by(item => item.ramp.rate) else panic("a group has a ramp")
-  Route { ends: [bottom], time: cooling_time(group[0].ramp.top, bottom, slowest.pace) }
+fn divided(number: Nat, divisor: Int) -> big.NatDivision {
+  require divisor > 0
+
+  claim result.quotient.value() == number.value() / divisor
+  claim result.remainder.value() == number.value() % divisor
+
+  number.div_rem(Nat.from_u64(u64(divisor))) else panic("the divisor is above zero")
 }
 
-// Adds one merged ramp, which finishes `group`, to whichever route makes the total least.
-// routes[i] stops where group[i] starts.
-fn extended(routes: [Route], group: [Paced]) -> Route {
-  require routes.size == group.size > 0
+// Merges every ramp up to unmerged[last].
+fn Paced.as_one_ramp(self, last: Int) -> Route {
+  require 0 <= last < @unmerged.size
 
-  claim any route in routes {
-    result.ends == route.ends + [group[group.size - 1].ramp.bottom]
-  }
+  claim @is_quickest(result, 1, last + 1)
 
-  last = group.size - 1
-  bottom = group[last].ramp.bottom
+  slowest = @unmerged[..=last].find_min_by(ramp => ramp.rate) else panic("a group has a ramp")
+  Route { ends: [@unmerged[last].bottom], time: @merged_time(0, last, slowest) }
+}
+
+// Adds one merged ramp, which finishes with unmerged[last], to whichever route makes the total
+// least. routes[m] has `made` ramps, and stops where unmerged[made + m] starts.
+fn Paced.extended(self, routes: [Route], made: Int, last: Int) -> Route {
+  require 1 <= made <= last < @unmerged.size, last - made < routes.size
+  proved require every m in 0..routes.size { @is_quickest(routes[m], made, made + m) }
+
+  claim @is_quickest(result, made + 1, last + 1)
+
   var slowest = last, best = last
-  var least_time =
-    routes[last].time.add(cooling_time(group[last].ramp.top, bottom, group[last].pace))
-  for first in reverse 0..last {
-    if group[first].ramp.rate < group[slowest].ramp.rate { slowest = first }
-    time = routes[first].time.add(cooling_time(group[first].ramp.top, bottom, group[slowest].pace))
+  var least_time = routes[last - made].time.add(@merged_time(last, last, last))
+  for first in reverse made..last {
+    invariant first <= slowest <= last and first <= best <= last
+    invariant every i in first..=last { @unmerged[slowest].rate <= @unmerged[i].rate }
+    invariant least_time.value() == least_from(@unmerged, @clock.value(), made + 1, last + 1, first)
+    invariant least_time.value()
+      == routes[best - made].time.value() + group_ticks(@unmerged, @clock.value(), best, last + 1)
+
+    if @unmerged[first].rate < @unmerged[slowest].rate { slowest = first }
+    time = routes[first - made].time.add(@merged_time(first, last, slowest))
     if time.compare(least_time) < 0 {
       best = first
       least_time = time
     }
   }
 
-  Route { ends: routes[best].ends + [bottom], time: least_time }
+  prove @is_quickest(routes[best - made], made, best)
+  Route { ends: routes[best - made].ends + [@unmerged[last].bottom], time: least_time }
 }
 
-fn cooling_time(top: Target, bottom: Target, pace: Nat) -> Nat {
-  pace.mul(Nat.from_u64(u64((top - bottom).units)))
+// The time that the ramps from `first` to `last` take at the rate of the slowest of them.
+fn Paced.merged_time(self, first: Int, last: Int, slowest: Int) -> Nat {
+  require 0 <= first <= slowest <= last < @unmerged.size
+  proved require every i in first..=last { @unmerged[slowest].rate <= @unmerged[i].rate }
+
+  claim result.value() == group_ticks(@unmerged, @clock.value(), first, last + 1)
+
+  proof slowest_sets_the_pace(@unmerged, @clock.value(), first, last + 1, slowest)
+  drop = @unmerged[first].top - @unmerged[last].bottom
+  @paces[slowest].mul(Nat.from_u64(u64(drop.units)))
 }

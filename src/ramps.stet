@@ -20,6 +20,14 @@ pub spec fn Ramp.has_slowest_rate(self, stages: [Stage]) -> Bool {
     }
 }
 
+// Times are counted in ticks of a clock, which is given as its ticks in an hour. A ramp's pace is
+// the ticks that it takes for each degree, and is exact if its rate divides the clock.
+pub spec fn Ramp.pace(self, clock: Int) -> Int { clock / @rate.units }
+
+pub spec fn is_exact_for(clock: Int, ramps: [Ramp]) -> Bool {
+  clock > 0 and every ramp in ramps { clock % ramp.rate.units == 0 }
+}
+
 // Each ramp starts where the one before it ended, and the first at `start`.
 pub spec fn are_joined(start: Target, ramps: [Ramp]) -> Bool {
   ramps.size > 0
