@@ -2,7 +2,7 @@
 //
 // Taking the cheapest merge again and again can miss the best set, so this uses dynamic
 // programming. Times are compared exactly, as whole multiples of one tiny unit.
-part proofs/merging
+part proofs/merging, proofs/rivals
 
 import big { Nat }
 import ./controller { Target }
@@ -17,6 +17,31 @@ type Paced { unmerged: List<Ramp>, paces: List<Nat>, clock: ProofOnly<Nat> }
 // One way to merge the first few ramps: where each merged ramp ends, and the time that they take.
 data Route { ends: List<Target>, time: Nat }
 
+// Other ramps that cover the same temperatures, or more, and are nowhere faster. They may end
+// anywhere, so every choice of merges is among them.
+pub spec fn could_replace(rival: [Ramp], unmerged: [Ramp]) -> Bool {
+  rival.size > 0
+    and unmerged.size > 0
+    and ramps.are_joined(rival[0].top, rival)
+    and rival[0].top >= unmerged[0].top
+    and rival[rival.size - 1].bottom <= unmerged[unmerged.size - 1].bottom
+    and are_nowhere_faster(rival, unmerged)
+}
+
+pub spec fn are_nowhere_faster(rival: [Ramp], unmerged: [Ramp]) -> Bool {
+  every other in rival {
+    every ramp in unmerged {
+      if other.overlaps(ramp) { other.rate <= ramp.rate }
+    }
+  }
+}
+
+// `no_rival_beats_merged` shows that no ramps which could replace these take less time.
+pub spec fn are_quickest_ends(ends: [Target], unmerged: [Ramp], count: Int) -> Bool {
+  opaque
+  any clock: Nat { take_least_ticks(ends, unmerged, count, clock.value()) }
+}
+
 // Where the ramps end once they've been merged down to `count`. Of equally quick ways, it takes the
 // one whose last ramp starts lowest, and so on upward.
 pub fn quickest_ends(unmerged: [Ramp], count: Int) -> List<Target> {
@@ -27,11 +52,7 @@ pub fn quickest_ends(unmerged: [Ramp], count: Int) -> List<Target> {
   claim result.size == count
   claim every end in result { unmerged.any(ramp => ramp.bottom == end) }
   claim result[count - 1] == unmerged[unmerged.size - 1].bottom
-  claim any clock: Nat {
-    ramps.is_exact_for(clock.value(), unmerged)
-      and ticks_through(unmerged, clock.value(), result)
-        == least_ticks(unmerged, clock.value(), count, unmerged.size)
-  }
+  claim are_quickest_ends(result, unmerged, count)
 
   paced = with_paces(unmerged)
   merges = unmerged.size - count
@@ -60,7 +81,7 @@ fn with_paces(unmerged: [Ramp]) -> Paced {
     invariant ramps.is_exact_for(clock.value(), unmerged[..at])
 
     factor = missing_factor(clock, ramp.rate.units)
-    proof multiple_stays_exact(unmerged[..at], clock.value(), factor)
+    proof ramps.multiple_stays_exact(unmerged[..at], clock.value(), factor)
     clock = clock.mul(Nat.from_u64(u64(factor)))
   }
 

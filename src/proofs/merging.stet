@@ -84,6 +84,11 @@ spec fn least_from(unmerged: [Ramp], clock: Int, count: Int, done: Int, first: I
   }
 }
 
+spec fn take_least_ticks(ends: [Target], unmerged: [Ramp], count: Int, clock: Int) -> Bool {
+  ramps.is_exact_for(clock, unmerged)
+    and ticks_through(unmerged, clock, ends) == least_ticks(unmerged, clock, count, unmerged.size)
+}
+
 // The route makes `count` ramps out of the first `done`, in the least time.
 spec fn Paced.is_quickest(self, route: Route, count: Int, done: Int) -> Bool {
   route.ends.size == count > 0
@@ -137,23 +142,4 @@ proof fn common_factor_divides(number: Int, divisor: Int, common: Int) {
   spec times = number / divisor * (divisor / common) + number % divisor / common
   prove number == times * common
   prove number * (divisor / common) == times * divisor
-}
-
-proof fn pace_scales(ramp: Ramp, clock: Int, factor: Int) {
-  require clock > 0, factor > 0, clock % ramp.rate.units == 0
-
-  claim clock * factor % ramp.rate.units == 0
-  claim ramp.pace(clock * factor) == ramp.pace(clock) * factor
-
-  prove clock * factor == ramp.pace(clock) * factor * ramp.rate.units
-}
-
-proof fn multiple_stays_exact(timed: [Ramp], clock: Int, factor: Int) {
-  require ramps.is_exact_for(clock, timed), factor > 0
-
-  claim ramps.is_exact_for(clock * factor, timed)
-
-  prove every ramp in timed { clock * factor % ramp.rate.units == 0 } by {
-    pace_scales(ramp, clock, factor)
-  }
 }
