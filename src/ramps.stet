@@ -72,6 +72,19 @@ pub spec fn begin_near(start: Target, stages: [Stage], kiln: Controller) -> Bool
     and every i in 1..stages.size { stages[i].top == stages[i - 1].bottom }
 }
 
+// No part of a ramp could go faster on its own. Any other ramp on the controller's steps that
+// overlaps it passes through a stage that's at least as slow.
+pub spec fn are_slow_throughout(ramps: [Ramp], stages: [Stage], kiln: Controller) -> Bool {
+  opaque
+  every ramp in ramps {
+    every other: Ramp {
+      if kiln.takes_target(other.top) and kiln.takes_target(other.bottom) and other.overlaps(ramp) {
+        any stage in stages { other.passes_through(stage) and stage.rate <= ramp.rate }
+      }
+    }
+  }
+}
+
 // Each end is the bottom of its stage, moved by less than a step into the faster of the two stages
 // that meet there.
 spec fn are_stage_ends(ends: [Target], stages: [Stage], kiln: Controller) -> Bool {
@@ -120,10 +133,13 @@ pub fn over_stages(start: Target, stages: [Stage], kiln: Controller) -> List<Ram
     }
   }
 
+  claim are_slow_throughout(result, stages, kiln)
+
   ends = stage_ends(stages, kiln)
   ramps = through(start, ends, stages)
   proof stages_descend(stages)
   proof boundaries_are_kept(ramps, start, ends, stages, kiln)
+  proof ramps_are_slow_throughout(ramps, start, ends, stages, kiln)
   ramps
 }
 

@@ -25,6 +25,17 @@ pub fn plan(work: Piece, kiln: Controller) -> Schedule {
   claim if succeeds { result.rounds_no_further_than_needed(work, kiln) }
   claim if succeeds { result.stops_with_last_stage(work, kiln) }
   claim if succeeds { result.merges_only_to_fit(work, kiln) }
+  claim if succeeds {
+    every rival: Schedule {
+      if rival.anneals(work, kiln) { ramps.take_no_longer(result.ramps, rival.ramps) }
+    }
+  }
+
+  claim every rival: Schedule {
+    if rival.anneals(work, kiln) { succeeds }
+  } by {
+    schedule_shows_it_is_possible(rival, work, kiln)
+  }
 
   obstacles = find_obstacles(work, kiln)
   if not obstacles.is_empty() { fail Refusal { obstacles } }
@@ -38,6 +49,14 @@ pub fn plan(work: Piece, kiln: Controller) -> Schedule {
   merged = merged_to_fit(start, unmerged, kiln.segments - 1, stages)
   prove every ramp in merged { has_fastest_safe_rate(ramp, work, kiln) } by {
     slowest_is_fastest_safe(ramp, stages, work, kiln)
+  }
+
+  prove every rival: Schedule {
+    if rival.anneals(work, kiln) {
+      merging.could_replace(rival.ramps, unmerged) and rival.ramps.size < kiln.segments
+    }
+  } by {
+    safe_rival_could_replace(rival, unmerged, stages, work, kiln)
   }
 
   Schedule { hold_temperature: start, hold, ramps: merged, unmerged }
@@ -55,11 +74,34 @@ fn merged_to_fit(start: Target, unmerged: [Ramp], room: Int, stages: [Stage]) ->
   }
 
   claim every ramp in result { ramp.has_slowest_rate(stages) }
+  claim every rival: List<Ramp> {
+    if rival.size <= room and merging.could_replace(rival, unmerged) {
+      ramps.take_no_longer(result, rival)
+    }
+  }
 
-  if unmerged.size <= room { return unmerged }
+  if unmerged.size <= room {
+    prove every rival: List<Ramp> {
+      if merging.could_replace(rival, unmerged) { ramps.take_no_longer(unmerged, rival) }
+    } by {
+      merging.no_rival_beats_unmerged(unmerged, rival)
+    }
+
+    return unmerged
+  }
+
   ends = merging.quickest_ends(unmerged, room)
   merged = ramps.through(start, ends, stages)
   proof ramps.each_end_has_its_ramp(merged, start, ends)
+  proof merged_runs_through(merged, ends, unmerged, stages)
+  prove every rival: List<Ramp> {
+    if rival.size <= room and merging.could_replace(rival, unmerged) {
+      ramps.take_no_longer(merged, rival)
+    }
+  } by {
+    merging.no_rival_beats_merged(merged, ends, unmerged, rival)
+  }
+
   merged
 }
 
@@ -147,6 +189,12 @@ spec fn Schedule.fits(self, kiln: Controller) -> Bool {
     and every ramp in @ramps {
       kiln.takes_target(ramp.bottom) and kiln.takes_rate(ramp.rate.units)
     }
+}
+
+// The controller can run it, and it's safe for the piece, however it was made.
+spec fn Schedule.anneals(self, work: Piece, kiln: Controller) -> Bool {
+  opaque
+  @never_cools_too_fast(work) and @holds_enough(work) and @fits(kiln)
 }
 
 // One step cooler or shorter would spoil the hold, and one step faster would be too fast for the

@@ -1,13 +1,13 @@
 // Lemmas about ramps that are laid over stages.
 part of ramps
 
-proof fn targets_are_a_step_apart(kiln: Controller, low: Target, high: Target) {
+pub proof fn targets_are_a_step_apart(kiln: Controller, low: Target, high: Target) {
   require kiln.takes_target(low), kiln.takes_target(high)
 
   claim if low < high { low + kiln.temperature_step <= high }
 }
 
-proof fn stages_descend(stages: [Stage]) {
+pub proof fn stages_descend(stages: [Stage]) {
   require every i in 1..stages.size { stages[i].top == stages[i - 1].bottom }
 
   claim every i in 0..stages.size {
@@ -41,6 +41,72 @@ proof fn boundaries_are_kept(
     targets_are_a_step_apart(kiln, ends[i], stages[i].bottom)
     targets_are_a_step_apart(kiln, stages[i].bottom, ends[i])
   }
+}
+
+proof fn ramps_are_slow_throughout(
+  ramps: [Ramp],
+  start: Target,
+  ends: [Target],
+  stages: [Stage],
+  kiln: Controller,
+) {
+  require begin_near(start, stages, kiln), are_stage_ends(ends, stages, kiln)
+  require are_joined(start, ramps), stop_at_every_end(ramps, start, ends)
+  require every ramp in ramps { ramp.has_slowest_rate(stages) }
+
+  claim are_slow_throughout(ramps, stages, kiln)
+
+  ramps_descend(start, ramps)
+  prove every ramp in ramps {
+    every other: Ramp {
+      if kiln.takes_target(other.top) and kiln.takes_target(other.bottom) and other.overlaps(ramp) {
+        any stage in stages { other.passes_through(stage) and stage.rate <= ramp.rate }
+      }
+    }
+  } by {
+    slowest_stage_fills_ramp(ramp, other, start, ends, stages, kiln)
+  }
+}
+
+// If the ramp's first slowest stage stopped a step short of either end of it, the faster stage
+// beside it would have put an end inside the ramp. Stages of the same rate put an end there too.
+proof fn slowest_stage_fills_ramp(
+  ramp: Ramp,
+  other: Ramp,
+  start: Target,
+  ends: [Target],
+  stages: [Stage],
+  kiln: Controller,
+) {
+  require begin_near(start, stages, kiln), are_stage_ends(ends, stages, kiln)
+  require ramp.top <= start, ramp.has_slowest_rate(stages)
+  require every end in ends { end <= ramp.bottom or ramp.top <= end }
+  require kiln.takes_target(other.top), kiln.takes_target(other.bottom), other.overlaps(ramp)
+
+  claim any stage in stages { other.passes_through(stage) and stage.rate <= ramp.rate }
+
+  if stages.find_where(stage => ramp.passes_through(stage) and stage.rate == ramp.rate) is some(i) {
+    prove stages[i].bottom < other.top by {
+      targets_are_a_step_apart(kiln, ends[i], other.top)
+      if i + 1 < stages.size and stages[i].bottom >= other.top {
+        prove ramp.passes_through(stages[i + 1])
+      }
+    }
+
+    prove other.bottom < stages[i].top by {
+      targets_are_a_step_apart(kiln, other.bottom, if i == 0 { start } else { ends[i - 1] })
+      if i > 0 and other.bottom >= stages[i].top { prove ramp.passes_through(stages[i - 1]) }
+    }
+  }
+}
+
+// Joined ramps leave out no temperatures between their start and their end.
+pub proof fn some_ramp_covers(start: Target, ramps: [Ramp], top: Target, bottom: Target) {
+  require are_joined(start, ramps), bottom < top, bottom < start, ramps[ramps.size - 1].bottom < top
+
+  claim any ramp in ramps { ramp.bottom < top and bottom < ramp.top }
+
+  if ramps.find_where(ramp => ramp.bottom < top) is some(i) { prove bottom < ramps[i].top }
 }
 
 // Ends that are in order get one ramp each.

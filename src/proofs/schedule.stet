@@ -35,3 +35,94 @@ proof fn slowest_is_fastest_safe(ramp: Ramp, stages: [Stage], work: Piece, kiln:
     ramp.passes_through(stages[i]) == ramp.passes_through(work.glass.stages[i])
   }
 }
+
+proof fn merged_runs_through(merged: [Ramp], ends: [Target], unmerged: [Ramp], stages: [Stage]) {
+  require unmerged.size > 0,
+    ramps.are_joined(unmerged[0].top, unmerged),
+    ramps.are_joined(unmerged[0].top, merged)
+  require merged.size == ends.size, every i in 0..ends.size { merged[i].bottom == ends[i] }
+  require merged[merged.size - 1].bottom == unmerged[unmerged.size - 1].bottom
+  require every ramp in unmerged { ramp.has_slowest_rate(stages) }
+  require every ramp in merged { ramp.has_slowest_rate(stages) }
+
+  claim merging.runs_through(merged, ends, unmerged)
+
+  ramps.ramps_descend(unmerged[0].top, merged)
+  prove every ramp in merged {
+    any part in unmerged { part.overlaps(ramp) and part.rate <= ramp.rate }
+  } by {
+    if stages.first_where(stage => ramp.passes_through(stage) and ramp.rate == stage.rate)
+        is some(slowest) {
+      ramps.some_ramp_covers(
+        unmerged[0].top,
+        unmerged,
+        min(ramp.top, slowest.top),
+        max(ramp.bottom, slowest.bottom),
+      )
+    }
+  }
+}
+
+proof fn safe_rival_could_replace(
+  rival: Schedule,
+  unmerged: [Ramp],
+  stages: [Stage],
+  work: Piece,
+  kiln: Controller,
+) {
+  require rival.anneals(work, kiln), are_rounded(stages, work, kiln)
+  require unmerged.size > 0, ramps.are_slow_throughout(unmerged, stages, kiln)
+
+  spec start = unmerged[0].top
+  spec end = unmerged[unmerged.size - 1].bottom
+
+  require kiln.takes_target(start), start - kiln.temperature_step < work.glass.stages[0].top
+  require kiln.takes_target(end),
+    end + kiln.temperature_step > work.glass.stages[work.glass.stages.size - 1].bottom
+
+  claim merging.could_replace(rival.ramps, unmerged) and rival.ramps.size < kiln.segments
+
+  prove rival.never_cools_too_fast(work) and rival.holds_enough(work) and rival.fits(kiln)
+  ramps.targets_are_a_step_apart(kiln, rival.hold_temperature, start)
+  ramps.targets_are_a_step_apart(kiln, end, rival.ramps[rival.ramps.size - 1].bottom)
+  prove every i in 0..rival.ramps.size { kiln.takes_target(rival.ramps[i].top) }
+  prove every other in rival.ramps {
+    every i in 0..stages.size {
+      if other.passes_through(stages[i]) { other.rate <= stages[i].rate }
+    }
+  } by {
+    safe_rate_is_at_most_rounded(other, stages, i, work, kiln)
+  }
+}
+
+proof fn safe_rate_is_at_most_rounded(
+  ramp: Ramp,
+  stages: [Stage],
+  i: Int,
+  work: Piece,
+  kiln: Controller,
+) {
+  require are_rounded(stages, work, kiln), 0 <= i < stages.size, ramp.passes_through(stages[i])
+  require kiln.takes_rate(ramp.rate.units)
+  require every stage in work.glass.stages {
+    if ramp.passes_through(stage) { work.is_safe_rate(stage, ramp.rate.units) }
+  }
+
+  claim ramp.rate <= stages[i].rate
+
+  prove work.is_safe_rate(work.glass.stages[i], ramp.rate.units)
+  prove if ramp.rate > stages[i].rate { ramp.rate >= stages[i].rate + kiln.rate_step }
+}
+
+proof fn schedule_shows_it_is_possible(rival: Schedule, work: Piece, kiln: Controller) {
+  require rival.anneals(work, kiln)
+
+  claim is_possible(work, kiln)
+
+  prove rival.never_cools_too_fast(work) and rival.holds_enough(work) and rival.fits(kiln)
+
+  ramps.stages_descend(work.glass.stages)
+  prove every stage in work.glass.stages { work.is_safe_rate(stage, kiln.slowest_rate.units) } by {
+    ramps.some_ramp_covers(rival.hold_temperature, rival.ramps, stage.top, stage.bottom)
+  }
+}
