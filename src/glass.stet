@@ -1,4 +1,6 @@
 // A glass's properties, and the file that they're read from.
+part proofs/glass
+
 import ./units { Hold, Rate, Temperature, Thickness }
 
 pub table Scale | symbol: Str {
@@ -20,8 +22,22 @@ pub fn Glass.final_temperature(self) -> Temperature { @stages[@stages.size - 1].
 pub data FileError { line_number: Int?, message: Text }
 
 pub fn parse(text: Str) -> Glass {
+  claim if succeeds { describes(text.lines(), result) }
+  claim every glass: Glass {
+    if describes(text.lines(), glass) { succeeds }
+  }
+
   var draft = Draft {}
-  for index, line in text.lines() {
+  lines = text.lines()
+  for index, line in lines {
+    invariant draft.has_read(lines[..index].map(meaning))
+
+    prove every glass: Glass {
+      if describes(lines, glass) { draft.accepts(meaning(line)) }
+    } by {
+      good_line_is_accepted(draft, lines, index, glass)
+    }
+
     draft.add_line(line) catch e {
       fail FileError { line_number: index + 1, message: e.message }
     }
@@ -58,6 +74,9 @@ fn may_hide_a_line(comment: Str) -> Bool {
 }
 
 fn Draft.add_line(edit self, line: Str) {
+  claim succeeds == (old self).accepts(meaning(line))
+  claim if succeeds { @follows(old self, meaning(line)) }
+
   (content, comment) = line.cut('#')
   if may_hide_a_line(comment else "") {
     fail LineError { message: "this comment has a line break that isn't LF or CR LF" }
@@ -87,6 +106,12 @@ fn Draft.add_line(edit self, line: Str) {
 }
 
 fn Draft.add_stage(edit self, words: [Str]) {
+  proved require words.size > 0 and words[0] == "cool"
+
+  spec line = setting(words.map(word => word.bytes)) else :mistake
+  claim succeeds == (old self).accepts(line)
+  claim if succeeds { @follows(old self, line) }
+
   ["cool", "to", bottom_text, "at", rate_text] = words
     else fail LineError { message: "expected `cool to TEMPERATURE at RATE`" }
   bottom = parse_temperature(bottom_text)
@@ -113,3 +138,63 @@ fn set_once<T>(edit property: T?, keyword: Str, take value: T) {
 }
 
 fn invalid(what: Str, form: Str) -> LineError { LineError { message: "{what} must be {form}" } }
+
+// The rest of this file states what a file means, for the claims of `parse`.
+
+spec type Line =
+  | blank
+  | scale(Scale)
+  | reference(Thickness)
+  | hold(Hold)
+  | anneal(Temperature)
+  | cool(Temperature, Rate)
+  | mistake
+
+// Each property has exactly one line, and each stage has its own, in order after the `anneal` line.
+// Every other line is blank or a comment.
+pub spec fn describes(file: [Str], glass: Glass) -> Bool {
+  lines = file.map(meaning)
+  not lines.has(:mistake)
+    and lines.filter(line => line is :scale(_)) == [:scale(glass.scale)]
+    and lines.filter(line => line is :reference(_)) == [:reference(glass.reference)]
+    and lines.filter(line => line is :hold(_)) == [:hold(glass.hold)]
+    and lines.filter(line => line is :anneal(_) | :cool(_, _))
+      == [:anneal(glass.stages[0].top)]
+        + glass.stages.map(stage => Line.cool(stage.bottom, stage.rate))
+}
+
+spec fn meaning(line: Str) -> Line {
+  opaque
+  (content, comment) = line.cut('#')
+  if comment is some(text)
+      and other_line_breaks.any(line_break => text.trim_end().contains(line_break)) {
+    return :mistake
+  }
+
+  words = content.word_list()
+  if words.size == 0 { return :blank }
+  setting(words) else :mistake
+}
+
+spec fn setting(words: [List<u8>]) -> Line? {
+  if words.size == 5 and words[0] == "cool" and words[1] == "to" and words[3] == "at" {
+    return :cool(
+      try units.read_temperature(try as_text(words[2])),
+      try units.read_rate(try as_text(words[4])),
+    )
+  }
+
+  if words.size == 0 { return none }
+  value = try as_text(words[1..].join(" "))
+  if words[0] == "scale" and value == "C" { return :scale(:celsius) }
+  if words[0] == "scale" and value == "F" { return :scale(:fahrenheit) }
+  if words[0] == "reference" { return :reference(try Thickness.read(value)) }
+  if words[0] == "hold" { return :hold(try Hold.read(value)) }
+  if words[0] == "anneal" { return :anneal(try units.read_temperature(value)) }
+  none
+}
+
+// A proof's bytes have no limit on their size, and a real text's do.
+spec fn as_text(bytes: [u8]) -> Str? {
+  if bytes.size <= Size.max_items() { bytes.utf8() } else { none }
+}

@@ -18,8 +18,20 @@ pub const hold_form = "a whole number of minutes from 1m to 10000h, written like
 pub const thickness_form =
   "a length like 19mm or 0.75in, above 0 and up to 1000000, with up to 4 decimal places"
 
-pub fn read_temperature(text: Str) -> Temperature? { Temperature.of(try Degrees.read(text)) }
-pub fn read_rate(text: Str) -> Rate? { Rate.of(try DegreesPerHour.read(text)) }
+pub fn read_temperature(text: Str) -> Temperature? {
+  claim if result is some(temperature) { Degrees.read(text) == temperature }
+  claim (result is not none) == (Degrees.read(text) is some(number) and 0 <= number <= 1_000_000)
+
+  Temperature.of(try Degrees.read(text))
+}
+
+pub fn read_rate(text: Str) -> Rate? {
+  claim if result is some(rate) { DegreesPerHour.read(text) == rate }
+  claim (result is not none)
+    == (DegreesPerHour.read(text) is some(number) and 0 < number <= 1_000_000)
+
+  Rate.of(try DegreesPerHour.read(text))
+}
 
 pub fn degrees_text(degrees: Degrees) -> Text { degrees.text().without_trailing_zeros() }
 pub fn rate_text(rate: DegreesPerHour) -> Text { rate.text().without_trailing_zeros() }
@@ -37,6 +49,10 @@ pub Hold is FromText {
   misfit = "must be {hold_form}"
 
   fn read(text: Str) -> Hold? {
+    claim if result is some(hold) {
+      time.parse_duration(text) is some(duration) and duration.micros() == hold.minutes * 60_000_000
+    }
+
     duration = try time.parse_duration(text)
     if duration.round_down(1m) != duration { return none }
     Hold { minutes: try Minutes.of(duration / 1m) }
@@ -63,6 +79,12 @@ pub Thickness is FromText {
   misfit = "must be {thickness_form}"
 
   fn read(text: Str) -> Thickness? {
+    claim if result is some(thickness) {
+      text.strip_suffix(if thickness.unit is :inch { "in" } else { "mm" }) is some(number)
+        and number.trim_end().utf8() is some(digits)
+        and Amount.read(digits) == thickness.amount
+    }
+
     unit = try LengthUnit.all.first_where(each_unit => text.ends_with(each_unit.symbol))
     amount = try Amount.read(text.trim_suffix(unit.symbol).trim_end())
     Thickness { amount: try PositiveAmount.of(amount), unit }
