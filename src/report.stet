@@ -18,7 +18,8 @@ pub fn schedule_text(planned: Schedule, work: Piece) -> Text {
     """
 
   if planned.ramps.size < planned.unmerged.size {
-    added = planned.ramps.sum(minutes_taken) - planned.unmerged.sum(minutes_taken)
+    // Merging never saves time, but over many thousands of ramps, rounding could make it seem to.
+    added = max(planned.ramps.sum(minutes_taken) - planned.unmerged.sum(minutes_taken), 0.0)
     text += "Stages were merged at the slower rate to fit {planned.ramps.size + 1} segments, "
     text += "which adds {estimate_text(added)}.\n"
   }

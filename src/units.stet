@@ -33,10 +33,45 @@ pub fn read_rate(text: Str) -> Rate? {
   Rate.of(try DegreesPerHour.read(text))
 }
 
-pub fn degrees_text(degrees: Degrees) -> Text { degrees.text().without_trailing_zeros() }
-pub fn rate_text(rate: DegreesPerHour) -> Text { rate.text().without_trailing_zeros() }
+pub fn degrees_text(degrees: Degrees) -> Text { number_text(degrees.units) }
+pub fn rate_text(rate: DegreesPerHour) -> Text { number_text(rate.units) }
 
-pub fn minutes_text(minutes: i128) -> Text { "{minutes / 60}h{Int(minutes % 60).zero_pad(2)}m" }
+// Writes a count of ten-thousandths, with no more decimal places than it needs. This doesn't use
+// std's `without_trailing_zeros`, which has no claims, since a user keys these numbers in.
+fn number_text(count: Int) -> Text {
+  require count >= 0
+
+  claim is_word(result) and number_shown(result) == count
+
+  var fraction = count % 1_0000, places = 4
+  if fraction == 0 {
+    proof digits_read_back(count / 1_0000, 0)
+    return "{count / 1_0000}"
+  }
+
+  while fraction % 10 == 0 {
+    invariant 1 <= places <= 4
+      and 0 < fraction < pow10(places)
+      and fraction * pow10(4 - places) == count % 1_0000
+
+    fraction /= 10
+    places -= 1
+  }
+
+  proof digits_read_back(count / 1_0000, 0)
+  proof digits_read_back(fraction, places)
+  "{count / 1_0000}.{fraction.zero_pad(places)}"
+}
+
+pub fn minutes_text(minutes: i128) -> Text {
+  require minutes >= 0
+
+  claim is_word(result) and minutes_shown(result) == minutes
+
+  proof digits_read_back(minutes / 60, 0)
+  proof digits_read_back(minutes % 60, 2)
+  "{minutes / 60}h{Int(minutes % 60).zero_pad(2)}m"
+}
 
 pub type Minutes = Int where 1 <= it <= 600_000
 pub data Hold { minutes: Minutes }
@@ -72,7 +107,7 @@ pub type PositiveAmount = Amount where 0 < it <= 1_000_000
 pub data Thickness { amount: PositiveAmount, unit: LengthUnit }
 
 pub Thickness is Shown {
-  fn text(self) -> Text { "{@amount.text().without_trailing_zeros()}{@unit.symbol}" }
+  fn text(self) -> Text { "{number_text(@amount.units)}{@unit.symbol}" }
 }
 
 pub Thickness is FromText {
@@ -97,4 +132,49 @@ pub type Square = i128 where 1 <= it <= 2_540_000_000_000 * 2_540_000_000_000
 pub fn Thickness.squared(self) -> Square {
   length = i128(@amount.units) * @unit.tenths_of_mm
   length * length
+}
+
+// The rest of this file states how a person reads what's printed.
+
+// It's printable ASCII, with no spaces.
+pub spec fn is_word(text: [u8]) -> Bool {
+  text.size > 0 and every byte in text { ' ' < byte <= '~' }
+}
+
+pub spec fn whole_number_shown(text: [u8]) -> Int? {
+  if text.size > 0 and every byte in text { '0' <= byte <= '9' } {
+    value_of_digits(text, 10)
+  } else {
+    none
+  }
+}
+
+// The ten-thousandths in a number such as 482 or 8.05.
+pub spec fn number_shown(text: [u8]) -> Int? {
+  opaque
+  (whole, after_point) = text.cut('.')
+  fraction = after_point else "0"
+  if fraction.size > 4 { return none }
+  (try whole_number_shown(whole)) * 1_0000
+    + (try whole_number_shown(fraction)) * pow10(4 - fraction.size)
+}
+
+// The minutes in a time such as 10h02m.
+pub spec fn minutes_shown(text: [u8]) -> Int? {
+  opaque
+  (hours, after_hours) = text.cut('h')
+  rest = try after_hours
+  if rest.size != 3 or rest[2] != 'm' { return none }
+  minutes = try whole_number_shown(rest[..2])
+  if minutes < 60 { (try whole_number_shown(hours)) * 60 + minutes } else { none }
+}
+
+pub proof fn digits_read_back(number: Int, width: Int) {
+  require number >= 0, 0 <= width <= 4
+
+  claim whole_number_shown(zero_padded(number, width)) == number
+  claim whole_number_shown(signed_decimal(number)) == number
+  claim if width > 0 and number < pow10(width) { zero_padded(number, width).size == width }
+
+  int_reads_back(number, width)
 }

@@ -38,6 +38,14 @@ test "what's printed reads back the same" (
   expect read_rate(rate_text(rate)) == rate
 }
 
+test "every fraction is printed as std prints it, without its trailing zeros" {
+  start = each(0, 480_0000)
+  for count in start..=start + 1_0000 {
+    degrees = Degrees.units(count)
+    expect degrees_text(degrees) == degrees.text().without_trailing_zeros()
+  }
+}
+
 expect degrees_text(500) == "500"
 expect rate_text(8.50) == "8.5"
 expect minutes_text(602) == "10h02m"
