@@ -1,17 +1,26 @@
 // Words a schedule, or the reasons that there's none.
-import unicode
 import ./controller { Controller }
+import ./layout
 import ./piece { Piece }
 import ./ramps { Ramp }
 import ./schedule { Obstacle, Refusal, Schedule }
 import ./units { degrees_text, minutes_text, rate_text }
 
 pub fn schedule_text(planned: Schedule, work: Piece) -> Text {
-  degrees = degree_symbol(work)
-  var text = """
-    Annealing schedule for a piece {work.thickness} thick
+  claim shows(result.bytes, planned)
 
-    {segment_table(planned, degrees)}
+  degrees = degree_symbol(work)
+  title = "Annealing schedule for a piece {work.thickness} thick"
+  rows = segment_rows(planned, degrees)
+  table = layout.right_aligned(rows)
+  notes = notes_text(planned, degrees)
+  lines = [title, ""] + table + [""]
+  prove every line in lines { layout.is_one_line(line) }
+  layout.put_above(lines, notes)
+}
+
+fn notes_text(planned: Schedule, degrees: Str) -> Text {
+  var text = """
     Segment 1 is for glass that's already at {degrees_text(planned.hold_temperature)}{degrees} or hotter.
     Don't heat cold glass with it.
 
@@ -27,7 +36,19 @@ pub fn schedule_text(planned: Schedule, work: Piece) -> Text {
   text
 }
 
-fn segment_table(planned: Schedule, degrees: Str) -> Text {
+// The headings, and then the cells of each segment.
+fn segment_rows(planned: Schedule, degrees: Str) -> List<List<Text>> {
+  proved require layout.is_one_line(degrees)
+
+  claim result.size == 2 + planned.ramps.size
+  claim every cell in result[0] { layout.is_one_line(cell) }
+  claim every row in result[1..] {
+    every cell in row { units.is_word(cell) }
+  }
+
+  claim shows_hold(result[1], planned)
+  claim every i, ramp in planned.ramps { shows_ramp(result[2 + i], 2 + i, ramp) }
+
   var rows: List<List<Text>> = [
     ["Segment", "Rate {degrees}/h", "Target {degrees}", "Hold", "Elapsed"],
     ["1", "full", degrees_text(planned.hold_temperature), "{planned.hold}", "{planned.hold}"],
@@ -40,7 +61,7 @@ fn segment_table(planned: Schedule, degrees: Str) -> Text {
     rows.push(["{index + 2}", rate_text(ramp.rate), target, "-", estimate_text(elapsed)])
   }
 
-  unicode.format_table(rows, [:right, :right, :right, :right, :right])
+  rows
 }
 
 pub fn refusal_text(refusal: Refusal, work: Piece, kiln: Controller) -> Text {
@@ -78,4 +99,32 @@ fn minutes_taken(ramp: Ramp) -> F64 { 60.0 * F64(ramp.top - ramp.bottom) / F64(r
 
 fn estimate_text(minutes: F64) -> Text {
   minutes_text(minutes.round().to_int() else panic("the slowest schedule takes under 2^41 minutes"))
+}
+
+// The rest of this file states what `schedule_text` claims.
+
+// After the title, a blank line and the headings, each segment has a line, in order. A blank line
+// ends the table.
+pub spec fn shows(text: [u8], planned: Schedule) -> Bool {
+  lines = text.line_list()
+  lines.size > 4 + planned.ramps.size
+    and shows_hold(lines[3].word_list(), planned)
+    and (every i, ramp in planned.ramps { shows_ramp(lines[4 + i].word_list(), 2 + i, ramp) })
+    and lines[4 + planned.ramps.size] == ""
+}
+
+spec fn shows_hold(cells: [List<u8>], planned: Schedule) -> Bool {
+  cells.size == 5
+    and cells[0] == "1"
+    and cells[1] == "full"
+    and units.number_shown(cells[2]) == planned.hold_temperature.units
+    and units.minutes_shown(cells[3]) == planned.hold.minutes
+}
+
+spec fn shows_ramp(cells: [List<u8>], segment: Int, ramp: Ramp) -> Bool {
+  cells.size == 5
+    and cells[0] == signed_decimal(segment)
+    and units.number_shown(cells[1]) == ramp.rate.units
+    and units.number_shown(cells[2]) == ramp.bottom.units
+    and cells[3] == "-"
 }
