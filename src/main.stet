@@ -40,7 +40,19 @@ Options is cli.Cli {
   longest_hold as "--longest-hold TIME"
 }
 
+spec fn Options.describes(self, kiln: Controller) -> Bool {
+  kiln.segments == @segments
+    and kiln.temperature_step == @temperature_step
+    and kiln.rate_step == @rate_step
+    and kiln.slowest_rate == (@slowest_rate else @rate_step)
+    and kiln.fastest_rate == @fastest_rate
+    and kiln.hold_step == @hold_step
+    and kiln.longest_hold == @longest_hold
+}
+
 fn Options.kiln(self) -> Controller {
+  claim @describes(result)
+
   Controller {
     segments: @segments,
     temperature_step: @temperature_step,
@@ -53,6 +65,29 @@ fn Options.kiln(self) -> Controller {
 }
 
 fn main() -> u8 {
+  // All that's printed, besides the help, is the best schedule for these options and this file.
+  claim never uses Stdout except [io.write_stdout, cli.read, cli.report]
+  claim io.write_stdout.calls.size <= 1
+  claim before io.write_stdout(output) {
+    any cli.read<Options>(_, _, _, _, _) returned given {
+      any io.read_text(path, _) returned file {
+        any schedule.plan(planned_for, controller) returned best {
+          path == given.glass.path()
+            and glass.describes(file.lines(), planned_for.glass)
+            and planned_for.thickness == given.thickness
+            and given.describes(controller)
+            and best.is_best(planned_for, controller)
+            and report.shows(output, best)
+        }
+      }
+    }
+  }
+
+  // A refusal gives reasons and no schedule, and success means that the schedule was written.
+  claim (result == exit_refused) == (schedule.plan failed _)
+  claim if result == exit_refused { io.print_error called and io.write_stdout never called }
+  claim if result == 0 { io.write_stdout returned _ or cli.report called }
+
   options = cli.read<Options>("anneal") catch e { return cli.report(e) }
   text = io.read_text(options.glass.path()) catch e {
     return io.report(exit_bad_input, "anneal: {e}")

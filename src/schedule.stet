@@ -25,12 +25,7 @@ pub fn plan(work: Piece, kiln: Controller) -> Schedule {
   claim if succeeds { result.rounds_no_further_than_needed(work, kiln) }
   claim if succeeds { result.stops_with_last_stage(work, kiln) }
   claim if succeeds { result.merges_only_to_fit(work, kiln) }
-  claim if succeeds {
-    every rival: Schedule {
-      if rival.anneals(work, kiln) { ramps.take_no_longer(result.ramps, rival.ramps) }
-    }
-  }
-
+  claim if succeeds { result.is_best(work, kiln) }
   claim every rival: Schedule {
     if rival.anneals(work, kiln) { succeeds }
   } by {
@@ -57,6 +52,12 @@ pub fn plan(work: Piece, kiln: Controller) -> Schedule {
     }
   } by {
     safe_rival_could_replace(rival, unmerged, stages, work, kiln)
+  }
+
+  prove every rival: Schedule {
+    if rival.anneals(work, kiln) { hold.minutes <= rival.hold.minutes }
+  } by {
+    no_safe_hold_is_shorter(hold, rival, work, kiln)
   }
 
   Schedule { hold_temperature: start, hold, ramps: merged, unmerged }
@@ -192,9 +193,18 @@ spec fn Schedule.fits(self, kiln: Controller) -> Bool {
 }
 
 // The controller can run it, and it's safe for the piece, however it was made.
-spec fn Schedule.anneals(self, work: Piece, kiln: Controller) -> Bool {
+pub spec fn Schedule.anneals(self, work: Piece, kiln: Controller) -> Bool {
   opaque
   @never_cools_too_fast(work) and @holds_enough(work) and @fits(kiln)
+}
+
+// It's safe, and no schedule that's safe has a shorter hold or cools in less time.
+pub spec fn Schedule.is_best(self, work: Piece, kiln: Controller) -> Bool {
+  @anneals(work, kiln) and every rival: Schedule {
+    if rival.anneals(work, kiln) {
+      @hold.minutes <= rival.hold.minutes and ramps.take_no_longer(@ramps, rival.ramps)
+    }
+  }
 }
 
 // One step cooler or shorter would spoil the hold, and one step faster would be too fast for the

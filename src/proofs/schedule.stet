@@ -126,3 +126,15 @@ proof fn schedule_shows_it_is_possible(rival: Schedule, work: Piece, kiln: Contr
     ramps.some_ramp_covers(rival.hold_temperature, rival.ramps, stage.top, stage.bottom)
   }
 }
+
+proof fn no_safe_hold_is_shorter(hold: Hold, rival: Schedule, work: Piece, kiln: Controller) {
+  require rival.anneals(work, kiln), kiln.takes_hold(hold.minutes)
+  require not work.is_long_enough(hold.minutes - kiln.hold_step.minutes)
+
+  claim hold.minutes <= rival.hold.minutes
+
+  prove kiln.takes_hold(rival.hold.minutes) and work.is_long_enough(rival.hold.minutes)
+  prove if rival.hold.minutes < hold.minutes {
+    rival.hold.minutes <= hold.minutes - kiln.hold_step.minutes
+  }
+}
