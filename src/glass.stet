@@ -22,6 +22,8 @@ pub fn Glass.final_temperature(self) -> Temperature { @stages[@stages.size - 1].
 pub data FileError { line_number: Int?, message: Text }
 
 pub fn parse(text: Str) -> Glass {
+  claim never panics
+  claim terminates
   claim if succeeds { describes(text.lines(), result) }
   claim every glass: Glass {
     if describes(text.lines(), glass) { succeeds }

@@ -106,6 +106,20 @@ pub spec fn go_down(start: Target, ends: [Target]) -> Bool {
   }
 }
 
+spec fn has_stage_between(stages: [Stage], top: Target, bottom: Target) -> Bool {
+  any stage in stages { stage.bottom < top and bottom < stage.top }
+}
+
+// Any ramp from `start` or one of the ends, down to another, has a stage to take its rate from.
+pub spec fn leave_no_ramp_empty(start: Target, ends: [Target], stages: [Stage]) -> Bool {
+  opaque
+  every bottom in ends {
+    (bottom >= start or has_stage_between(stages, start, bottom)) and every top in ends {
+      if bottom < top < start { has_stage_between(stages, top, bottom) }
+    }
+  }
+}
+
 // A ramp stops at each end that's below `start`, and none runs past an end.
 pub spec fn stop_at_every_end(ramps: [Ramp], start: Target, ends: [Target]) -> Bool {
   opaque
@@ -136,6 +150,7 @@ pub fn over_stages(start: Target, stages: [Stage], kiln: Controller) -> List<Ram
   claim are_slow_throughout(result, stages, kiln)
 
   ends = stage_ends(stages, kiln)
+  proof stage_ends_leave_no_ramp_empty(start, ends, stages, kiln)
   ramps = through(start, ends, stages)
   proof stages_descend(stages)
   proof boundaries_are_kept(ramps, start, ends, stages, kiln)
@@ -172,6 +187,8 @@ fn stage_ends(stages: [Stage], kiln: Controller) -> List<Target> {
 // slowest stage that it passes through. A stage that's narrower than a step can leave its end out
 // of order, or the same as another, and then it gets no ramp of its own.
 pub fn through(start: Target, ends: [Target], stages: [Stage]) -> List<Ramp> {
+  proved require leave_no_ramp_empty(start, ends, stages)
+
   claim result.size <= ends.size
   claim every ramp in result { ends.has(ramp.bottom) }
   claim every end in ends {
@@ -210,6 +227,8 @@ pub fn through(start: Target, ends: [Target], stages: [Stage]) -> List<Ramp> {
 }
 
 fn slowest_rate_between(top: Target, bottom: Target, stages: [Stage]) -> Rate {
+  proved require has_stage_between(stages, top, bottom)
+
   crossed = stages.filter(stage => stage.bottom < top and bottom < stage.top)
   slowest = crossed.min_by(stage => stage.rate) else panic("every ramp passes through a stage")
   slowest.rate

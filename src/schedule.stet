@@ -17,6 +17,8 @@ pub type Obstacle = too_few_segments | hold_too_long | stage_too_slow(Size)
 pub data Refusal { obstacles: List<Obstacle> }
 
 pub fn plan(work: Piece, kiln: Controller) -> Schedule {
+  claim never panics except ["deep recursion"]
+  claim terminates
   claim succeeds == is_possible(work, kiln)
   claim if fails Refusal(refusal) { lists_real_obstacles(refusal.obstacles, work, kiln) }
   claim if succeeds { result.never_cools_too_fast(work) }
@@ -92,6 +94,7 @@ fn merged_to_fit(start: Target, unmerged: [Ramp], room: Int, stages: [Stage]) ->
   }
 
   ends = merging.quickest_ends(unmerged, room)
+  proof ramps.kept_ends_leave_no_ramp_empty(start, ends, unmerged, stages)
   merged = ramps.through(start, ends, stages)
   proof ramps.each_end_has_its_ramp(merged, start, ends)
   proof merged_runs_through(merged, ends, unmerged, stages)

@@ -43,6 +43,76 @@ proof fn boundaries_are_kept(
   }
 }
 
+proof fn stage_ends_leave_no_ramp_empty(
+  start: Target,
+  ends: [Target],
+  stages: [Stage],
+  kiln: Controller,
+) {
+  require begin_near(start, stages, kiln), are_stage_ends(ends, stages, kiln)
+
+  claim leave_no_ramp_empty(start, ends, stages)
+
+  stages_descend(stages)
+  prove every end in ends {
+    kiln.takes_target(end) and end + kiln.temperature_step > stages[stages.size - 1].bottom
+  }
+
+  prove every bottom in ends {
+    if bottom < start { has_stage_between(stages, start, bottom) }
+  } by {
+    step_has_a_stage(start, start, bottom, stages, kiln)
+  }
+
+  prove every bottom in ends {
+    every top in ends {
+      if bottom < top < start { has_stage_between(stages, top, bottom) }
+    }
+  } by {
+    step_has_a_stage(start, top, bottom, stages, kiln)
+  }
+}
+
+proof fn step_has_a_stage(
+  start: Target,
+  top: Target,
+  bottom: Target,
+  stages: [Stage],
+  kiln: Controller,
+) {
+  require begin_near(start, stages, kiln), kiln.takes_target(top), kiln.takes_target(bottom)
+  require bottom < top <= start, bottom + kiln.temperature_step > stages[stages.size - 1].bottom
+
+  claim has_stage_between(stages, top, bottom)
+
+  targets_are_a_step_apart(kiln, bottom, top)
+  if stages.find_where(stage => stage.bottom < top) is some(i) { prove bottom < stages[i].top }
+}
+
+pub proof fn kept_ends_leave_no_ramp_empty(
+  start: Target,
+  ends: [Target],
+  ramps: [Ramp],
+  stages: [Stage],
+) {
+  require are_joined(start, ramps), every ramp in ramps { ramp.has_slowest_rate(stages) }
+  require every end in ends {
+    any ramp in ramps { ramp.bottom == end }
+  }
+
+  claim leave_no_ramp_empty(start, ends, stages)
+
+  ramps_descend(start, ramps)
+  prove every ramp in ramps { has_stage_between(stages, start, ramp.bottom) }
+  prove every low in ramps {
+    every high in ramps {
+      if low.bottom < high.bottom {
+        low.top <= high.bottom and has_stage_between(stages, high.bottom, low.bottom)
+      }
+    }
+  }
+}
+
 proof fn ramps_are_slow_throughout(
   ramps: [Ramp],
   start: Target,
