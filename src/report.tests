@@ -23,6 +23,23 @@ test "a schedule has a row for each segment, and says what merging cost" {
     """
 }
 
+test "fractions in rates and targets are printed in full, with the zeros that lead them" {
+  work = piece_of("6mm", "cool to 427.0625 at 8.05\ncool to 20.5 at 100.0001", "482.25")
+  kiln = Controller { ..typical, temperature_step: 0.0625, rate_step: 0.0001, slowest_rate: 0.0001 }
+  expect wording(work, kiln) == """
+    Annealing schedule for a piece 6mm thick
+
+    Segment  Rate °C/h  Target °C   Hold  Elapsed
+          1       full     482.25  1h00m    1h00m
+          2       8.05   427.0625      -    7h51m
+          3   100.0001       20.5      -   11h55m
+
+    Segment 1 is for glass that's already at 482.25°C or hotter.
+    Don't heat cold glass with it.
+
+    """
+}
+
 test "a schedule with no merges mentions none" {
   expect not wording(piece_of("12mm"), Controller { ..typical, segments: 4 }).contains("merged")
 }
