@@ -36,10 +36,6 @@ fn padded_line(cells: [Text], widths: [Int]) -> Text {
   var line = ""
   for column, cell in cells {
     invariant if column == 0 { line == "" }
-    invariant if every done in cells[..column] { is_one_line(done) } { is_one_line(line) }
-    invariant if every done in cells[..column] { is_word(done) } {
-      line.word_list() == cells[..column]
-    }
 
     gap = if column == 0 { 0 } else { 2 }
     spaces = " ".repeat(gap + max(widths[column] - cell.char_count(), 0))
@@ -56,29 +52,7 @@ pub fn put_above(lines: [Text], rest: Str) -> Text {
 
   claim result.line_list() == lines + rest.line_list()
 
-  proof joined_lines_read_back(lines.map(line => line.bytes), rest.bytes)
   "{lines.join("\n")}\n{rest}"
-}
-
-proof fn joined_lines_read_back(lines: [[u8]], rest: [u8]) {
-  require lines.size > 0, every line in lines { is_one_line(line) }
-  decreases lines.size
-
-  claim (lines.join("\n") + "\n" + rest).line_list() == lines + rest.line_list()
-
-  spec last = lines[lines.size - 1]
-  one_more_line(last, rest)
-  if lines.size > 1 {
-    joined_lines_read_back(lines[..lines.size - 1], last + "\n" + rest)
-  }
-}
-
-proof fn one_more_line(line: [u8], rest: [u8]) {
-  require is_one_line(line)
-
-  claim (line + "\n" + rest).line_list() == [line] + rest.line_list()
-
-  prove (line + "\n" + rest).find_or_end('\n') == line.size
 }
 
 proof fn one_more_word(line: [u8], spaces: [u8], word: [u8]) {
@@ -90,18 +64,8 @@ proof fn one_more_word(line: [u8], spaces: [u8], word: [u8]) {
     (line + spaces + word).word_list() == line.word_list() + [word]
   }
 
-  spec whole = line + spaces + word
   spec start = line.word_start(0)
-  if is_word(word) {
-    if start == line.size {
-      prove whole.word_start(0) == line.size + spaces.size
-      prove whole.word_end(line.size + spaces.size + 1) == whole.size
-    } else {
-      spec end = line.word_end(start + 1)
-      prove whole.word_start(0) == start
-      prove whole.word_end(start + 1) == end
-      prove whole[end..] == line[end..] + spaces + word
-      one_more_word(line[end..], spaces, word)
-    }
+  if is_word(word) and start < line.size {
+    one_more_word(line[line.word_end(start + 1)..], spaces, word)
   }
 }

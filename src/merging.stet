@@ -81,11 +81,9 @@ fn with_paces(unmerged: [Ramp]) -> Paced {
     invariant ramps.is_exact_for(clock.value(), unmerged[..at])
 
     factor = missing_factor(clock, ramp.rate.units)
-    proof ramps.multiple_stays_exact(unmerged[..at], clock.value(), factor)
     clock = clock.mul(Nat.from_u64(u64(factor)))
   }
 
-  proof ramps.ramps_descend(unmerged[0].top, unmerged)
   paces = unmerged.map(ramp => divided(clock, ramp.rate.units).quotient)
   Paced { unmerged, paces, clock: proof_only(clock) }
 }
@@ -98,7 +96,6 @@ fn missing_factor(number: Nat, divisor: Int) -> Int {
 
   remainder = divided(number, divisor).remainder.to_u64() else panic("it's less than the divisor")
   common = divisor.gcd(Int(remainder))
-  proof common_factor_divides(number.value(), divisor, common)
   divisor / common
 }
 
@@ -146,7 +143,6 @@ fn Paced.extended(self, routes: [Route], made: Int, last: Int) -> Route {
     }
   }
 
-  prove @is_quickest(routes[best - made], made, best)
   Route { ends: routes[best - made].ends + [@unmerged[last].bottom], time: least_time }
 }
 

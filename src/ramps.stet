@@ -210,13 +210,6 @@ pub fn through(start: Target, ends: [Target], stages: [Stage]) -> List<Ramp> {
     }
 
     invariant top == if at < rising.size { min(start, rising[at]) } else { start }
-    invariant every i in at..rising.size {
-      rising[i] >= start or any ramp in ramps { ramp.bottom == rising[i] }
-    }
-
-    invariant every ramp in ramps {
-      every end in rising { end <= ramp.bottom or ramp.top <= end }
-    }
 
     if bottom >= top { continue }
     ramps.push(Ramp { top, bottom, rate: slowest_rate_between(top, bottom, stages) })

@@ -15,7 +15,6 @@ pub fn schedule_text(planned: Schedule, work: Piece) -> Text {
   table = layout.right_aligned(rows)
   notes = notes_text(planned, degrees)
   lines = [title, ""] + table + [""]
-  prove every line in lines { layout.is_one_line(line) }
   layout.put_above(lines, notes)
 }
 

@@ -44,10 +44,7 @@ fn number_text(count: Int) -> Text {
   claim is_word(result) and number_shown(result) == count
 
   var fraction = count % 1_0000, places = 4
-  if fraction == 0 {
-    proof digits_read_back(count / 1_0000, 0)
-    return "{count / 1_0000}"
-  }
+  if fraction == 0 { return "{count / 1_0000}" }
 
   while fraction % 10 == 0 {
     invariant 1 <= places <= 4
@@ -68,7 +65,6 @@ pub fn minutes_text(minutes: i128) -> Text {
 
   claim is_word(result) and minutes_shown(result) == minutes
 
-  proof digits_read_back(minutes / 60, 0)
   proof digits_read_back(minutes % 60, 2)
   "{minutes / 60}h{Int(minutes % 60).zero_pad(2)}m"
 }

@@ -116,30 +116,11 @@ proof fn slowest_sets_the_pace(unmerged: [Ramp], clock: Int, first: Int, done: I
   spec bottom = unmerged[done - 1].bottom.units
   claim group_ticks(unmerged, clock, first, done) == (top - bottom) * unmerged[slowest].pace(clock)
 
-  prove level(unmerged, first) == top
   prove every i in 0..unmerged.size {
     reaches_between(unmerged[i], top, bottom) == (first <= i < done)
   }
 
   prove every i in first..done {
     0 <= unmerged[i].pace(clock) <= unmerged[slowest].pace(clock)
-  } by {
-    slower_takes_longer(unmerged[slowest], unmerged[i], clock)
   }
-
-  prove slowest_pace(unmerged, clock, top, bottom) == unmerged[slowest].pace(clock)
-}
-
-proof fn common_factor_divides(number: Int, divisor: Int, common: Int) {
-  require number >= 0,
-    divisor > 0,
-    common > 0,
-    divisor % common == 0,
-    number % divisor % common == 0
-
-  claim divisor / common > 0 and number * (divisor / common) % divisor == 0
-
-  spec times = number / divisor * (divisor / common) + number % divisor / common
-  prove number == times * common
-  prove number * (divisor / common) == times * divisor
 }

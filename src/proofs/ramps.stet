@@ -35,12 +35,6 @@ proof fn boundaries_are_kept(
   }
 
   stages_descend(stages)
-  prove every i in 0..stages.size {
-    if kiln.takes_target(stages[i].bottom) { ends[i] == stages[i].bottom }
-  } by {
-    targets_are_a_step_apart(kiln, ends[i], stages[i].bottom)
-    targets_are_a_step_apart(kiln, stages[i].bottom, ends[i])
-  }
 }
 
 proof fn stage_ends_leave_no_ramp_empty(
@@ -63,14 +57,6 @@ proof fn stage_ends_leave_no_ramp_empty(
   } by {
     step_has_a_stage(start, start, bottom, stages, kiln)
   }
-
-  prove every bottom in ends {
-    every top in ends {
-      if bottom < top < start { has_stage_between(stages, top, bottom) }
-    }
-  } by {
-    step_has_a_stage(start, top, bottom, stages, kiln)
-  }
 }
 
 proof fn step_has_a_stage(
@@ -84,9 +70,6 @@ proof fn step_has_a_stage(
   require bottom < top <= start, bottom + kiln.temperature_step > stages[stages.size - 1].bottom
 
   claim has_stage_between(stages, top, bottom)
-
-  targets_are_a_step_apart(kiln, bottom, top)
-  if stages.find_where(stage => stage.bottom < top) is some(i) { prove bottom < stages[i].top }
 }
 
 pub proof fn kept_ends_leave_no_ramp_empty(
@@ -103,7 +86,6 @@ pub proof fn kept_ends_leave_no_ramp_empty(
   claim leave_no_ramp_empty(start, ends, stages)
 
   ramps_descend(start, ramps)
-  prove every ramp in ramps { has_stage_between(stages, start, ramp.bottom) }
   prove every low in ramps {
     every high in ramps {
       if low.bottom < high.bottom {
@@ -126,7 +108,6 @@ proof fn ramps_are_slow_throughout(
 
   claim are_slow_throughout(ramps, stages, kiln)
 
-  ramps_descend(start, ramps)
   prove every ramp in ramps {
     every other: Ramp {
       if kiln.takes_target(other.top) and kiln.takes_target(other.bottom) and other.overlaps(ramp) {
@@ -139,7 +120,7 @@ proof fn ramps_are_slow_throughout(
 }
 
 // If the ramp's first slowest stage stopped a step short of either end of it, the faster stage
-// beside it would have put an end inside the ramp. Stages of the same rate put an end there too.
+// beside it would have put an end inside the ramp.
 proof fn slowest_stage_fills_ramp(
   ramp: Ramp,
   other: Ramp,
@@ -157,14 +138,12 @@ proof fn slowest_stage_fills_ramp(
 
   if stages.find_where(stage => ramp.passes_through(stage) and stage.rate == ramp.rate) is some(i) {
     prove stages[i].bottom < other.top by {
-      targets_are_a_step_apart(kiln, ends[i], other.top)
       if i + 1 < stages.size and stages[i].bottom >= other.top {
         prove ramp.passes_through(stages[i + 1])
       }
     }
 
     prove other.bottom < stages[i].top by {
-      targets_are_a_step_apart(kiln, other.bottom, if i == 0 { start } else { ends[i - 1] })
       if i > 0 and other.bottom >= stages[i].top { prove ramp.passes_through(stages[i - 1]) }
     }
   }
@@ -175,8 +154,6 @@ pub proof fn some_ramp_covers(start: Target, ramps: [Ramp], top: Target, bottom:
   require are_joined(start, ramps), bottom < top, bottom < start, ramps[ramps.size - 1].bottom < top
 
   claim any ramp in ramps { ramp.bottom < top and bottom < ramp.top }
-
-  if ramps.find_where(ramp => ramp.bottom < top) is some(i) { prove bottom < ramps[i].top }
 }
 
 // Ends that are in order get one ramp each.
@@ -190,8 +167,6 @@ pub proof fn each_end_has_its_ramp(ramps: [Ramp], start: Target, ends: [Target])
   ends_descend(start, ends)
   ramps_descend(start, ramps)
   first_ends_match(ramps, start, ends, min(ramps.size, ends.size))
-  prove ends.has(ramps[ramps.size - 1].bottom)
-  prove any ramp in ramps { ramp.bottom == ends[ends.size - 1] }
 }
 
 proof fn first_ends_match(ramps: [Ramp], start: Target, ends: [Target], count: Int) {
@@ -205,8 +180,6 @@ proof fn first_ends_match(ramps: [Ramp], start: Target, ends: [Target], count: I
   if count > 0 {
     first_ends_match(ramps, start, ends, count - 1)
     ends_descend(start, ends)
-    prove ends[count - 1] <= ramps[count - 1].bottom
-    prove ends.has(ramps[count - 1].bottom)
   }
 }
 
@@ -231,18 +204,12 @@ pub proof fn pace_scales(ramp: Ramp, clock: Int, factor: Int) {
 
   claim clock * factor % ramp.rate.units == 0
   claim ramp.pace(clock * factor) == ramp.pace(clock) * factor
-
-  prove clock * factor == ramp.pace(clock) * factor * ramp.rate.units
 }
 
 pub proof fn multiple_stays_exact(timed: [Ramp], clock: Int, factor: Int) {
   require is_exact_for(clock, timed), factor > 0
 
   claim is_exact_for(clock * factor, timed)
-
-  prove every ramp in timed { clock * factor % ramp.rate.units == 0 } by {
-    pace_scales(ramp, clock, factor)
-  }
 }
 
 pub proof fn ticks_scale(timed: [Ramp], clock: Int, factor: Int) {

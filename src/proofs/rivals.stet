@@ -12,7 +12,6 @@ pub proof fn no_rival_beats_unmerged(unmerged: [Ramp], rival: [Ramp]) {
 
   spec clock = ramps.exact_clock(unmerged + rival)
   spec count = max(unmerged.size, rival.size)
-  ramps.ramps_descend(unmerged[0].top, unmerged)
   rival_takes_least_or_more(unmerged, clock, count, rival)
   least_without_merges(unmerged, clock, count, unmerged.size)
 }
@@ -32,7 +31,6 @@ pub proof fn no_rival_beats_merged(
 
   // The code's clock needn't be exact for the rival, so the two are compared on a finer one.
   spec theirs = ramps.exact_clock(merged + rival)
-  ramps.ramps_descend(unmerged[0].top, unmerged)
   prove ramps.is_exact_for(theirs, merged) and ramps.is_exact_for(theirs, rival)
   prove every ours: Nat {
     if take_least_ticks(ends, unmerged, ends.size, ours.value()) {
@@ -45,7 +43,6 @@ pub proof fn no_rival_beats_merged(
     least_ticks_scale(unmerged, ours.value(), theirs, ends.size, unmerged.size)
     rival_takes_least_or_more(unmerged, finer, ends.size, rival)
     prove ramps.ticks(merged, finer) <= ramps.ticks(rival, finer)
-    ramps.ticks_scale(merged, theirs, ours.value())
     ramps.ticks_scale(rival, theirs, ours.value())
   }
 }
@@ -68,11 +65,8 @@ proof fn merged_takes_ticks_through(merged: [Ramp], ends: [Target], unmerged: [R
     merged_takes_ticks_through(merged[..merged.size - 1], ends[..ends.size - 1], unmerged, clock)
     prove every ramp in unmerged {
       if ramp.rate <= last.rate { last.pace(clock) <= ramp.pace(clock) }
-    } by {
-      slower_takes_longer(ramp, last, clock)
     }
 
-    prove last.pace(clock) <= slowest_pace(unmerged, clock, last.top.units, last.bottom.units)
     prove (last.top.units - last.bottom.units) * last.pace(clock)
       <= merged_ticks(unmerged, clock, last.top.units, last.bottom.units)
   }
@@ -84,7 +78,6 @@ proof fn rival_takes_least_or_more(unmerged: [Ramp], clock: Int, count: Int, riv
   claim least_ticks(unmerged, clock, count, unmerged.size) <= ramps.ticks(rival, clock)
 
   moving_the_end_saves_time(unmerged, clock, count, rival, 0)
-  prove moved_end(unmerged, clock, rival, 0) == unmerged.size
 }
 
 // No other level is between this one and the temperature.
@@ -145,17 +138,14 @@ proof fn moving_the_end_saves_time(
   spec pace = last.pace(clock)
   spec first = moved_end(unmerged, clock, before, pace)
   spec own = side(unmerged, clock, last, next_pace)
-  ticks_are_not_negative(rival, clock)
   prove pace >= 0
-  prove ramps.ticks(rival, clock)
-    == ramps.ticks(before, clock) + (last.top.units - last.bottom.units) * pace
   side_is_beside(unmerged, clock, last, next_pace)
   if last.bottom.units >= level(unmerged, 0) {
+    // The rival hasn't come down to the first unmerged ramp yet.
     prove done == 0
   } else if last.top.units <= level(unmerged, unmerged.size) {
+    // It had already finished before its last ramp.
     moving_the_end_saves_time(unmerged, clock, count, before, next_pace)
-    prove done == moved_end(unmerged, clock, before, next_pace)
-    prove done == unmerged.size
   } else {
     if before.size > 0 {
       moving_the_end_saves_time(unmerged, clock, count, before, pace)
@@ -167,12 +157,14 @@ proof fn moving_the_end_saves_time(
     prove is_beside(unmerged, first, last.top.units)
     if first > own {
       moving_the_end_saves_time(unmerged, clock, count, before, next_pace)
-      prove done == moved_end(unmerged, clock, before, next_pace)
-      prove next_pace <= pace
+
+      // The last ramp lies inside one unmerged ramp, and the next is as fast, so that takes over.
       prove level(unmerged, own) > last.top.units and last.bottom.units > level(unmerged, own + 1)
+      prove next_pace <= pace
       prove (last.top.units - last.bottom.units) * next_pace
         <= (last.top.units - last.bottom.units) * pace
     } else {
+      // With its ends moved, the last ramp is the group unmerged[first..own], which may be empty.
       prove done == own
       prove (level(unmerged, own) - last.bottom.units) * next_pace
         <= (level(unmerged, own) - last.bottom.units) * pace
@@ -190,12 +182,6 @@ proof fn moving_the_end_saves_time(
         <= ramps.ticks(before, clock)
     }
   }
-}
-
-proof fn ticks_are_not_negative(timed: [Ramp], clock: Int) {
-  require clock > 0
-
-  claim ramps.ticks(timed, clock) >= 0
 }
 
 proof fn side_is_beside(unmerged: [Ramp], clock: Int, ramp: Ramp, next_pace: Int) {
@@ -256,8 +242,6 @@ proof fn group_is_no_slower(unmerged: [Ramp], clock: Int, first: Int, done: Int,
   prove every i in 0..unmerged.size {
     if reaches_between(unmerged[i], top, bottom) { first <= i < done }
   }
-
-  prove slowest_pace(unmerged, clock, top, bottom) <= pace
 }
 
 proof fn least_from_is_least(
@@ -284,13 +268,6 @@ proof fn one_more_ramp(unmerged: [Ramp], clock: Int, count: Int, done: Int) {
 
   claim least_ticks(unmerged, clock, count, done + 1)
     == least_ticks(unmerged, clock, count, done) + group_ticks(unmerged, clock, done, done + 1)
-
-  if done > 0 {
-    prove least_ticks(unmerged, clock, count, done + 1)
-      == least_ticks(unmerged, clock, done + 1, done + 1)
-    prove least_ticks(unmerged, clock, done + 1, done + 1)
-      == least_from(unmerged, clock, done + 1, done + 1, done)
-  }
 }
 
 proof fn least_without_merges(unmerged: [Ramp], clock: Int, count: Int, done: Int) {

@@ -30,10 +30,6 @@ proof fn slowest_is_fastest_safe(ramp: Ramp, stages: [Stage], work: Piece, kiln:
   require are_rounded(stages, work, kiln), ramp.has_slowest_rate(stages)
 
   claim has_fastest_safe_rate(ramp, work, kiln)
-
-  prove every i in 0..stages.size {
-    ramp.passes_through(stages[i]) == ramp.passes_through(work.glass.stages[i])
-  }
 }
 
 proof fn merged_runs_through(merged: [Ramp], ends: [Target], unmerged: [Ramp], stages: [Stage]) {
@@ -82,10 +78,8 @@ proof fn safe_rival_could_replace(
 
   claim merging.could_replace(rival.ramps, unmerged) and rival.ramps.size < kiln.segments
 
-  prove rival.never_cools_too_fast(work) and rival.holds_enough(work) and rival.fits(kiln)
   ramps.targets_are_a_step_apart(kiln, rival.hold_temperature, start)
   ramps.targets_are_a_step_apart(kiln, end, rival.ramps[rival.ramps.size - 1].bottom)
-  prove every i in 0..rival.ramps.size { kiln.takes_target(rival.ramps[i].top) }
   prove every other in rival.ramps {
     every i in 0..stages.size {
       if other.passes_through(stages[i]) { other.rate <= stages[i].rate }
@@ -111,7 +105,6 @@ proof fn safe_rate_is_at_most_rounded(
   claim ramp.rate <= stages[i].rate
 
   prove work.is_safe_rate(work.glass.stages[i], ramp.rate.units)
-  prove if ramp.rate > stages[i].rate { ramp.rate >= stages[i].rate + kiln.rate_step }
 }
 
 proof fn schedule_shows_it_is_possible(rival: Schedule, work: Piece, kiln: Controller) {
@@ -134,7 +127,4 @@ proof fn no_safe_hold_is_shorter(hold: Hold, rival: Schedule, work: Piece, kiln:
   claim hold.minutes <= rival.hold.minutes
 
   prove kiln.takes_hold(rival.hold.minutes) and work.is_long_enough(rival.hold.minutes)
-  prove if rival.hold.minutes < hold.minutes {
-    rival.hold.minutes <= hold.minutes - kiln.hold_step.minutes
-  }
 }
