@@ -88,6 +88,12 @@ fn main() -> u8 {
   claim if result == exit_refused { io.print_error called and io.write_stdout never called }
   claim if result == 0 { io.write_stdout returned _ or cli.report called }
 
+  // Input is only turned away if reading it failed.
+  claim schedule.plan called
+    or cli.read<Options> failed _
+    or io.read_text failed _
+    or glass.parse failed _
+
   options = cli.read<Options>("anneal") catch e { return cli.report(e) }
   text = io.read_text(options.glass.path()) catch e {
     return io.report(exit_bad_input, "anneal: {e}")
