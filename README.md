@@ -57,20 +57,50 @@ Numbers go up to 1,000,000 with up to four decimal places, and holds up to 10,00
 
 ## What's proved and what's tested
 
-Proved of the planner (src/schedule.stet), whenever it gives an answer:
-- The ramps run without a gap from the hold to the end of the last stage, and none is faster than
-  any stage that it passes through allows for this thickness.
+The proofs run from the lines of the glass file to the numbers in the printed table. They take the
+claims of Stet's own libraries as given, and suppose that memory doesn't run out.
+
+Proved of reading the file (src/glass.stet):
+- The glass is just what the lines say. Each property has exactly one line, each stage has its own,
+  in order, and every other line is blank or a comment.
+- Every such file is accepted, and any other is refused. Reading it always ends, without a crash.
+
+Proved of the planner (src/schedule.stet):
+- The ramps run without a gap from the hold to the end of the last stage, and stop less than a step
+  below it. None is faster than any stage that it passes through allows for this thickness.
 - The hold is long enough for this thickness, and isn't below the annealing temperature.
 - There are no more segments than the controller takes. Every target is on its steps, and the hold
   and every cooling rate are on its steps and within its limits.
 - The hold couldn't be a step shorter or cooler, and no ramp could be a step faster.
-- It refuses exactly when the controller has fewer than two segments, can't hold long enough, or
-  can't go slowly enough for some stage.
+- No other schedule that keeps those safety rules and fits the controller holds or cools in less
+  time, wherever its ramps end. So no other choice of merges is quicker.
+- If there's a segment for the hold and one for each stage, every boundary that's on a step is a
+  target. If stages merge, every segment is used.
+- It refuses only if there's no safe schedule, which is exactly when the controller has fewer than
+  two segments, can't hold long enough, or can't go slowly enough for some stage. The refusal holds
+  each of those obstacles once, and no other.
+- It always ends, without a crash. The stack that the big-number library takes isn't covered.
+
+Proved of the command (src/main.stet and src/report.stet):
+- If the options and the file can be read, they go to the planner. A schedule that's printed is
+  the planner's, for that file, that thickness and those options.
+- The table has one line for each segment, in order. Each rate, target and hold on it reads as
+  exactly the planned number.
+- A refusal exits with 1 and prints no schedule.
 
 Only tested:
-- The merges add the least time. On small cases, the printed schedule is compared with a search of
-  every schedule that the controller could run.
-- Reading the file and the options, printing the schedule and its times, and the reasons given for
-  a refusal.
-- The planner doesn't crash. Its arithmetic is checked as it runs, so it would stop before it printed
-  a number that had overflowed.
+- Turning the command line into options, and their defaults.
+- Which spellings of a thickness or a hold are accepted, and which characters count as a line break
+  inside a comment. The file's proof uses the same readers and the same list as the code.
+- The line number and the words for a mistake in the file, and the words and numbers that explain
+  each obstacle in a refusal.
+- The title, the headings and their degree sign, the notes under the table, and the times that
+  nobody keys in: `Elapsed`, and what merging adds.
+- Which merges win a tie, and where a boundary goes if two stages of the same rate meet between
+  steps.
+- Printing doesn't crash. Its arithmetic is checked as it runs, so it would stop before it printed a
+  number that had overflowed.
+
+src/model.tests also runs the whole command on small cases, with fractions and in both units of
+length, and compares the table or the refusal with a search of every schedule that the controller
+could run.
