@@ -96,8 +96,7 @@ Only tested:
   each obstacle in a refusal.
 - The title, the headings and their degree sign, the notes under the table, and the times that
   nobody keys in: `Elapsed`, and what merging adds.
-- Which merges win a tie, and where a boundary goes if two stages of the same rate meet between
-  steps.
+- Which merges win a tie.
 - Printing doesn't crash. Its arithmetic is checked as it runs, so it would stop before it printed a
   number that had overflowed.
 
