@@ -58,6 +58,11 @@ test "a bad value is reported with its line" {
   expect mistake("83", each("0", "-83")) == (7, "the rate must be {units.rate_form}")
 }
 
+test "a hold that's just over a whole minute is a mistake, and isn't cut short" {
+  expect mistake("1h", each("1.0000000001h", "1h 0.0000001s", "1h 999ns"))
+    == (5, "the hold must be {units.hold_form}")
+}
+
 test "a line that isn't understood is never skipped" {
   expect mistake("cool to 371", "col to 371")
     == (8, "expected scale, reference, anneal, hold or cool")
