@@ -18,6 +18,36 @@ test "a hold is a whole number of minutes, with its unit" {
   expect Hold.read(each("90", "0m", "-1h", "90s", "1:30", "10001h", "")) is none
 }
 
+table TimeUnit | symbol: Str | nanoseconds: Int {
+  hour         | "h"         | 3600_000_000_000
+  hours        | " hours"    | 3600_000_000_000
+  minute       | "m"         | 60_000_000_000
+  minutes      | " min"      | 60_000_000_000
+  second       | "s"         | 1_000_000_000
+  millisecond  | "ms"        | 1_000_000
+  microsecond  | "us"        | 1000
+  micro_sign   | "µs"        | 1000
+  nanosecond   | "ns"        | 1
+}
+
+// Each text is a day and then a number, whose last digit moves further and further past the point.
+test "a hold is exactly the time that's written, or it's refused" (unit: TimeUnit, whole: u8) {
+  for places in 1..=18 {
+    scale = i128(10.pow(places))
+    for digit in 0..=9 {
+      text = "1d {whole}.{digit.zero_pad(places)}{unit.symbol}"
+      minute = 60_000_000_000 * scale
+      written = 24 * 60 * minute + (whole * scale + digit) * unit.nanoseconds
+      if Hold.read(text) is some(hold) {
+        expect hold.minutes * minute == written
+      } else {
+        is_too_fine = unit.nanoseconds < 1_000_000_000 or (places > 4 and digit > 0)
+        expect is_too_fine or written % minute != 0
+      }
+    }
+  }
+}
+
 test "temperatures and rates are never rounded as they're read" {
   expect read_temperature("482.25") == 482.25
   expect read_temperature("0") == 0
