@@ -20,4 +20,5 @@
 - Merges are compared by the rounded rates, since those are what the kiln runs. In a tie, the hotter stages merge.
 - A refusal lists every limit that's in the way, and not just the first.
 - Temperatures can't be negative, and a hold can't be zero.
+- A hold may also be written like `1.5h`, `90 min` or `2 days`, but not in a unit that's less than a second.
 - Lines end with LF or CR LF. A comment with any other line break inside it, such as a lone CR, is a mistake, since an editor may show the rest as a line that counts.

@@ -84,10 +84,23 @@ pub Hold is FromText {
       time.parse_duration(text) is some(duration) and duration.micros() == hold.minutes * 60_000_000
     }
 
+    if is_too_fine(text) { return none }
     duration = try time.parse_duration(text)
     if duration.round_down(1m) != duration { return none }
     Hold { minutes: try Minutes.of(duration / 1m) }
   }
+}
+
+const outside_numbers = ascii_set_where(byte => not byte.is_digit() and byte != '.')
+const outside_units = ascii_set("0123456789. ")
+
+// std's parser silently drops what's under a microsecond. That takes a number with more than four
+// decimal places, or a unit that's less than a second.
+fn is_too_fine(duration: Str) -> Bool {
+  numbers = duration.split_in(outside_numbers).filter(part => not part.is_empty())
+  unit_names = duration.split_in(outside_units)
+  numbers.any(number => Amount.read(number) is none)
+    or unit_names.any(name => time.parse_duration("1{name}") is some(unit) and unit < 1s)
 }
 
 pub table LengthUnit | symbol: Str | tenths_of_mm: u8 {
