@@ -82,11 +82,13 @@ Proved of the planner (src/schedule.stet):
 - It always ends, without a crash. The stack that the big-number library takes isn't covered.
 
 Proved of the command (src/main.stet and src/report.stet):
-- If the options and the file can be read, they go to the planner. A schedule that's printed is
-  the planner's, for that file, that thickness and those options.
+- If the options and the file can be read, they go to the planner. Its schedule or its refusal is
+  for that file, that thickness and those options.
+- If the planner finds a schedule, that one is printed. The command then exits with 0, or with 3 if
+  it couldn't be written.
 - The table has one line for each segment, in order. Each rate, target and hold on it reads as
   exactly the planned number.
-- A refusal exits with 1 and prints no schedule.
+- A refusal exits with 1 and prints no schedule. A file that's unreadable or wrong exits with 2.
 
 Only tested:
 - Turning the command line into options, and their defaults.

@@ -65,34 +65,50 @@ fn Options.kiln(self) -> Controller {
 }
 
 fn main() -> u8 {
-  // All that's printed, besides the help, is the best schedule for these options and this file.
-  claim never uses Stdout except [io.write_stdout, cli.read, cli.report]
-  claim io.write_stdout.calls.size <= 1
-  claim before io.write_stdout(output) {
+  // All that's read, parsed and planned for is the user's own file, thickness and options.
+  claim before io.read_text(path, _) {
+    any cli.read<Options>(_, _, _, _, _) returned given { path == given.glass.path() }
+  }
+
+  claim before glass.parse(parsed) {
+    any io.read_text(_, _) returned file { parsed == file }
+  }
+
+  claim before schedule.plan(planned_for, controller) {
     any cli.read<Options>(_, _, _, _, _) returned given {
       any io.read_text(path, _) returned file {
-        any schedule.plan(planned_for, controller) returned best {
-          path == given.glass.path()
-            and glass.describes(file.lines(), planned_for.glass)
-            and planned_for.thickness == given.thickness
-            and given.describes(controller)
-            and best.is_best(planned_for, controller)
-            and report.shows(output, best)
-        }
+        path == given.glass.path()
+          and glass.describes(file.lines(), planned_for.glass)
+          and planned_for.thickness == given.thickness
+          and given.describes(controller)
       }
     }
   }
 
-  // A refusal gives reasons and no schedule, and success means that the schedule was written.
-  claim (result == exit_refused) == (schedule.plan failed _)
-  claim if result == exit_refused { io.print_error called and io.write_stdout never called }
-  claim if result == 0 { io.write_stdout returned _ or cli.report called }
-
-  // Input is only turned away if reading it failed.
+  // Input is only turned away if reading it failed, and a schedule is never kept back.
   claim schedule.plan called
     or cli.read<Options> failed _
     or io.read_text failed _
     or glass.parse failed _
+
+  claim after schedule.plan(_, _) returned _ { io.write_stdout called }
+
+  // All that's printed, besides the help, is the best schedule.
+  claim never uses Stdout except [io.write_stdout, cli.read, cli.report]
+  claim io.write_stdout.calls.size <= 1
+  claim before io.write_stdout(output) {
+    any schedule.plan(planned_for, controller) returned best {
+      best.is_best(planned_for, controller) and report.shows(output, best)
+    }
+  }
+
+  // A refusal gives reasons and no schedule, and each exit code means what README.md says.
+  claim (result == exit_refused) == (schedule.plan failed _)
+  claim if result == exit_refused { io.print_error called and io.write_stdout never called }
+  claim if result == 0 { io.write_stdout returned _ or cli.report called }
+  claim if io.write_stdout returned _ { result == 0 }
+  claim if io.read_text failed _ or glass.parse failed _ { result == exit_bad_input }
+  claim (result == exit_output_lost) == (io.write_stdout failed _)
 
   options = cli.read<Options>("anneal") catch e { return cli.report(e) }
   text = io.read_text(options.glass.path()) catch e {
