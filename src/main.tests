@@ -68,6 +68,20 @@ test "a refusal explains itself, and prints no schedule" with scenarios {
   })
 }
 
+test "steps are 1, and the limits are 9999 an hour and 99h59m, unless they're given"
+    with scenarios {
+  with_tool(() => {
+    expect run_command("1.2mm fusing.glass --segments 8").stdout.lines()[3..7].join("\n") == """
+            1       full        482  0h03m    0h03m
+            2       2075        427      -    0h05m
+            3       3750        371      -    0h05m
+            4       9999         21      -    0h08m
+      """
+    expect run_command("60mm fusing.glass --segments 8").stderr
+      .contains("Its longest hold is 99h59m, but the piece needs 100h00m.")
+  })
+}
+
 test "the slowest rate is one step unless it's given" with scenarios {
   with_tool(() => {
     expect run_command("19mm fusing.glass --segments 8 --rate-step 9").stderr
