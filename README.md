@@ -75,7 +75,7 @@ Proved of the planner (src/schedule.stet):
 - No other schedule that keeps those safety rules and fits the controller holds or cools in less
   time, wherever its ramps end. So no other choice of merges is quicker.
 - If there's a segment for the hold and one for each stage, every boundary that's on a step is a
-  target. If stages merge, every segment is used.
+  target. Such a boundary is only ever left out when every segment is used.
 - It refuses only if there's no safe schedule, which is exactly when the controller has fewer than
   two segments, can't hold long enough, or can't go slowly enough for some stage. The refusal holds
   each of those obstacles once, and no other.
@@ -92,13 +92,14 @@ Proved of the command (src/main.stet and src/report.stet):
 
 Only tested:
 - Turning the command line into options, and their defaults.
-- Which spellings of a thickness or a hold are accepted, and which characters count as a line break
-  inside a comment. The file's proof uses the same readers and the same list as the code.
+- Which spellings of a thickness or a hold are accepted, that a hold loses nothing under a
+  microsecond, and which characters count as a line break inside a comment. The file's proof uses
+  the same readers and the same list as the code.
 - The line number and the words for a mistake in the file, and the words and numbers that explain
   each obstacle in a refusal.
 - The title, the headings and their degree sign, the notes under the table, and the times that
   nobody keys in: `Elapsed`, and what merging adds.
-- Which merges win a tie.
+- Which merges win a tie, and that a boundary between two steps gets a target when there's room.
 - Printing doesn't crash. Its arithmetic is checked as it runs, so it would stop before it printed a
   number that had overflowed.
 
