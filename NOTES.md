@@ -19,7 +19,7 @@ None.
 - Stages merge only when there are too many segments, and then only as often as it takes to fit. Neighbors with the same rate otherwise stay apart.
 - Merges are compared by the rounded rates, since those are what the kiln runs. In a tie, the hotter stages merge.
 - A refusal lists every limit that's in the way, and not just the first.
-- If an option is given twice, the last one counts.
+- If an option is given twice, the last one counts. The earlier value isn't read, so a mistake in it, such as a decimal point in a hold, isn't reported.
 - Temperatures can't be negative, and a hold can't be zero.
 - A hold may also be written like `90 min` or `2 days`, but not in a unit that's less than a second.
 - Lines end with LF or CR LF. A comment with any other line break inside it, such as a lone CR, is a mistake, since an editor may show the rest as a line that counts.

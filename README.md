@@ -41,6 +41,10 @@ These are sample numbers. Use the ones from your glass's maker.
 The stages follow the `anneal` line, hottest first. Each of the other lines is needed exactly once.
 Numbers go up to 1,000,000 with up to four decimal places, and holds up to 10,000 hours.
 
+A hold takes no decimal point, here or in an option, so even `1.5h` and `90.0m` are mistakes. Many
+controllers show an hour and a half as 1.30, and there's no telling which `1.30h` means. Write
+`1h30m` or `90m`.
+
 ## The controller
 
 | Option | Default | Meaning |
@@ -51,7 +55,7 @@ Numbers go up to 1,000,000 with up to four decimal places, and holds up to 10,00
 | `--slowest-rate` | one step | It has to be a multiple of the step. |
 | `--fastest-rate` | 9999 | A stage that could go faster is held to this. |
 | `--hold-step` | 1m | Holds are multiples of this. |
-| `--longest-hold` | 99h59m | The longest hold in one segment. |
+| `--longest-hold` | 99h59m | The longest hold in one segment. A longer one is refused, and isn't split. |
 
     tmp/anneal 0.75in examples/fusing.glass --segments 8 --rate-step 0.1 --hold-step 5m
 
@@ -64,6 +68,7 @@ Proved of reading the file (src/glass.stet):
 - The glass is just what the lines say. Each property has exactly one line, each stage has its own,
   in order, and every other line is blank or a comment.
 - Every such file is accepted, and any other is refused. Reading it always ends, without a crash.
+- A hold with a decimal point is never accepted. The options' holds go through the same reader.
 
 Proved of the planner (src/schedule.stet):
 - The ramps run without a gap from the hold to the end of the last stage, and stop less than a step
@@ -92,7 +97,7 @@ Proved of the command (src/main.stet and src/report.stet):
 
 Only tested:
 - Turning the command line into options, and their defaults.
-- Which spellings of a thickness or a hold are accepted, that a hold loses nothing under a
+- Which other spellings of a thickness or a hold are accepted, that a hold loses nothing under a
   microsecond, and which characters count as a line break inside a comment. The file's proof uses
   the same readers and the same list as the code.
 - The line number and the words for a mistake in the file, and the words and numbers that explain

@@ -63,6 +63,10 @@ test "a hold that's just over a whole minute is a mistake, and isn't cut short" 
     == (5, "the hold must be {units.hold_form}")
 }
 
+test "a decimal point in a hold's comment isn't a mistake" {
+  expect mistake("1h", "1h30m  # shown as 1.30") is none
+}
+
 test "a line that isn't understood is never skipped" {
   expect mistake("cool to 371", "col to 371")
     == (8, "expected scale, reference, anneal, hold or cool")

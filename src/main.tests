@@ -117,6 +117,20 @@ test "a bad glass file is refused" with scenarios {
   })
 }
 
+test "a hold with a decimal point is a mistake, in the file or in an option" with scenarios {
+  hold = each("1.30h", "1.5h", "9.5h", "90.0m")
+  advice = "must be a whole number of minutes from 1m to 10000h, written like 90m, 2h or 1h30m; "
+    + "a hold takes no decimal point"
+  with_tool(() => {
+    write_file("x", "scale C\nreference 6mm\nanneal 482\nhold {hold}\ncool to 21 at 83\n")
+    expect run_command("6mm x --segments 4") == bad_input("x:4: the hold {advice}")
+    for option in ["--hold-step", "--longest-hold"] {
+      expect run_command("6mm fusing.glass --segments 4 {option} {hold}")
+        == bad_option("{option} {advice}")
+    }
+  })
+}
+
 test "a schedule that can't be written doesn't end in success" with scenarios {
   with_tool(() => {
     process = start_command("6mm fusing.glass --segments 3")

@@ -13,7 +13,9 @@ pub type Rate = DegreesPerHour where 0 < it <= 1_000_000
 
 pub const temperature_form = "a number from 0 to 1000000, with up to 4 decimal places"
 pub const rate_form = "a number above 0 and up to 1000000, with up to 4 decimal places"
+
 pub const hold_form = "a whole number of minutes from 1m to 10000h, written like 90m, 2h or 1h30m"
+  + "; a hold takes no decimal point"
 
 pub const thickness_form =
   "a length like 19mm or 0.75in, above 0 and up to 1000000, with up to 4 decimal places"
@@ -80,27 +82,26 @@ pub Hold is FromText {
   misfit = "must be {hold_form}"
 
   fn read(text: Str) -> Hold? {
+    // Many controllers show an hour and a half as 1.30, so there's no telling what 1.30h means.
+    claim if text.has('.') { result is none }
     claim if result is some(hold) {
       time.parse_duration(text) is some(duration) and duration.micros() == hold.minutes * 60_000_000
     }
 
-    if is_too_fine(text) { return none }
+    if text.has('.') or is_too_fine(text) { return none }
     duration = try time.parse_duration(text)
     if duration.round_down(1m) != duration { return none }
     Hold { minutes: try Minutes.of(duration / 1m) }
   }
 }
 
-const outside_numbers = ascii_set_where(byte => not byte.is_digit() and byte != '.')
-const outside_units = ascii_set("0123456789. ")
+const outside_units = ascii_set("0123456789 ")
 
-// std's parser silently drops what's under a microsecond. That takes a number with more than four
-// decimal places, or a unit that's less than a second.
+// std's parser silently drops what's under a microsecond. Without a decimal point, that takes a
+// unit that's less than a second.
 fn is_too_fine(duration: Str) -> Bool {
-  numbers = duration.split_in(outside_numbers).filter(part => not part.is_empty())
   unit_names = duration.split_in(outside_units)
-  numbers.any(number => Amount.read(number) is none)
-    or unit_names.any(name => time.parse_duration("1{name}") is some(unit) and unit < 1s)
+  unit_names.any(name => time.parse_duration("1{name}") is some(unit) and unit < 1s)
 }
 
 pub table LengthUnit | symbol: Str | tenths_of_mm: u8 {

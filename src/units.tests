@@ -14,8 +14,13 @@ test "an inch is exactly 25.4 mm" {
 }
 
 test "a hold is a whole number of minutes, with its unit" {
-  expect Hold.read(each("90m", "1.5h", "1h30m", "1h 30m")) == Hold { minutes: 90 }
+  expect Hold.read(each("90m", "90 min", "1h30m", "1h 30m", "PT1H30M")) == Hold { minutes: 90 }
   expect Hold.read(each("90", "0m", "-1h", "90s", "1:30", "10001h", "")) is none
+}
+
+test "a hold has no decimal point, wherever it is and however exact the time" {
+  expect Hold.read(each("1.30h", "1.5h", "90.0m", "1.h", ".5h", "1h30.0m", "PT1.5H")) is none
+  expect Hold.read(each("1,30h", "PT1,5H")) is none
 }
 
 table TimeUnit | symbol: Str | nanoseconds: Int {
@@ -30,20 +35,23 @@ table TimeUnit | symbol: Str | nanoseconds: Int {
   nanosecond   | "ns"        | 1
 }
 
-// Each text is a day and then a number, whose last digit moves further and further past the point.
-test "a hold is exactly the time that's written, or it's refused" (unit: TimeUnit, whole: u8) {
+// Each text is a day and then a number.
+test "a hold is exactly the time that's written, or it's refused" {
+  unit = each(TimeUnit.all)
+  minute = 60_000_000_000
+  for whole in 0..=255 {
+    written = 24 * 60 * minute + whole * unit.nanoseconds
+    is_readable = unit.nanoseconds >= 1_000_000_000 and written % minute == 0
+    expect Hold.read("1d {whole}{unit.symbol}").map(hold => hold.minutes * minute)
+      == if is_readable { some(written) } else { none }
+  }
+}
+
+// The last digit moves further and further past the point.
+test "a hold with any number of decimal places is refused" (unit: TimeUnit, whole: u8) {
   for places in 1..=18 {
-    scale = i128(10.pow(places))
     for digit in 0..=9 {
-      text = "1d {whole}.{digit.zero_pad(places)}{unit.symbol}"
-      minute = 60_000_000_000 * scale
-      written = 24 * 60 * minute + (whole * scale + digit) * unit.nanoseconds
-      if Hold.read(text) is some(hold) {
-        expect hold.minutes * minute == written
-      } else {
-        is_too_fine = unit.nanoseconds < 1_000_000_000 or (places > 4 and digit > 0)
-        expect is_too_fine or written % minute != 0
-      }
+      expect Hold.read("1d {whole}.{digit.zero_pad(places)}{unit.symbol}") is none
     }
   }
 }
