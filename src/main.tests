@@ -82,6 +82,20 @@ test "steps are 1, and the limits are 9999 an hour and 99h59m, unless they're gi
   })
 }
 
+test "targets are whole degrees unless a step is given" with scenarios {
+  with_tool(() => {
+    write_file(
+      "g.glass",
+      "scale C\nreference 6mm\nanneal 482.3\nhold 60m\ncool to 427 at 83\ncool to 50.6 at 150\n",
+    )
+    expect run_command("6mm g.glass --segments 4").stdout.lines()[3..6].join("\n") == """
+            1       full        483  1h00m    1h00m
+            2         83        427      -    1h40m
+            3        150         50      -    4h11m
+      """
+  })
+}
+
 test "the slowest rate is one step unless it's given" with scenarios {
   with_tool(() => {
     expect run_command("19mm fusing.glass --segments 8 --rate-step 9").stderr
