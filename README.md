@@ -26,6 +26,17 @@ as-fast-as-possible setting. `Elapsed` counts from the start of the hold, to the
 It exits with 0 for a schedule, 1 if the controller can't anneal the piece safely (and it says why),
 2 for a mistake in the command line or the file, and 3 if the schedule couldn't be written.
 
+## Notes to read before firing
+
+Up to four more notes end a schedule, in this order. They don't change its numbers or the exit code.
+
+| Note | What to do |
+|-|-|
+| `The hold is at 500°C, not 482°C, to fit the controller's steps.` | The annealing temperature was rounded up. Check with your glass's maker that the piece can be held that hot. If your controller takes finer targets, give a smaller `--temperature-step`. |
+| `The last target is 0°C, not 21°C, to fit the controller's steps.` | The end of the last stage was rounded down. A kiln can't cool below the room, so it may never finish. Stop it once it's down to your file's temperature, or give a smaller step if your controller takes one. |
+| `The schedule ends at 427°C. Nothing controls the cooling below that.` | The last target is above 50°C, or 122°F. Check that the file hasn't lost its last lines. Add stages down to room temperature, unless you know that the kiln cools slowly enough by itself. |
+| `This piece is thinner than the 6mm reference. Check that the figures scale down.` | The hold is scaled down and the rates up, with no floor, so a hold can be just minutes. Check them against your maker's figures. To get the file's own hold and rates, give the reference as the thickness. |
+
 ## The glass file
 
 These are sample numbers. Use the ones from your glass's maker.
@@ -110,4 +121,4 @@ Only tested:
 
 src/model.tests also runs the whole command on small cases, with fractions and in both units of
 length, and compares the table or the refusal with a search of every schedule that the controller
-could run.
+could run. It checks the four notes there too.

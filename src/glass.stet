@@ -3,9 +3,10 @@ part proofs/glass
 
 import ./units { Hold, Rate, Temperature, Thickness }
 
-pub table Scale | symbol: Str {
-  celsius       | "C"
-  fahrenheit    | "F"
+// A schedule that ends above `hot_above` leaves the glass hot.
+pub table Scale | symbol: Str | hot_above: Temperature {
+  celsius       | "C"         | 50
+  fahrenheit    | "F"         | 122
 }
 
 // `rate` is the fastest safe cooling between these temperatures, at the reference thickness.

@@ -53,6 +53,147 @@ test "each option reaches the schedule, in the file's own degrees" with scenario
   })
 }
 
+test "a coarse step that moves the first and last targets is noted" with scenarios {
+  with_tool(() => {
+    expect run_command("18mm fusing.glass --segments 8 --temperature-step 25") == CommandResult {
+      stdout: """
+        Annealing schedule for a piece 18mm thick
+
+        Segment  Rate °C/h  Target °C   Hold  Elapsed
+              1       full        500  9h00m    9h00m
+              2          9        425      -   17h20m
+              3         16        350      -   22h01m
+              4         55          0      -   28h23m
+
+        Segment 1 is for glass that's already at 500°C or hotter.
+        Don't heat cold glass with it.
+        The hold is at 500°C, not 482°C, to fit the controller's steps.
+        The last target is 0°C, not 21°C, to fit the controller's steps.
+
+        """,
+    }
+  })
+}
+
+test "a file that has lost its last stages is noted as ending hot" with scenarios {
+  with_tool(() => {
+    write_file(
+      "g.glass",
+      """
+        scale C
+        reference 6mm
+        anneal 482
+        hold 60m
+        cool to 427 at 83
+        """,
+    )
+    expect run_command("18mm g.glass --segments 8") == CommandResult {
+      stdout: """
+        Annealing schedule for a piece 18mm thick
+
+        Segment  Rate °C/h  Target °C   Hold  Elapsed
+              1       full        482  9h00m    9h00m
+              2          9        427      -   15h07m
+
+        Segment 1 is for glass that's already at 482°C or hotter.
+        Don't heat cold glass with it.
+        The schedule ends at 427°C. Nothing controls the cooling below that.
+
+        """,
+    }
+  })
+}
+
+test "a piece that's thinner than the reference is noted" with scenarios {
+  with_tool(() => {
+    expect run_command("3mm fusing.glass --segments 8") == CommandResult {
+      stdout: """
+        Annealing schedule for a piece 3mm thick
+
+        Segment  Rate °C/h  Target °C   Hold  Elapsed
+              1       full        482  0h15m    0h15m
+              2        332        427      -    0h25m
+              3        600        371      -    0h31m
+              4       2000         21      -    0h41m
+
+        Segment 1 is for glass that's already at 482°C or hotter.
+        Don't heat cold glass with it.
+        This piece is thinner than the 6mm reference. Check that the figures scale down.
+
+        """,
+    }
+  })
+}
+
+test "6.35mm isn't thinner than 0.25in, and 122°F isn't hot" with scenarios {
+  with_tool(() => {
+    write_file(
+      "g.glass",
+      """
+        scale F
+        reference 0.25in
+        anneal 900
+        hold 60m
+        cool to 800 at 150
+        cool to 700 at 270
+        cool to 122 at 900
+        """,
+    )
+    expect run_command("6.35mm g.glass --segments 4") == CommandResult {
+      stdout: """
+        Annealing schedule for a piece 6.35mm thick
+
+        Segment  Rate °F/h  Target °F   Hold  Elapsed
+              1       full        900  1h00m    1h00m
+              2        150        800      -    1h40m
+              3        270        700      -    2h02m
+              4        900        122      -    2h41m
+
+        Segment 1 is for glass that's already at 900°F or hotter.
+        Don't heat cold glass with it.
+
+        """,
+    }
+  })
+}
+
+test "all four notes follow the one about merging, in order and in the file's units"
+    with scenarios {
+  with_tool(() => {
+    write_file(
+      "g.glass",
+      """
+        scale F
+        reference 0.25in
+        anneal 901
+        hold 60m
+        cool to 800 at 150
+        cool to 700 at 270
+        cool to 128 at 900
+        """,
+    )
+    expect run_command("5mm g.glass --segments 3 --temperature-step 5") == CommandResult {
+      stdout: """
+        Annealing schedule for a piece 5mm thick
+
+        Segment  Rate °F/h  Target °F   Hold  Elapsed
+              1       full        905  0h38m    0h38m
+              2        241        700      -    1h29m
+              3       1451        125      -    1h53m
+
+        Segment 1 is for glass that's already at 905°F or hotter.
+        Don't heat cold glass with it.
+        Stages were merged at the slower rate to fit 3 segments, which adds 0h11m.
+        The hold is at 905°F, not 901°F, to fit the controller's steps.
+        The last target is 125°F, not 128°F, to fit the controller's steps.
+        The schedule ends at 125°F. Nothing controls the cooling below that.
+        This piece is thinner than the 0.25in reference. Check that the figures scale down.
+
+        """,
+    }
+  })
+}
+
 test "a refusal explains itself, and prints no schedule" with scenarios {
   with_tool(() => {
     expect run_command("19mm fusing.glass --segments 8 --slowest-rate 10 --longest-hold 10h")
@@ -82,17 +223,36 @@ test "steps are 1, and the limits are 9999 an hour and 99h59m, unless they're gi
   })
 }
 
-test "targets are whole degrees unless a step is given" with scenarios {
+test "targets are whole degrees unless a step is given, and a last target of 50°C isn't hot"
+    with scenarios {
   with_tool(() => {
     write_file(
       "g.glass",
-      "scale C\nreference 6mm\nanneal 482.3\nhold 60m\ncool to 427 at 83\ncool to 50.6 at 150\n",
-    )
-    expect run_command("6mm g.glass --segments 4").stdout.lines()[3..6].join("\n") == """
-            1       full        483  1h00m    1h00m
-            2         83        427      -    1h40m
-            3        150         50      -    4h11m
       """
+        scale C
+        reference 6mm
+        anneal 482.3
+        hold 60m
+        cool to 427 at 83
+        cool to 50.6 at 150
+        """,
+    )
+    expect run_command("6mm g.glass --segments 4") == CommandResult {
+      stdout: """
+        Annealing schedule for a piece 6mm thick
+
+        Segment  Rate °C/h  Target °C   Hold  Elapsed
+              1       full        483  1h00m    1h00m
+              2         83        427      -    1h40m
+              3        150         50      -    4h11m
+
+        Segment 1 is for glass that's already at 483°C or hotter.
+        Don't heat cold glass with it.
+        The hold is at 483°C, not 482.3°C, to fit the controller's steps.
+        The last target is 50°C, not 50.6°C, to fit the controller's steps.
+
+        """,
+    }
   })
 }
 

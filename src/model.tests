@@ -28,6 +28,7 @@ data World {
   thickness: TwentiethsOfAnInch,
   is_thickness_in_inches: Bool,
   is_reference_in_inches: Bool,
+  is_fahrenheit: Bool,
   temperature_grain: Grain,
   rate_grain: Grain,
   anneal: SmallTemperature,
@@ -48,6 +49,11 @@ const longest_hold = 103
 const ticks_per_hour = 232_792_560
 
 fn World.slowest_rate(self) -> Int { @steps_in_slowest_rate * @rate_step }
+
+fn World.scale(self) -> Str {
+  if @is_fahrenheit { "F" } else { "C" }
+}
+
 fn World.final_temperature(self) -> Int { @anneal - @stages.sum(stage => stage.drop) }
 
 // Whether it's safe to cool from `degree` to one below it at this rate.
@@ -130,7 +136,7 @@ fn World.thickness_text(self) -> Text { length_text(@thickness, @is_thickness_in
 
 fn World.run(self) -> CommandResult {
   var bottom = @anneal, file = """
-    scale C
+    scale {@scale()}
     reference {length_text(reference, @is_reference_in_inches)}
     anneal {@temperature_grain.write(@anneal)}
     hold {@hold}m
@@ -171,14 +177,44 @@ fn World.refusal(self) -> Text {
     if not @is_safe_at(top, @slowest_rate()) {
       span = "{@temperature_grain.write(top)} to {@temperature_grain.write(top - stage.drop)}"
       limit = stage.rate * @rate_grain.ten_thousandths * reference * reference / @thickness.pow(2)
-      text += "- Its slowest rate is {@rate_grain.write(@slowest_rate())}°C/h, but from {span}°C "
-      text += "the piece needs {decimal_text(limit)}°C/h or slower.\n"
+      text += "- Its slowest rate is {@rate_grain.write(@slowest_rate())}°{@scale()}/h, but from "
+      text += "{span}°{@scale()} the piece needs {decimal_text(limit)}°{@scale()}/h or slower.\n"
     }
 
     top -= stage.drop
   }
 
   text
+}
+
+fn World.degrees(self, count: Int) -> Text { "{@temperature_grain.write(count)}°{@scale()}" }
+
+// The last notes of a schedule with these first and last targets.
+fn World.warnings(self, first: Int, last: Int) -> List<Text> {
+  reason = "to fit the controller's steps."
+  var lines = List<Text>()
+  if first != @anneal {
+    lines.push("The hold is at {@degrees(first)}, not {@degrees(@anneal)}, {reason}")
+  }
+
+  if last != @final_temperature() {
+    lines.push(
+      "The last target is {@degrees(last)}, not {@degrees(@final_temperature())}, {reason}"
+    )
+  }
+
+  if last * @temperature_grain.ten_thousandths > if @is_fahrenheit { 122_0000 } else { 50_0000 } {
+    lines.push("The schedule ends at {@degrees(last)}. Nothing controls the cooling below that.")
+  }
+
+  if @thickness < reference {
+    length = length_text(reference, @is_reference_in_inches)
+    lines.push(
+      "This piece is thinner than the {length} reference. Check that the figures scale down."
+    )
+  }
+
+  lines
 }
 
 // Whether a cell such as 9h33m is within half a minute of the hold and these ticks.
@@ -218,6 +254,10 @@ fn compare(world: World) {
 
   expect top <= world.final_temperature()
   expect ticks == least
+
+  notes = printed.stdout.lines()[rows.size + 6..].map(line => "{line}")
+  merge_notes = Int(printed.stdout.contains("\nStages were merged"))
+  expect notes[merge_notes..] == world.warnings(start, top)
 }
 
 test "the printed schedule is the quickest safe one, and a refusal means that there's none" (
@@ -240,6 +280,7 @@ test "every order of three rates over five stages merges best" with scenarios {
         thickness: 6,
         is_thickness_in_inches: choice % 2 == 0,
         is_reference_in_inches: false,
+        is_fahrenheit: false,
         temperature_grain: Grain.all[choice % 5],
         rate_grain: Grain.all[choice / 5 % 5],
         anneal: 41,

@@ -38,6 +38,10 @@ pub fn Piece.needed_minutes(self) -> i128 {
   (i128(@glass.hold.minutes) * @thickness.squared() + reference - 1) / reference
 }
 
+pub fn Piece.is_thinner_than_reference(self) -> Bool {
+  @thickness.squared() < @glass.reference.squared()
+}
+
 // Whatever the formula is, getting this backward would crack the thickest and costliest pieces.
 pub proof fn thicker_is_never_rushed(thin: Piece, thick: Piece, stage: Stage) {
   require thin.glass == thick.glass

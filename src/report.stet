@@ -4,7 +4,7 @@ import ./layout
 import ./piece { Piece }
 import ./ramps { Ramp }
 import ./schedule { Obstacle, Refusal, Schedule }
-import ./units { degrees_text, minutes_text, rate_text }
+import ./units { Degrees, degrees_text, minutes_text, rate_text }
 
 pub fn schedule_text(planned: Schedule, work: Piece) -> Text {
   claim shows(result.bytes, planned)
@@ -13,7 +13,7 @@ pub fn schedule_text(planned: Schedule, work: Piece) -> Text {
   title = "Annealing schedule for a piece {work.thickness} thick"
   rows = segment_rows(planned, degrees)
   table = layout.right_aligned(rows)
-  notes = notes_text(planned, degrees)
+  notes = notes_text(planned, degrees) + warnings_text(planned, work)
   lines = [title, ""] + table + [""]
   layout.put_above(lines, notes)
 }
@@ -33,6 +33,41 @@ fn notes_text(planned: Schedule, degrees: Str) -> Text {
   }
 
   text
+}
+
+// A line for each thing to check before firing that the table doesn't show.
+fn warnings_text(planned: Schedule, work: Piece) -> Text {
+  require planned.ramps.size > 0
+
+  degrees = degree_symbol(work)
+  last_target = planned.ramps[planned.ramps.size - 1].bottom
+  var text = ""
+  annealing = work.glass.annealing_temperature()
+  if planned.hold_temperature != annealing {
+    text += moved_text("The hold is at", planned.hold_temperature, annealing, degrees)
+  }
+
+  final = work.glass.final_temperature()
+  if last_target != final {
+    text += moved_text("The last target is", last_target, final, degrees)
+  }
+
+  if last_target > work.glass.scale.hot_above {
+    text += "The schedule ends at {degrees_text(last_target)}{degrees}. "
+    text += "Nothing controls the cooling below that.\n"
+  }
+
+  if work.is_thinner_than_reference() {
+    text += "This piece is thinner than the {work.glass.reference} reference. "
+    text += "Check that the figures scale down.\n"
+  }
+
+  text
+}
+
+fn moved_text(opening: Str, target: Degrees, wanted: Degrees, degrees: Str) -> Text {
+  "{opening} {degrees_text(target)}{degrees}, not {degrees_text(wanted)}{degrees}, "
+    + "to fit the controller's steps.\n"
 }
 
 // The headings, and then the cells of each segment.

@@ -1,5 +1,6 @@
 import ./samples { piece_of, typical }
 import ./controller { SegmentCount, TemperatureStep }
+import ./glass
 import ./units { Hold, Rate, Temperature, Thickness }
 
 fn wording(work: Piece, kiln: Controller) -> Text {
@@ -42,6 +43,41 @@ test "fractions in rates and targets are printed in full, with the zeros that le
 
 test "a schedule with no merges mentions none" {
   expect not wording(piece_of("12mm"), Controller { ..typical, segments: 4 }).contains("merged")
+}
+
+// The lines that follow the two about segment 1.
+fn last_notes(work: Piece, kiln: Controller = typical) -> Text {
+  wording(work, kiln).cut_text("Don't heat cold glass with it.\n").1 else panic("it was refused")
+}
+
+test "a target that moves by the least amount gets a note" {
+  expect last_notes(piece_of("6mm", "cool to 21 at 80", "481.9999"))
+    == "The hold is at 482°C, not 481.9999°C, to fit the controller's steps.\n"
+  expect last_notes(piece_of("6mm", "cool to 0.0001 at 80"))
+    == "The last target is 0°C, not 0.0001°C, to fit the controller's steps.\n"
+}
+
+test "a boundary that moves between two stages gets no note" {
+  expect last_notes(piece_of("6mm", "cool to 427.5 at 80\ncool to 21 at 150")) == ""
+}
+
+test "a schedule ends hot only above 50°C or 122°F" {
+  kiln = Controller { ..typical, temperature_step: 0.0001 }
+  (scale, limit) = each((glass.Scale.celsius, 50), (glass.Scale.fahrenheit, 122))
+  var at_limit = piece_of("6mm", "cool to {limit} at 80")
+  at_limit.glass.scale = scale
+  expect last_notes(at_limit, kiln) == ""
+
+  var above = piece_of("6mm", "cool to {limit}.0001 at 80")
+  above.glass.scale = scale
+  expect last_notes(above, kiln)
+    == "The schedule ends at {limit}.0001°{scale.symbol}. Nothing controls the cooling below that.\n"
+}
+
+test "a piece is compared exactly with the reference, in either unit" {
+  expect last_notes(piece_of(each("6mm", "6.0001mm", "0.2363in"))) == ""
+  expect last_notes(piece_of(each("5.9999mm", "0.2362in")))
+    == "This piece is thinner than the 6mm reference. Check that the figures scale down.\n"
 }
 
 test "a refusal gives each limit beside what the piece needs" {
