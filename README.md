@@ -104,6 +104,8 @@ Proved of the command (src/main.stet and src/report.stet):
   it couldn't be written.
 - The table has one line for each segment, in order. Each rate, target and hold on it reads as
   exactly the planned number.
+- Each of the four notes to read before firing is printed exactly when it applies, on one line and
+  in order, and nothing follows them. The proof knows each note by its opening words.
 - A refusal exits with 1 and prints no schedule. A file that's unreadable or wrong exits with 2.
 
 Only tested:
@@ -113,8 +115,8 @@ Only tested:
   the same readers and the same list as the code.
 - The line number and the words for a mistake in the file, and the words and numbers that explain
   each obstacle in a refusal.
-- The title, the headings and their degree sign, the notes under the table, and the times that
-  nobody keys in: `Elapsed`, and what merging adds.
+- The title, the headings and their degree sign, the numbers and the other words in the notes under
+  the table, and the times that nobody keys in: `Elapsed`, and what merging adds.
 - Which merges win a tie, and that a boundary between two steps gets a target when there's room.
 - Printing doesn't crash. Its arithmetic is checked as it runs, so it would stop before it printed a
   number that had overflowed.

@@ -47,12 +47,12 @@ fn padded_line(cells: [Text], widths: [Int]) -> Text {
   line
 }
 
-pub fn put_above(lines: [Text], rest: Str) -> Text {
+pub fn as_lines(lines: [Text]) -> Text {
   proved require lines.size > 0 and every line in lines { is_one_line(line) }
 
-  claim result.line_list() == lines + rest.line_list()
+  claim result.line_list() == lines
 
-  "{lines.join("\n")}\n{rest}"
+  "{lines.join("\n")}\n"
 }
 
 proof fn one_more_word(line: [u8], spaces: [u8], word: [u8]) {

@@ -6,5 +6,5 @@ test "each column is as wide as its widest cell, in characters" {
 
 test "rows are laid out as std lays them out" (first: (u32, u8), others: List<(u32, u8)>) {
   rows: List<List<Text>> = ([first] + others).map(((left, right)) => ["{left}", "{right}°"])
-  expect put_above(right_aligned(rows), "") == unicode.format_table(rows, [:right, :right])
+  expect as_lines(right_aligned(rows)) == unicode.format_table(rows, [:right, :right])
 }

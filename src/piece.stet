@@ -5,10 +5,14 @@ import ./units { Thickness }
 
 pub data Piece { glass: Glass, thickness: Thickness }
 
-// These three state the rule for the claims, with no division and so no rounding. They share no
+// These four state the rule for the claims, with no division and so no rounding. They share no
 // code with the functions that they check.
+pub spec fn exact_length(thickness: Thickness) -> Int {
+  thickness.amount.units * if thickness.unit is :inch { 254 } else { 10 }
+}
+
 spec fn exact_square(thickness: Thickness) -> Int {
-  length = thickness.amount.units * if thickness.unit is :inch { 254 } else { 10 }
+  length = exact_length(thickness)
   length * length
 }
 
@@ -39,7 +43,9 @@ pub fn Piece.needed_minutes(self) -> i128 {
 }
 
 pub fn Piece.is_thinner_than_reference(self) -> Bool {
-  @thickness.squared() < @glass.reference.squared()
+  claim result == (exact_length(@thickness) < exact_length(@glass.reference))
+
+  @thickness.length() < @glass.reference.length()
 }
 
 // Whatever the formula is, getting this backward would crack the thickest and costliest pieces.

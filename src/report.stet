@@ -8,66 +8,75 @@ import ./units { Degrees, degrees_text, minutes_text, rate_text }
 
 pub fn schedule_text(planned: Schedule, work: Piece) -> Text {
   claim shows(result.bytes, planned)
+  claim warns(result.bytes, planned, work)
 
   degrees = degree_symbol(work)
   title = "Annealing schedule for a piece {work.thickness} thick"
   rows = segment_rows(planned, degrees)
   table = layout.right_aligned(rows)
-  notes = notes_text(planned, degrees) + warnings_text(planned, work)
-  lines = [title, ""] + table + [""]
-  layout.put_above(lines, notes)
+  notes = segment_notes(planned, degrees) + warnings(planned, work)
+  lines = [title, ""] + table + [""] + notes
+  layout.as_lines(lines)
 }
 
-fn notes_text(planned: Schedule, degrees: Str) -> Text {
-  var text = """
-    Segment 1 is for glass that's already at {degrees_text(planned.hold_temperature)}{degrees} or hotter.
-    Don't heat cold glass with it.
+fn segment_notes(planned: Schedule, degrees: Str) -> List<Text> {
+  proved require layout.is_one_line(degrees)
 
-    """
+  claim result.size == usual_note_count(planned)
+  claim every note in result { layout.is_one_line(note) }
+
+  start = degrees_text(planned.hold_temperature)
+  var notes: List<Text> = [
+    "Segment 1 is for glass that's already at {start}{degrees} or hotter.",
+    "Don't heat cold glass with it.",
+  ]
 
   if planned.ramps.size < planned.unmerged.size {
     // Merging never saves time, but over many thousands of ramps, rounding could make it seem to.
     added = max(planned.ramps.sum(minutes_taken) - planned.unmerged.sum(minutes_taken), 0.0)
-    text += "Stages were merged at the slower rate to fit {planned.ramps.size + 1} segments, "
-    text += "which adds {estimate_text(added)}.\n"
+    merged = "Stages were merged at the slower rate to fit {planned.ramps.size + 1} segments"
+    notes.push("{merged}, which adds {estimate_text(added)}.")
   }
 
-  text
+  notes
 }
 
 // A line for each thing to check before firing that the table doesn't show.
-fn warnings_text(planned: Schedule, work: Piece) -> Text {
+fn warnings(planned: Schedule, work: Piece) -> List<Text> {
   require planned.ramps.size > 0
+
+  claim are_due(result, planned, work)
+  claim every note in result { layout.is_one_line(note) }
 
   degrees = degree_symbol(work)
   last_target = planned.ramps[planned.ramps.size - 1].bottom
-  var text = ""
+  var notes = List<Text>()
   annealing = work.glass.annealing_temperature()
   if planned.hold_temperature != annealing {
-    text += moved_text("The hold is at", planned.hold_temperature, annealing, degrees)
+    notes.push("The hold is at {moved_text(planned.hold_temperature, annealing, degrees)}")
   }
 
   final = work.glass.final_temperature()
   if last_target != final {
-    text += moved_text("The last target is", last_target, final, degrees)
+    notes.push("The last target is {moved_text(last_target, final, degrees)}")
   }
 
   if last_target > work.glass.scale.hot_above {
-    text += "The schedule ends at {degrees_text(last_target)}{degrees}. "
-    text += "Nothing controls the cooling below that.\n"
+    end = "{degrees_text(last_target)}{degrees}"
+    notes.push("The schedule ends at {end}. Nothing controls the cooling below that.")
   }
 
   if work.is_thinner_than_reference() {
-    text += "This piece is thinner than the {work.glass.reference} reference. "
-    text += "Check that the figures scale down.\n"
+    reference = "{work.glass.reference} reference"
+    notes.push("This piece is thinner than the {reference}. Check that the figures scale down.")
   }
 
-  text
+  notes
 }
 
-fn moved_text(opening: Str, target: Degrees, wanted: Degrees, degrees: Str) -> Text {
-  "{opening} {degrees_text(target)}{degrees}, not {degrees_text(wanted)}{degrees}, "
-    + "to fit the controller's steps.\n"
+fn moved_text(target: Degrees, wanted: Degrees, degrees: Str) -> Text {
+  "{degrees_text(target)}{degrees}, not {degrees_text(wanted)}{degrees}, "
+    + "to fit the controller's steps."
 }
 
 // The headings, and then the cells of each segment.
@@ -161,4 +170,35 @@ spec fn shows_ramp(cells: [List<u8>], segment: Int, ramp: Ramp) -> Bool {
     and units.number_shown(cells[1]) == ramp.rate.units
     and units.number_shown(cells[2]) == ramp.bottom.units
     and cells[3] == "-"
+}
+
+// The table's blank line is followed by two notes on segment 1 and one on any merging. The lines
+// after those are the warnings that are due.
+pub spec fn warns(text: [u8], planned: Schedule, work: Piece) -> Bool {
+  lines = text.line_list()
+  first = 5 + planned.ramps.size + usual_note_count(planned)
+  lines.size >= first and are_due(lines[first..], planned, work)
+}
+
+spec fn usual_note_count(planned: Schedule) -> Int {
+  2 + Int(planned.ramps.size < planned.unmerged.size)
+}
+
+// Each warning that applies has one line, in this order, and there's no other line.
+spec fn are_due(lines: [List<u8>], planned: Schedule, work: Piece) -> Bool {
+  last_ramp = planned.ramps.last() else return false
+  stages = work.glass.stages
+  starts_elsewhere = planned.hold_temperature != stages[0].top
+  ends_elsewhere = last_ramp.bottom != stages[stages.size - 1].bottom
+  ends_hot = last_ramp.bottom.units > if work.glass.scale is :celsius { 50_0000 } else { 122_0000 }
+  is_thin = piece.exact_length(work.thickness) < piece.exact_length(work.glass.reference)
+
+  second = Int(starts_elsewhere)
+  third = second + Int(ends_elsewhere)
+  fourth = third + Int(ends_hot)
+  lines.size == fourth + Int(is_thin)
+    and (if starts_elsewhere { lines[0].starts_with("The hold is at ") })
+    and (if ends_elsewhere { lines[second].starts_with("The last target is ") })
+    and (if ends_hot { lines[third].starts_with("The schedule ends at ") })
+    and (if is_thin { lines[fourth].starts_with("This piece is thinner than ") })
 }

@@ -138,9 +138,11 @@ pub Thickness is FromText {
 
 pub type Square = i128 where 1 <= it <= 2_540_000_000_000 * 2_540_000_000_000
 
-// The thickness squared, in a unit that's the same for millimeters and inches.
+// The thickness in a unit that's the same for millimeters and inches.
+pub fn Thickness.length(self) -> i128 { i128(@amount.units) * @unit.tenths_of_mm }
+
 pub fn Thickness.squared(self) -> Square {
-  length = i128(@amount.units) * @unit.tenths_of_mm
+  length = @length()
   length * length
 }
 
