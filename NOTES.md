@@ -1,24 +1,30 @@
 # Notes
 
 ## Open questions about the spec
-None.
+- With `--firing`, should a heating target that's off the steps be refused even if a merge would have left it out? The ticket makes no exception, so it's refused.
+- Which stages are "earlier" in a tie between two sets of several merges, where each set has some merge that comes before one of the other's? See the line on ties below for what's done.
 
 ## Rules that must always hold
 1. My glass is never cooled faster than is safe for its thickness, at any temperature from the annealing point to the end of the last stage.
 2. My glass is never held for less time than its thickness needs, or below its annealing temperature.
 3. I can enter the schedule as it's printed: it has no more segments than my controller takes, and every number is on the controller's steps and within its limits.
-4. When stages have to merge, no other choice of merges would have finished sooner.
-5. I'm refused only when my controller can't run a safe schedule, and then I'm told why and get no schedule.
-6. A mistake in my glass file is reported, and never guessed at or skipped.
-7. My hold is never read as a different time from the one I meant because of a decimal point. Any hold that's written with one is a mistake, in the file or in an option.
-8. If my schedule starts or ends somewhere other than my file says, ends hot (above 50°C or 122°F), or is for a piece thinner than the reference, I'm told so, and otherwise I'm not.
+4. When stages have to merge, no other choice of merges, in the heating and the cooling together, would have finished sooner.
+5. I'm refused only when my controller can't run a safe schedule, or can't be set to one of my heating targets or holds, and then I'm told why and get no schedule.
+6. A mistake in my glass file or my firing file is reported, and never guessed at or skipped.
+7. My hold is never read as a different time from the one I meant because of a decimal point. Any hold that's written with one is a mistake, in either file or in an option.
+8. If my schedule anneals or ends somewhere other than my glass file says, ends hot (above 50°C or 122°F), or is for a piece thinner than that file's reference, I'm told so, and otherwise I'm not.
+9. My glass is never heated faster than any stage that it's passing through allows for its thickness.
+10. My firing's top temperature and each of its holds are run exactly as written, each hold at its own temperature, or I'm refused.
 
 ## Other rules that a user would notice
 - An annealing temperature that's between two of the controller's steps is rounded up, and the first stage's rate covers the difference. The last target is rounded down.
-- A stage boundary that's between two steps moves into the faster stage, with no note. A stage that's narrower than a step may get no segment of its own, but its rate is still respected.
+- A cooling stage's boundary that's between two steps moves into the faster stage, with no note. A stage that's narrower than a step may get no segment of its own, but its rate is still respected.
 - Stages merge only when there are too many segments, and then only as often as it takes to fit. Neighbors with the same rate otherwise stay apart.
-- Merges are compared by the rounded rates, since those are what the kiln runs. In a tie, the hotter stages merge.
-- A refusal lists every limit that's in the way, and not just the first.
+- Merges are compared by the rounded rates, since those are what the kiln runs. In a tie, the earlier stages merge: the cooling keeps as many segments as it can, then the heating after the last hold that divides it, and so on backward. Within each of those parts, the last segment covers as few stages as it can, then the one before it, and so on.
+- Whether a heating stage's rate is scaled goes by the glass file's annealing temperature, and not by the rounded one.
+- A last heating stage that ends at the annealing hold's target, and has a hold of its own, is still followed by a `full` segment, with nothing to drop.
+- A firing that ends below the annealing temperature is reported at its last stage's line. If both files have mistakes, only the glass file's is reported.
+- A refusal lists every limit that's in the way, and not just the first. A heating hold that's both off the steps and too long is listed for each.
 - If an option is given twice, the last one counts. The earlier value isn't read, so a mistake in it, such as a decimal point in a hold, isn't reported.
 - Temperatures can't be negative, and a hold can't be zero.
 - A hold may also be written like `90 min` or `2 days`, but not in a unit that's less than a second.
