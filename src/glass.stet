@@ -1,6 +1,7 @@
 // A glass's properties, and the file that they're read from.
 part proofs/glass
 
+import ./reading { FileError, LineError, as_text, missing, parse_temperature, set_once }
 import ./units { Hold, Rate, Temperature, Thickness }
 
 // A schedule that ends above `hot_above` leaves the glass hot.
@@ -18,9 +19,6 @@ pub data Glass { scale: Scale, reference: Thickness, hold: Hold, stages: List<St
 
 pub fn Glass.annealing_temperature(self) -> Temperature { @stages[0].top }
 pub fn Glass.final_temperature(self) -> Temperature { @stages[@stages.size - 1].bottom }
-
-// `line_number` is none if the mistake is that a line is missing.
-pub data FileError { line_number: Int?, message: Text }
 
 pub fn parse(text: Str) -> Glass {
   claim never panics
@@ -54,10 +52,6 @@ pub fn parse(text: Str) -> Glass {
   Glass { scale, reference, hold, stages: draft.stages }
 }
 
-fn missing(example: Str) -> FileError {
-  FileError { line_number: none, message: "a line like `{example}` is missing" }
-}
-
 // What the lines so far have said.
 type Draft {
   scale: Scale? = none,
@@ -67,42 +61,18 @@ type Draft {
   stages: List<Stage> = [],
 }
 
-type LineError { message: Text }
-
-// Editors may end a line at these too, and show the rest of a comment as a line of its own.
-const other_line_breaks: List<Text> = ["\r", "\u{b}", "\u{c}", "\u{85}", "\u{2028}", "\u{2029}"]
-
-fn may_hide_a_line(comment: Str) -> Bool {
-  other_line_breaks.any(line_break => comment.trim_end().contains(line_break))
-}
-
 fn Draft.add_line(edit self, line: Str) {
   claim succeeds == (old self).accepts(meaning(line))
   claim if succeeds { @follows(old self, meaning(line)) }
 
-  (content, comment) = line.cut('#')
-  if may_hide_a_line(comment else "") {
-    fail LineError { message: "this comment has a line break that isn't LF or CR LF" }
-  }
-
-  words = content.words().list()
+  words = reading.without_comment(line).words().list()
   [keyword, ..] = words else return
   value = words[1..].join(" ")
   match keyword {
-    "scale" => {
-      scale = Scale.all.first_where(known => known.symbol == value)
-        else fail invalid("the scale", "C or F")
-      set_once(edit @scale, keyword, scale)
-    }
-    "reference" => {
-      reference = Thickness.read(value) else fail invalid("the reference", units.thickness_form)
-      set_once(edit @reference, keyword, reference)
-    }
+    "scale" => set_once(edit @scale, keyword, parse_scale(value))
+    "reference" => set_once(edit @reference, keyword, reading.parse_reference(value))
     "anneal" => set_once(edit @anneal, keyword, parse_temperature(value))
-    "hold" => {
-      hold = Hold.read(value) else fail invalid("the hold", units.hold_form)
-      set_once(edit @hold, keyword, hold)
-    }
+    "hold" => set_once(edit @hold, keyword, reading.parse_hold(value))
     "cool" => @add_stage(words)
     else => fail LineError { message: "expected scale, reference, anneal, hold or cool" }
   }
@@ -118,7 +88,7 @@ fn Draft.add_stage(edit self, words: [Str]) {
   ["cool", "to", bottom_text, "at", rate_text] = words
     else fail LineError { message: "expected `cool to TEMPERATURE at RATE`" }
   bottom = parse_temperature(bottom_text)
-  rate = units.read_rate(rate_text) else fail invalid("the rate", units.rate_form)
+  rate = reading.parse_rate(rate_text)
   top = @stages.last()?.bottom
     else @anneal
     else fail LineError { message: "the `anneal` line has to come before the stages" }
@@ -131,16 +101,10 @@ fn Draft.add_stage(edit self, words: [Str]) {
   @stages.push(Stage { top, bottom, rate })
 }
 
-fn parse_temperature(text: Str) -> Temperature {
-  units.read_temperature(text) else fail invalid("the temperature", units.temperature_form)
+pub fn parse_scale(text: Str) -> Scale {
+  Scale.all.first_where(known => known.symbol == text)
+    else fail reading.invalid("the scale", "C or F")
 }
-
-fn set_once<T>(edit property: T?, keyword: Str, take value: T) {
-  if property is not none { fail LineError { message: "`{keyword}` is given twice" } }
-  property = value
-}
-
-fn invalid(what: Str, form: Str) -> LineError { LineError { message: "{what} must be {form}" } }
 
 // The rest of this file states what a file means, for the claims of `parse`.
 
@@ -168,13 +132,8 @@ pub spec fn describes(file: [Str], glass: Glass) -> Bool {
 
 spec fn meaning(line: Str) -> Line {
   opaque
-  (content, comment) = line.cut('#')
-  if comment is some(text)
-      and other_line_breaks.any(line_break => text.trim_end().contains(line_break)) {
-    return :mistake
-  }
-
-  words = content.word_list()
+  if reading.may_hide_a_line(line) { return :mistake }
+  words = line.cut('#').0.word_list()
   if words.size == 0 { return :blank }
   setting(words) else :mistake
 }
@@ -195,9 +154,4 @@ spec fn setting(words: [List<u8>]) -> Line? {
   if words[0] == "hold" { return :hold(try Hold.read(value)) }
   if words[0] == "anneal" { return :anneal(try units.read_temperature(value)) }
   none
-}
-
-// A proof's bytes have no limit on their size, and a real text's do.
-spec fn as_text(bytes: [u8]) -> Str? {
-  if bytes.size <= Size.max_items() { bytes.utf8() } else { none }
 }
