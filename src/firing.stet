@@ -1,0 +1,94 @@
+// How the glass is heated before it's annealed, and the file that this is read from.
+import ./glass { Glass, Scale }
+import ./reading { FileError, LineError, missing, parse_temperature, set_once }
+import ./units { Hold, Rate, Temperature, Thickness, degrees_text }
+
+// It heats from `bottom` to `top`, and any hold is at the top.
+pub data HeatingStage { bottom: Temperature, top: Temperature, rate: Rate, hold: Hold? }
+  where bottom < top
+
+// The stages run up from the cold kiln's temperature, with no gaps. Their rates are for the
+// `reference` thickness.
+pub data Firing { reference: Thickness, stages: List<HeatingStage> }
+  where stages.size > 0, every i in 1..stages.size { stages[i].bottom == stages[i - 1].top }
+
+pub fn Firing.top_temperature(self) -> Temperature { @stages[@stages.size - 1].top }
+
+// Reads a firing for the `fired` glass. It has to be in that glass's scale, and to get as hot as
+// its annealing temperature.
+pub fn parse(text: Str, fired: Glass) -> Firing {
+  var draft = Draft {}, last_stage_line = 0
+  lines = text.lines()
+  for index, line in lines {
+    stages_before = draft.stages.size
+    draft.add_line(line, fired.scale) catch e {
+      fail FileError { line_number: index + 1, message: e.message }
+    }
+
+    if draft.stages.size > stages_before { last_stage_line = index + 1 }
+  }
+
+  if draft.scale is none { fail missing("scale {fired.scale.symbol}") }
+  reference = draft.reference else fail missing("reference 6mm")
+  if draft.start is none { fail missing("start 21") }
+  last = draft.stages.last() else fail missing("heat to 538 at 222")
+  if last.top < fired.annealing_temperature() {
+    annealing = "{degrees_text(fired.annealing_temperature())}, the annealing temperature"
+    fail FileError {
+      line_number: last_stage_line,
+      message: "the last stage has to end at or above {annealing}",
+    }
+  }
+
+  Firing { reference, stages: draft.stages }
+}
+
+// What the lines so far have said.
+type Draft {
+  scale: Scale? = none,
+  reference: Thickness? = none,
+  start: Temperature? = none,
+  stages: List<HeatingStage> = [],
+}
+
+fn Draft.add_line(edit self, line: Str, glass_scale: Scale) {
+  words = reading.without_comment(line).words().list()
+  [keyword, ..] = words else return
+  value = words[1..].join(" ")
+  match keyword {
+    "scale" => {
+      set_once(edit @scale, keyword, glass.parse_scale(value))
+      if @scale != glass_scale {
+        fail reading.invalid("the scale", "{glass_scale.symbol}, as in the glass file")
+      }
+    }
+    "reference" => set_once(edit @reference, keyword, reading.parse_reference(value))
+    "start" => set_once(edit @start, keyword, parse_temperature(value))
+    "heat" => @add_stage(words)
+    else => fail LineError { message: "expected scale, reference, start or heat" }
+  }
+}
+
+const stage_form = "expected `heat to TEMPERATURE at RATE`, with `hold TIME` after it if it holds"
+
+fn Draft.add_stage(edit self, words: [Str]) {
+  ["heat", "to", top_text, "at", rate_text, ..] = words else fail LineError { message: stage_form }
+  top = parse_temperature(top_text)
+  rate = reading.parse_rate(rate_text)
+  hold: Hold? = match words[5..] {
+    [] => none
+    ["hold", ..] => reading.parse_hold(words[6..].join(" "))
+    else => fail LineError { message: stage_form }
+  }
+
+  bottom = @stages.last()?.top
+    else @start
+    else fail LineError { message: "the `start` line has to come before the stages" }
+  if top <= bottom {
+    fail LineError {
+      message: "this stage has to end above {degrees_text(bottom)}, where it starts",
+    }
+  }
+
+  @stages.push(HeatingStage { bottom, top, rate, hold })
+}
