@@ -54,35 +54,42 @@ pub fn quickest_ends(unmerged: [Ramp], count: Int) -> List<Target> {
   claim result[count - 1] == unmerged[unmerged.size - 1].bottom
   claim are_quickest_ends(result, unmerged, count)
 
-  paced = with_paces(unmerged)
-  merges = unmerged.size - count
-
-  // routes[m] is the quickest way to make `made` ramps out of the first `made + m`.
-  var routes = List.filled_by(merges + 1, m => paced.as_one_ramp(m))
-  for made in 1..count {
-    invariant routes.size == merges + 1
-    invariant every m in 0..=merges { paced.is_quickest(routes[m], made, made + m) }
-
-    routes = List.filled_by(merges + 1, m => paced.extended(routes, made, made + m))
-  }
-
-  prove paced.is_quickest(routes[merges], count, unmerged.size)
-  routes[merges].ends
+  paced = with_paces(unmerged, common_clock(unmerged))
+  routes = paced.quickest_routes(count, count)
+  prove paced.is_quickest(routes[0], count, unmerged.size)
+  routes[0].ends
 }
 
-// The unit of time is chosen so that every pace is a whole number.
-fn with_paces(unmerged: [Ramp]) -> Paced {
-  proved require unmerged.size > 0 and ramps.are_joined(unmerged[0].top, unmerged)
+// The least time that the ramps take, in ticks of the clock, once they've been merged down to each
+// count from `fewest` to `most`.
+pub fn least_times(unmerged: [Ramp], clock: Nat, fewest: Int, most: Int) -> List<Nat> {
+  require 1 <= fewest <= most <= unmerged.size
+  proved require ramps.are_joined(unmerged[0].top, unmerged)
+  proved require ramps.is_exact_for(clock.value(), unmerged)
 
-  claim result.unmerged == unmerged
+  with_paces(unmerged, clock).quickest_routes(fewest, most).map(route => route.time)
+}
+
+// The ticks in an hour, chosen so that every pace is a whole number of them.
+pub fn common_clock(timed: [Ramp]) -> Nat {
+  claim ramps.is_exact_for(result.value(), timed)
 
   var clock = Nat.from_u64(1)
-  for at, ramp in unmerged {
-    invariant ramps.is_exact_for(clock.value(), unmerged[..at])
+  for at, ramp in timed {
+    invariant ramps.is_exact_for(clock.value(), timed[..at])
 
     factor = missing_factor(clock, ramp.rate.units)
     clock = clock.mul(Nat.from_u64(u64(factor)))
   }
+
+  clock
+}
+
+fn with_paces(unmerged: [Ramp], clock: Nat) -> Paced {
+  proved require unmerged.size > 0 and ramps.are_joined(unmerged[0].top, unmerged)
+  proved require ramps.is_exact_for(clock.value(), unmerged)
+
+  claim result.unmerged == unmerged and result.clock.value() == clock.value()
 
   paces = unmerged.map(ramp => divided(clock, ramp.rate.units).quotient)
   Paced { unmerged, paces, clock: proof_only(clock) }
@@ -106,6 +113,31 @@ fn divided(number: Nat, divisor: Int) -> big.NatDivision {
   claim result.remainder.value() == number.value() % divisor
 
   number.div_rem(Nat.from_u64(u64(divisor))) else panic("the divisor is above zero")
+}
+
+// The quickest way to merge all of the ramps down to each count from `fewest` to `most`.
+fn Paced.quickest_routes(self, fewest: Int, most: Int) -> List<Route> {
+  require 1 <= fewest <= most <= @unmerged.size
+
+  claim result.size == most - fewest + 1
+  claim every i, route in result { @is_quickest(route, fewest + i, @unmerged.size) }
+
+  total = @unmerged.size
+
+  // routes[m] is the quickest way to make `made` ramps out of the first `made + m`.
+  var routes = List.filled_by(total - fewest + 1, m => @as_one_ramp(m))
+  var finished = List<Route>()
+  for made in 1..most {
+    invariant routes.size == total - max(fewest, made) + 1
+    invariant every m, route in routes { @is_quickest(route, made, made + m) }
+    invariant finished.size == max(made - fewest, 0)
+    invariant every i, route in finished { @is_quickest(route, fewest + i, total) }
+
+    if made >= fewest { finished.push(routes[total - made]) }
+    routes = List.filled_by(min(routes.size, total - made), m => @extended(routes, made, made + m))
+  }
+
+  finished + [routes[total - most]]
 }
 
 // Merges every ramp up to unmerged[last].

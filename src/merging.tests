@@ -1,14 +1,4 @@
-import ./units { Rate }
-
-// Ramps down from `start`, each given as its end and its rate.
-fn ramps_from(start: Target, steps: [(Target, Rate)]) -> List<Ramp> {
-  var made = List<Ramp>()
-  for (bottom, rate) in steps {
-    made.push(Ramp { top: made.last()?.bottom else start, bottom, rate })
-  }
-
-  made
-}
+import ./samples { ramps_from }
 
 test "the merge that adds the least time is taken" {
   // The first two would add 2.5 hours, and the last two 17.15.
@@ -40,4 +30,16 @@ test "a difference that's too small for a float still decides" {
   // The two ways differ by one part in 10^26.
   three = ramps_from(1_000_000, [(999_999, 1_000_000), (1, 0.0001), (0, 999_999.9999)])
   expect quickest_ends(three, 2) == [999_999, 0]
+}
+
+test "each count has its least time" {
+  // The rates are counted in ten-thousandths, so an hour has 200,000 ticks.
+  four = ramps_from(500, [(490, 1), (480, 2), (470, 4), (455, 20)])
+  clock = common_clock(four)
+  expect clock == Nat.from_u64(20_0000)
+
+  // These are 45, 26.25, 20.75 and 18.25 hours.
+  times = [900_0000, 525_0000, 415_0000, 365_0000].map(ticks => Nat.from_u64(u64(ticks)))
+  expect least_times(four, clock, 1, 4) == times
+  expect least_times(four, clock, 2, 3) == times[1..3]
 }

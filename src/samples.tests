@@ -1,8 +1,9 @@
 // Values that several modules' tests start from.
-import ./controller { Controller }
+import ./controller { Controller, Target }
 import ./glass
 import ./piece { Piece }
-import ./units { Hold, Thickness }
+import ./ramps { Ramp }
+import ./units { Hold, Rate, Thickness }
 
 pub const three_stages = "cool to 427 at 80\ncool to 371 at 150\ncool to 21 at 500"
 
@@ -23,4 +24,14 @@ pub const typical = Controller {
   fastest_rate: 9999,
   hold_step: Hold { minutes: 1 },
   longest_hold: Hold { minutes: 5999 },
+}
+
+// Ramps down from `start`, each given as its end and its rate.
+pub fn ramps_from(start: Target, steps: [(Target, Rate)]) -> List<Ramp> {
+  var made = List<Ramp>()
+  for (bottom, rate) in steps {
+    made.push(Ramp { top: made.last()?.bottom else start, bottom, rate })
+  }
+
+  made
 }
