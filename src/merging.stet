@@ -6,6 +6,7 @@ part proofs/merging, proofs/rivals
 
 import big { Nat }
 import ./controller { Target }
+import ./glass { Stage }
 import ./ramps { Ramp }
 
 // The ramps with their paces, which are the times that they take for each unit of temperature.
@@ -42,9 +43,50 @@ pub spec fn are_quickest_ends(ends: [Target], unmerged: [Ramp], count: Int) -> B
   any clock: Nat { take_least_ticks(ends, unmerged, count, clock.value()) }
 }
 
+// The ramps, after the quickest merges that leave no more than `room` of them.
+pub fn merged_to_fit(start: Target, unmerged: [Ramp], room: Int, stages: [Stage]) -> List<Ramp> {
+  proved require room >= 1, ramps.are_joined(start, unmerged)
+  proved require every ramp in unmerged { ramp.has_slowest_rate(stages) }
+
+  claim if unmerged.size <= room { result == unmerged } else { result.size == room }
+  claim ramps.are_joined(start, result)
+  claim result[result.size - 1].bottom == unmerged[unmerged.size - 1].bottom
+  claim every ramp in result {
+    any kept in unmerged { kept.bottom == ramp.bottom }
+  }
+
+  claim every ramp in result { ramp.has_slowest_rate(stages) }
+  claim every rival: List<Ramp> {
+    if rival.size <= room and could_replace(rival, unmerged) { ramps.take_no_longer(result, rival) }
+  }
+
+  if unmerged.size <= room {
+    prove every rival: List<Ramp> {
+      if could_replace(rival, unmerged) { ramps.take_no_longer(unmerged, rival) }
+    } by {
+      no_rival_beats_unmerged(unmerged, rival)
+    }
+
+    return unmerged
+  }
+
+  ends = quickest_ends(unmerged, room)
+  proof ramps.kept_ends_leave_no_ramp_empty(start, ends, unmerged, stages)
+  merged = ramps.through(start, ends, stages)
+  proof ramps.each_end_has_its_ramp(merged, start, ends)
+  proof merged_runs_through(merged, ends, unmerged, stages)
+  prove every rival: List<Ramp> {
+    if rival.size <= room and could_replace(rival, unmerged) { ramps.take_no_longer(merged, rival) }
+  } by {
+    no_rival_beats_merged(merged, ends, unmerged, rival)
+  }
+
+  merged
+}
+
 // Where the ramps end once they've been merged down to `count`. Of equally quick ways, it takes the
 // one whose last ramp starts lowest, and so on upward.
-pub fn quickest_ends(unmerged: [Ramp], count: Int) -> List<Target> {
+fn quickest_ends(unmerged: [Ramp], count: Int) -> List<Target> {
   require 1 <= count <= unmerged.size
   proved require ramps.are_joined(unmerged[0].top, unmerged)
 

@@ -43,7 +43,7 @@ pub fn plan(work: Piece, kiln: Controller) -> Schedule {
   // Rounding down would drop into the first stage at full speed, and relax stress more slowly.
   start = kiln.target_at_least(work.glass.annealing_temperature())
   unmerged = ramps.over_stages(start, stages, kiln)
-  merged = merged_to_fit(start, unmerged, kiln.segments - 1, stages)
+  merged = merging.merged_to_fit(start, unmerged, kiln.segments - 1, stages)
   prove every ramp in merged { has_fastest_safe_rate(ramp, work, kiln) } by {
     slowest_is_fastest_safe(ramp, stages, work, kiln)
   }
@@ -63,50 +63,6 @@ pub fn plan(work: Piece, kiln: Controller) -> Schedule {
   }
 
   Schedule { hold_temperature: start, hold, ramps: merged, unmerged }
-}
-
-fn merged_to_fit(start: Target, unmerged: [Ramp], room: Int, stages: [Stage]) -> List<Ramp> {
-  proved require room >= 1, ramps.are_joined(start, unmerged)
-  proved require every ramp in unmerged { ramp.has_slowest_rate(stages) }
-
-  claim if unmerged.size <= room { result == unmerged } else { result.size == room }
-  claim ramps.are_joined(start, result)
-  claim result[result.size - 1].bottom == unmerged[unmerged.size - 1].bottom
-  claim every ramp in result {
-    any kept in unmerged { kept.bottom == ramp.bottom }
-  }
-
-  claim every ramp in result { ramp.has_slowest_rate(stages) }
-  claim every rival: List<Ramp> {
-    if rival.size <= room and merging.could_replace(rival, unmerged) {
-      ramps.take_no_longer(result, rival)
-    }
-  }
-
-  if unmerged.size <= room {
-    prove every rival: List<Ramp> {
-      if merging.could_replace(rival, unmerged) { ramps.take_no_longer(unmerged, rival) }
-    } by {
-      merging.no_rival_beats_unmerged(unmerged, rival)
-    }
-
-    return unmerged
-  }
-
-  ends = merging.quickest_ends(unmerged, room)
-  proof ramps.kept_ends_leave_no_ramp_empty(start, ends, unmerged, stages)
-  merged = ramps.through(start, ends, stages)
-  proof ramps.each_end_has_its_ramp(merged, start, ends)
-  proof merged_runs_through(merged, ends, unmerged, stages)
-  prove every rival: List<Ramp> {
-    if rival.size <= room and merging.could_replace(rival, unmerged) {
-      ramps.take_no_longer(merged, rival)
-    }
-  } by {
-    merging.no_rival_beats_merged(merged, ends, unmerged, rival)
-  }
-
-  merged
 }
 
 fn find_obstacles(work: Piece, kiln: Controller) -> List<Obstacle> {

@@ -32,33 +32,6 @@ proof fn slowest_is_fastest_safe(ramp: Ramp, stages: [Stage], work: Piece, kiln:
   claim has_fastest_safe_rate(ramp, work, kiln)
 }
 
-proof fn merged_runs_through(merged: [Ramp], ends: [Target], unmerged: [Ramp], stages: [Stage]) {
-  require unmerged.size > 0,
-    ramps.are_joined(unmerged[0].top, unmerged),
-    ramps.are_joined(unmerged[0].top, merged)
-  require merged.size == ends.size, every i in 0..ends.size { merged[i].bottom == ends[i] }
-  require merged[merged.size - 1].bottom == unmerged[unmerged.size - 1].bottom
-  require every ramp in unmerged { ramp.has_slowest_rate(stages) }
-  require every ramp in merged { ramp.has_slowest_rate(stages) }
-
-  claim merging.runs_through(merged, ends, unmerged)
-
-  ramps.ramps_descend(unmerged[0].top, merged)
-  prove every ramp in merged {
-    any part in unmerged { part.overlaps(ramp) and part.rate <= ramp.rate }
-  } by {
-    if stages.first_where(stage => ramp.passes_through(stage) and ramp.rate == stage.rate)
-        is some(slowest) {
-      ramps.some_ramp_covers(
-        unmerged[0].top,
-        unmerged,
-        min(ramp.top, slowest.top),
-        max(ramp.bottom, slowest.bottom),
-      )
-    }
-  }
-}
-
 proof fn safe_rival_could_replace(
   rival: Schedule,
   unmerged: [Ramp],
