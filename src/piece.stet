@@ -1,9 +1,16 @@
 // What a piece of a given thickness needs: holds grow with the square of its thickness, and rates
 // shrink by the same factor.
+import ./firing { Firing, HeatingStage }
 import ./glass { Glass, Stage }
 import ./units { Thickness }
 
-pub data Piece { glass: Glass, thickness: Thickness }
+// Without a firing, the glass is already hot.
+pub data Piece { glass: Glass, thickness: Thickness, firing: Firing? = none }
+  where firing is not some(given) or given.top_temperature() >= glass.annealing_temperature()
+
+pub fn Piece.heating_stages(self) -> [HeatingStage] {
+  if @firing is some(given) { given.stages } else { [] }
+}
 
 // These four state the rule for the claims, with no division and so no rounding. They share no
 // code with the functions that they check.
@@ -31,6 +38,17 @@ pub fn Piece.safe_rate_units(self, stage: Stage) -> i128 {
   claim every rate_units: Int { @is_safe_rate(stage, rate_units) == (rate_units <= result) }
 
   i128(stage.rate.units) * @glass.reference.squared() / @thickness.squared()
+}
+
+// The same for a heating stage. Only glass that's below its annealing temperature can crack, and
+// a thin piece is never heated faster than the file says.
+pub fn Piece.safe_heating_units(self, stage: HeatingStage) -> i128 {
+  written = i128(stage.rate.units)
+  if @firing is some(given) and stage.bottom < @glass.annealing_temperature() {
+    min(written * given.reference.squared() / @thickness.squared(), written)
+  } else {
+    written
+  }
 }
 
 // The shortest safe hold, rounded up to a whole minute.

@@ -1,5 +1,6 @@
 // Values that several modules' tests start from.
 import ./controller { Controller, Target }
+import ./firing
 import ./glass
 import ./piece { Piece }
 import ./ramps { Ramp }
@@ -12,6 +13,22 @@ pub fn piece_of(thickness: Str, stages: Str = three_stages, anneal: Str = "482")
   Piece {
     glass: glass.parse("scale C\nreference 6mm\nhold 1h\nanneal {anneal}\n{stages}"),
     thickness: Thickness.read(thickness) else panic("a test gave a bad thickness"),
+  }
+}
+
+pub const full_fuse = """
+  heat to 150 at 167
+  heat to 538 at 222
+  heat to 677 at 333 hold 30m
+  heat to 804 at 333 hold 10m
+  """
+
+// A piece of the same glass that's heated from 21 degrees.
+pub fn fired_piece(thickness: Str, heating: Str = full_fuse, reference: Str = "6mm") -> Piece {
+  work = piece_of(thickness)
+  Piece {
+    ..work,
+    firing: firing.parse("scale C\nreference {reference}\nstart 21\n{heating}", work.glass),
   }
 }
 
