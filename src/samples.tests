@@ -1,6 +1,6 @@
 // Values that several modules' tests start from.
 import ./controller { Controller, Target }
-import ./firing
+import ./firing { HeatingStage }
 import ./glass
 import ./piece { Piece }
 import ./ramps { Ramp }
@@ -51,4 +51,13 @@ pub fn ramps_from(start: Target, steps: [(Target, Rate)]) -> List<Ramp> {
   }
 
   made
+}
+
+pub fn heating_summary(stages: [HeatingStage]) -> Text {
+  parts = stages.map(stage => {
+    hold = if stage.hold is some(time) { " for {time}" } else { "" }
+    "{units.rate_text(stage.rate)} to {units.degrees_text(stage.top)}{hold}"
+  })
+
+  parts.join(", ")
 }
