@@ -12,7 +12,7 @@ pub fn Piece.heating_stages(self) -> [HeatingStage] {
   if @firing is some(given) { given.stages } else { [] }
 }
 
-// These four state the rule for the claims, with no division and so no rounding. They share no
+// These five state the rule for the claims, with no division and so no rounding. They share no
 // code with the functions that they check.
 pub spec fn exact_length(thickness: Thickness) -> Int {
   thickness.amount.units * if thickness.unit is :inch { 254 } else { 10 }
@@ -25,6 +25,13 @@ spec fn exact_square(thickness: Thickness) -> Int {
 
 pub spec fn Piece.is_safe_rate(self, stage: Stage, rate_units: Int) -> Bool {
   rate_units * exact_square(@thickness) <= stage.rate.units * exact_square(@glass.reference)
+}
+
+pub spec fn Piece.is_safe_heating(self, stage: HeatingStage, rate_units: Int) -> Bool {
+  rate_units <= stage.rate.units
+    and if @firing is some(given) and stage.bottom < @glass.stages[0].top {
+      rate_units * exact_square(@thickness) <= stage.rate.units * exact_square(given.reference)
+    }
 }
 
 pub spec fn Piece.is_long_enough(self, minutes: Int) -> Bool {

@@ -1,5 +1,6 @@
 // Words a schedule, or the reasons that there's none.
 import ./controller { Controller }
+import ./firing { HeatingStage }
 import ./layout
 import ./piece { Piece }
 import ./ramps { Ramp }
@@ -109,25 +110,61 @@ fn segment_rows(planned: Schedule, degrees: Str) -> List<List<Text>> {
 
 pub fn refusal_text(refusal: Refusal, work: Piece, kiln: Controller) -> Text {
   reasons = refusal.obstacles.map(obstacle => "\n- {explain(obstacle, work, kiln)}")
-  "this controller can't safely anneal a piece {work.thickness} thick:{reasons.join("")}"
+  verb = if work.firing is none { "anneal" } else { "fire" }
+  "this controller can't safely {verb} a piece {work.thickness} thick:{reasons.join("")}"
 }
 
 fn explain(obstacle: Obstacle, work: Piece, kiln: Controller) -> Text {
   degrees = degree_symbol(work)
   match obstacle {
-    :too_few_segments => "It takes only 1 segment, but the piece needs one to hold and one to cool."
+    :too_few_segments if work.firing is none =>
+      "It takes only 1 segment, but the piece needs one to hold and one to cool."
+    :too_few_segments => {
+      needed = "{schedule.fewest_segments(work, kiln)} segments, even with every merge"
+      "It takes only {kiln.segments.with_noun("segment", "segments")}, but the firing needs {needed}."
+    }
+    :heating_too_slow(index) => {
+      stage = work.heating_stages()[index]
+      span = "heating {span_text(stage.bottom, stage.top, degrees)}"
+      too_slow_text(span, work.safe_heating_units(stage), kiln, degrees)
+    }
+    :heating_target_off_steps(index) => {
+      step = "{degrees_text(kiln.temperature_step)}{degrees}"
+      target = "{degrees_text(work.heating_stages()[index].top)}{degrees}"
+      "Its targets are multiples of {step}, but the firing heats to {target}."
+    }
+    :heating_hold_off_steps(index) => {
+      hold = heating_hold_text(work.heating_stages()[index], degrees)
+      "Its holds are multiples of {kiln.hold_step}, but {hold}."
+    }
+    :heating_hold_too_long(index) => {
+      hold = heating_hold_text(work.heating_stages()[index], degrees)
+      "Its longest hold is {minutes_text(kiln.longest_minutes())}, but {hold}."
+    }
     :hold_too_long => {
       longest = minutes_text(kiln.longest_minutes())
       "Its longest hold is {longest}, but the piece needs {minutes_text(work.needed_minutes())}."
     }
     :stage_too_slow(index) => {
       stage = work.glass.stages[index]
-      slowest = "{rate_text(kiln.slowest_rate)}{degrees}/h"
-      span = "from {degrees_text(stage.top)} to {degrees_text(stage.bottom)}{degrees}"
-      needed = rate_limit_text(work.safe_rate_units(stage), degrees)
-      "Its slowest rate is {slowest}, but {span} the piece needs {needed}."
+      span = span_text(stage.top, stage.bottom, degrees)
+      too_slow_text(span, work.safe_rate_units(stage), kiln, degrees)
     }
   }
+}
+
+fn span_text(start: Degrees, end: Degrees, degrees: Str) -> Text {
+  "from {degrees_text(start)} to {degrees_text(end)}{degrees}"
+}
+
+fn too_slow_text(span: Str, rate_units: i128, kiln: Controller, degrees: Str) -> Text {
+  slowest = "{rate_text(kiln.slowest_rate)}{degrees}/h"
+  "Its slowest rate is {slowest}, but {span} the piece needs {rate_limit_text(rate_units, degrees)}."
+}
+
+fn heating_hold_text(stage: HeatingStage, degrees: Str) -> Text {
+  hold = stage.hold else panic("only a stage with a hold is refused for it")
+  "the firing holds for {hold} at {degrees_text(stage.top)}{degrees}"
 }
 
 fn rate_limit_text(rate_units: i128, degrees: Str) -> Text {

@@ -1,4 +1,4 @@
-import ./samples { piece_of, typical }
+import ./samples { fired_piece, piece_of, typical }
 import ./controller { SegmentCount, TemperatureStep }
 import ./glass
 import ./units { Hold, Rate, Temperature, Thickness }
@@ -86,6 +86,30 @@ test "a refusal gives each limit beside what the piece needs" {
     - It takes only 1 segment, but the piece needs one to hold and one to cool.
     - Its longest hold is 99h59m, but the piece needs 136h07m.
     - Its slowest rate is 1°C/h, but from 482 to 427°C the piece needs 0.5877°C/h or slower.
+    """
+}
+
+test "a firing's refusal gives each value that's in the way, in the order of the firing" {
+  work = fired_piece("12mm", "heat to 482 at 90 hold 7m\nheat to 804 at 24.5 hold 3h05m")
+  kiln = Controller {
+    ..typical,
+    segments: 3,
+    temperature_step: 4,
+    slowest_rate: 25,
+    hold_step: Hold { minutes: 5 },
+    longest_hold: Hold { minutes: 182 },
+  }
+
+  expect wording(work, kiln) == """
+    this controller can't safely fire a piece 12mm thick:
+    - It takes only 3 segments, but the firing needs 4 segments, even with every merge.
+    - Its slowest rate is 25°C/h, but heating from 21 to 482°C the piece needs 22.5°C/h or slower.
+    - Its targets are multiples of 4°C, but the firing heats to 482°C.
+    - Its holds are multiples of 0h05m, but the firing holds for 0h07m at 482°C.
+    - Its slowest rate is 25°C/h, but heating from 482 to 804°C the piece needs 24.5°C/h or slower.
+    - Its longest hold is 3h00m, but the firing holds for 3h05m at 804°C.
+    - Its longest hold is 3h00m, but the piece needs 4h00m.
+    - Its slowest rate is 25°C/h, but from 482 to 427°C the piece needs 20°C/h or slower.
     """
 }
 

@@ -2,18 +2,47 @@
 part proofs/schedule
 
 import ./controller { Controller, Target }
+import ./firing { HeatingStage }
 import ./glass { Stage }
+import ./heating
 import ./merging
 import ./piece { Piece }
 import ./ramps { Ramp }
+import ./sharing
 import ./units { Hold }
 
-// The first segment goes to `hold_temperature` and holds there, and each ramp is one more.
-// `unmerged` is what the ramps would be if the controller had segments to spare.
-pub data Schedule { hold_temperature: Target, hold: Hold, ramps: List<Ramp>, unmerged: List<Ramp> }
+// Any heating comes first. Then the glass is held at `hold_temperature`, and each ramp is one more
+// segment. The unmerged lists are what they would be if the controller had segments to spare.
+pub data Schedule {
+  heating: List<HeatingStage>,
+  hold_temperature: Target,
+  hold: Hold,
+  ramps: List<Ramp>,
+  unmerged_heating: List<HeatingStage>,
+  unmerged: List<Ramp>,
+}
 
-// `stage_too_slow` holds the stage's index.
-pub type Obstacle = too_few_segments | hold_too_long | stage_too_slow(Size)
+pub fn Schedule.has_full_segment(self) -> Bool { needs_full_segment(@heating, @hold_temperature) }
+
+// The number of the segment that has the annealing hold.
+pub fn Schedule.hold_segment(self) -> Int { @heating.size + Int(@has_full_segment()) }
+
+// The annealing hold has a segment of its own, unless the heating ends there with no hold.
+fn needs_full_segment(stages: [HeatingStage], hold_temperature: Target) -> Bool {
+  last = stages.last() else return true
+  last.top != hold_temperature or last.hold is not none
+}
+
+// A Size is the index of a cooling stage, or of a heating stage.
+pub type Obstacle =
+  | too_few_segments
+  | heating_too_slow(Size)
+  | heating_target_off_steps(Size)
+  | heating_hold_off_steps(Size)
+  | heating_hold_too_long(Size)
+  | hold_too_long
+  | stage_too_slow(Size)
+
 pub data Refusal { obstacles: List<Obstacle> }
 
 pub fn plan(work: Piece, kiln: Controller) -> Schedule {
@@ -39,11 +68,17 @@ pub fn plan(work: Piece, kiln: Controller) -> Schedule {
 
   hold = kiln.hold_at_least(work.needed_minutes()) else panic("the hold was checked")
   stages = rounded_stages(work, kiln)
-
-  // Rounding down would drop into the first stage at full speed, and relax stress more slowly.
-  start = kiln.target_at_least(work.glass.annealing_temperature())
+  start = annealing_target(work, kiln)
   unmerged = ramps.over_stages(start, stages, kiln)
-  merged = merging.merged_to_fit(start, unmerged, kiln.segments - 1, stages)
+  unmerged_heating = heating.rounded_stages(work, kiln)
+
+  // The cooling is the last run, so in a tie it keeps its segments.
+  climbs = heating.climbs(unmerged_heating)
+  room = kiln.segments - Int(needs_full_segment(unmerged_heating, start))
+  counts =
+    sharing.quickest_counts(climbs.map(climb => heating.as_cooling(climb)) + [unmerged], room)
+  merged_heating = heating.merged(climbs, counts[..climbs.size])
+  merged = merging.merged_to_fit(start, unmerged, counts[climbs.size], stages)
   prove every ramp in merged { has_fastest_safe_rate(ramp, work, kiln) } by {
     slowest_is_fastest_safe(ramp, stages, work, kiln)
   }
@@ -62,7 +97,25 @@ pub fn plan(work: Piece, kiln: Controller) -> Schedule {
     no_safe_hold_is_shorter(hold, rival, work, kiln)
   }
 
-  Schedule { hold_temperature: start, hold, ramps: merged, unmerged }
+  Schedule {
+    heating: merged_heating,
+    hold_temperature: start,
+    hold,
+    ramps: merged,
+    unmerged_heating,
+    unmerged,
+  }
+}
+
+// Rounding down would drop into the first stage at full speed, and relax stress more slowly.
+fn annealing_target(work: Piece, kiln: Controller) -> Target {
+  kiln.target_at_least(work.glass.annealing_temperature())
+}
+
+// With every merge, there's a segment for each climb, one to cool, and perhaps one to hold.
+pub fn fewest_segments(work: Piece, kiln: Controller) -> Int {
+  stages = work.heating_stages()
+  heating.climbs(stages).size + Int(needs_full_segment(stages, annealing_target(work, kiln))) + 1
 }
 
 fn find_obstacles(work: Piece, kiln: Controller) -> List<Obstacle> {
@@ -70,7 +123,8 @@ fn find_obstacles(work: Piece, kiln: Controller) -> List<Obstacle> {
   claim lists_real_obstacles(result, work, kiln)
 
   var obstacles = List<Obstacle>()
-  if kiln.segments < 2 { obstacles.push(:too_few_segments) }
+  if kiln.segments < fewest_segments(work, kiln) { obstacles.push(:too_few_segments) }
+  obstacles += heating_obstacles(work, kiln)
   if kiln.hold_at_least(work.needed_minutes()) is none { obstacles.push(:hold_too_long) }
   for index, stage in work.glass.stages {
     invariant every obstacle: Obstacle {
@@ -80,6 +134,29 @@ fn find_obstacles(work: Piece, kiln: Controller) -> List<Obstacle> {
 
     if kiln.rate_at_most(work.safe_rate_units(stage)) is none {
       obstacles.push(:stage_too_slow(index))
+    }
+  }
+
+  obstacles
+}
+
+fn heating_obstacles(work: Piece, kiln: Controller) -> List<Obstacle> {
+  var obstacles = List<Obstacle>()
+  for index, stage in work.heating_stages() {
+    if kiln.rate_at_most(work.safe_heating_units(stage)) is none {
+      obstacles.push(:heating_too_slow(index))
+    }
+
+    if kiln.target_at_most(stage.top) != stage.top {
+      obstacles.push(:heating_target_off_steps(index))
+    }
+
+    if stage.hold is some(hold) {
+      if hold.minutes % kiln.hold_step.minutes != 0 {
+        obstacles.push(:heating_hold_off_steps(index))
+      }
+
+      if hold.minutes > kiln.longest_minutes() { obstacles.push(:heating_hold_too_long(index)) }
     }
   }
 
@@ -102,17 +179,50 @@ fn rounded_stages(work: Piece, kiln: Controller) -> List<Stage> {
 
 // The rest of this file states the rules that `plan` claims.
 
-// There's a segment to hold and one to cool, the longest hold is long enough, and the slowest rate
-// is slow enough.
+// There are enough segments, the heating can be entered, the longest hold is long enough, and the
+// slowest rate is slow enough.
 spec fn is_possible(work: Piece, kiln: Controller) -> Bool {
-  kiln.segments >= 2
+  kiln.segments >= needed_segments(work, kiln)
+    and (every stage in work.heating_stages() {
+      work.is_safe_heating(stage, kiln.slowest_rate.units)
+        and kiln.takes_target(stage.top)
+        and if stage.hold is some(hold) { kiln.takes_hold(hold.minutes) }
+    })
     and work.is_long_enough(kiln.longest_minutes())
     and every stage in work.glass.stages { work.is_safe_rate(stage, kiln.slowest_rate.units) }
 }
 
+// Each of the firing's holds takes a segment, and so do the annealing hold and the cooling. So does
+// a last heating stage with no hold, unless it ends on the step where the glass is annealed.
+spec fn needed_segments(work: Piece, kiln: Controller) -> Int {
+  stages = work.heating_stages()
+  stages.count(stage => stage.hold is not none)
+    + 2
+    + Int(
+      stages.last() is some(last)
+        and last.hold is none
+        and not is_annealing_step(last.top, work, kiln)
+    )
+}
+
+spec fn is_annealing_step(target: Target, work: Piece, kiln: Controller) -> Bool {
+  kiln.takes_target(target) and target - kiln.temperature_step < work.glass.stages[0].top <= target
+}
+
 spec fn Obstacle.is_real(self, work: Piece, kiln: Controller) -> Bool {
+  stages = work.heating_stages()
   match self {
-    :too_few_segments => kiln.segments < 2
+    :too_few_segments => kiln.segments < needed_segments(work, kiln)
+    :heating_too_slow(index) =>
+      index < stages.size and not work.is_safe_heating(stages[index], kiln.slowest_rate.units)
+    :heating_target_off_steps(index) =>
+      index < stages.size and not kiln.takes_target(stages[index].top)
+    :heating_hold_off_steps(index) => index < stages.size
+      and stages[index].hold is some(hold)
+      and hold.minutes % kiln.hold_step.minutes != 0
+    :heating_hold_too_long(index) => index < stages.size
+      and stages[index].hold is some(hold)
+      and hold.minutes > kiln.longest_minutes()
     :hold_too_long => not work.is_long_enough(kiln.longest_minutes())
     :stage_too_slow(index) => index < work.glass.stages.size
       and not work.is_safe_rate(work.glass.stages[index], kiln.slowest_rate.units)

@@ -1,4 +1,4 @@
-import ./samples { piece_of, typical }
+import ./samples { fired_piece, heating_summary, piece_of, typical }
 
 fn summary(work: Piece, kiln: Controller) -> Text {
   planned = plan(work, kiln)
@@ -52,4 +52,42 @@ test "a controller that's exactly at its limits is accepted" {
 test "a refusal lists every obstacle" {
   expect obstacles_to(piece_of("100mm"), Controller { ..typical, segments: 1 })
     == [:too_few_segments, :hold_too_long, :stage_too_slow(0), :stage_too_slow(1)]
+}
+
+fn heating_of(work: Piece, kiln: Controller) -> Text { heating_summary(plan(work, kiln).heating) }
+
+test "a firing with just enough segments keeps every stage" {
+  expect heating_of(fired_piece("12mm"), typical)
+    == "41 to 150, 55 to 538, 333 to 677 for 0h30m, 333 to 804 for 0h10m"
+  expect summary(fired_piece("12mm"), typical) == "4h00m at 482, 20 to 427, 37 to 371, 125 to 21"
+}
+
+test "with the fewest segments, only the holds and the top are kept" {
+  kiln = Controller { ..typical, segments: 4 }
+  expect heating_of(fired_piece("12mm"), kiln) == "41 to 677 for 0h30m, 333 to 804 for 0h10m"
+  expect summary(fired_piece("12mm"), kiln) == "4h00m at 482, 20 to 21"
+  expect obstacles_to(fired_piece("12mm"), Controller { ..kiln, segments: 3 })
+    == [:too_few_segments]
+}
+
+test "heating that ends at the annealing hold's target with no hold saves a segment" {
+  kiln = Controller { ..typical, segments: 2, temperature_step: 5 }
+  planned = plan(fired_piece("6mm", "heat to 485 at 200"), kiln)
+  expect (planned.has_full_segment(), planned.hold_segment()) == (false, 1)
+
+  other = fired_piece("6mm", each("heat to 490 at 200", "heat to 485 at 200 hold 1m"))
+  expect obstacles_to(other, kiln) == [:too_few_segments]
+  expect plan(other, Controller { ..kiln, segments: 3 }).hold_segment() == 2
+}
+
+test "a firing that's exactly at the controller's limits is accepted" {
+  kiln = Controller { ..typical, slowest_rate: 20, longest_hold: Hold { minutes: 240 } }
+  expect obstacles_to(fired_piece("12mm", "heat to 600 at 80 hold 4h"), kiln) == []
+  expect obstacles_to(fired_piece("12mm", "heat to 600.0001 at 79.9999 hold 241m"), kiln)
+    == [:heating_too_slow(0), :heating_target_off_steps(0), :heating_hold_too_long(0)]
+}
+
+test "a target that's off the steps is refused, even if it could be merged away" {
+  work = fired_piece("6mm", "heat to 100.5 at 200\nheat to 600 at 200")
+  expect obstacles_to(work, Controller { ..typical, segments: 3 }) == [:heating_target_off_steps(0)]
 }
