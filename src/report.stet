@@ -1,18 +1,19 @@
 // Words a schedule, or the reasons that there's none.
-import ./controller { Controller }
+import ./controller { Controller, Target }
 import ./firing { HeatingStage }
 import ./layout
 import ./piece { Piece }
 import ./ramps { Ramp }
 import ./schedule { Obstacle, Refusal, Schedule }
-import ./units { Degrees, degrees_text, minutes_text, rate_text }
+import ./units { Degrees, Hold, Rate, degrees_text, minutes_text, rate_text }
 
 pub fn schedule_text(planned: Schedule, work: Piece) -> Text {
   claim shows(result.bytes, planned)
   claim warns(result.bytes, planned, work)
 
   degrees = degree_symbol(work)
-  title = "Annealing schedule for a piece {work.thickness} thick"
+  kind = if planned.heating.is_empty() { "Annealing" } else { "Firing" }
+  title = "{kind} schedule for a piece {work.thickness} thick"
   rows = segment_rows(planned, degrees)
   table = layout.right_aligned(rows)
   notes = segment_notes(planned, degrees) + warnings(planned, work)
@@ -26,16 +27,26 @@ fn segment_notes(planned: Schedule, degrees: Str) -> List<Text> {
   claim result.size == usual_note_count(planned)
   claim every note in result { layout.is_one_line(note) }
 
-  start = degrees_text(planned.hold_temperature)
-  var notes: List<Text> = [
-    "Segment 1 is for glass that's already at {start}{degrees} or hotter.",
-    "Don't heat cold glass with it.",
-  ]
+  var notes = List<Text>()
+  if planned.heating.is_empty() {
+    start = degrees_text(planned.hold_temperature)
+    notes.push("Segment 1 is for glass that's already at {start}{degrees} or hotter.")
+    notes.push("Don't heat cold glass with it.")
+  } else {
+    notes.push("Segment {planned.hold_segment()} is the annealing hold.")
+    if planned.has_full_segment() { notes.push("Elapsed leaves out the drop to it.") }
+  }
 
-  if planned.ramps.size < planned.unmerged.size {
+  if planned.heating.size < planned.unmerged_heating.size
+      or planned.ramps.size < planned.unmerged.size {
+    to_heating =
+      planned.heating.sum(heating_minutes) - planned.unmerged_heating.sum(heating_minutes)
+    to_cooling = planned.ramps.sum(cooling_minutes) - planned.unmerged.sum(cooling_minutes)
+
     // Merging never saves time, but over many thousands of ramps, rounding could make it seem to.
-    added = max(planned.ramps.sum(minutes_taken) - planned.unmerged.sum(minutes_taken), 0.0)
-    merged = "Stages were merged at the slower rate to fit {planned.ramps.size + 1} segments"
+    added = max(to_heating + to_cooling, 0.0)
+    segments = planned.hold_segment() + planned.ramps.size
+    merged = "Stages were merged at the slower rate to fit {segments} segments"
     notes.push("{merged}, which adds {estimate_text(added)}.")
   }
 
@@ -84,28 +95,45 @@ fn moved_text(target: Degrees, wanted: Degrees, degrees: Str) -> Text {
 fn segment_rows(planned: Schedule, degrees: Str) -> List<List<Text>> {
   proved require layout.is_one_line(degrees)
 
-  claim result.size == 2 + planned.ramps.size
+  claim result.size == 1 + segment_count(planned)
   claim every cell in result[0] { layout.is_one_line(cell) }
   claim every row in result[1..] {
     every cell in row { units.is_word(cell) }
   }
 
-  claim shows_hold(result[1], planned)
-  claim every i, ramp in planned.ramps { shows_ramp(result[2 + i], 2 + i, ramp) }
+  claim shows_segments(result[1..], planned)
 
   var rows: List<List<Text>> = [
     ["Segment", "Rate {degrees}/h", "Target {degrees}", "Hold", "Elapsed"],
-    ["1", "full", degrees_text(planned.hold_temperature), "{planned.hold}", "{planned.hold}"],
   ]
+  var elapsed = 0.0
+  for index, stage in planned.heating {
+    hold = if index + 1 == planned.hold_segment() { some(planned.hold) } else { stage.hold }
+    elapsed += heating_minutes(stage) + F64(hold?.minutes else 0)
+    rows.push(segment_row(rows.size, stage.rate, stage.top, hold, elapsed))
+  }
 
-  var elapsed = F64(planned.hold.minutes)
-  for index, ramp in planned.ramps {
-    elapsed += minutes_taken(ramp)
-    target = degrees_text(ramp.bottom)
-    rows.push(["{index + 2}", rate_text(ramp.rate), target, "-", estimate_text(elapsed)])
+  if planned.has_full_segment() {
+    elapsed += F64(planned.hold.minutes)
+    rows.push(segment_row(rows.size, none, planned.hold_temperature, planned.hold, elapsed))
+  }
+
+  for ramp in planned.ramps {
+    elapsed += cooling_minutes(ramp)
+    rows.push(segment_row(rows.size, ramp.rate, ramp.bottom, none, elapsed))
   }
 
   rows
+}
+
+// With no rate, the segment goes as fast as the kiln can.
+fn segment_row(number: Size, rate: Rate?, target: Target, hold: Hold?, elapsed: F64) -> List<Text> {
+  claim shows_segment(result, number, rate, target, hold)
+  claim every cell in result { units.is_word(cell) }
+
+  rate_cell = if rate is some(per_hour) { rate_text(per_hour) } else { "full" }
+  hold_cell = if hold is some(time) { minutes_text(time.minutes) } else { "-" }
+  ["{number}", rate_cell, degrees_text(target), hold_cell, estimate_text(elapsed)]
 }
 
 pub fn refusal_text(refusal: Refusal, work: Piece, kiln: Controller) -> Text {
@@ -175,10 +203,15 @@ fn rate_limit_text(rate_units: i128, degrees: Str) -> Text {
 fn degree_symbol(work: Piece) -> Text { "°{work.glass.scale.symbol}" }
 
 // A float will do, since these times are only shown, and nobody enters them.
-fn minutes_taken(ramp: Ramp) -> F64 { 60.0 * F64(ramp.top - ramp.bottom) / F64(ramp.rate) }
+fn minutes_taken(span: Degrees, rate: Rate) -> F64 { 60.0 * F64(span) / F64(rate) }
+fn cooling_minutes(ramp: Ramp) -> F64 { minutes_taken(ramp.top - ramp.bottom, ramp.rate) }
+
+fn heating_minutes(stage: HeatingStage) -> F64 {
+  minutes_taken(stage.top - stage.bottom, stage.rate)
+}
 
 fn estimate_text(minutes: F64) -> Text {
-  minutes_text(minutes.round().to_int() else panic("the slowest schedule takes under 2^41 minutes"))
+  minutes_text(minutes.round().to_int() else panic("the slowest schedule takes under 2^53 minutes"))
 }
 
 // The rest of this file states what `schedule_text` claims.
@@ -187,38 +220,74 @@ fn estimate_text(minutes: F64) -> Text {
 // ends the table.
 pub spec fn shows(text: [u8], planned: Schedule) -> Bool {
   lines = text.line_list()
-  lines.size > 4 + planned.ramps.size
-    and shows_hold(lines[3].word_list(), planned)
-    and (every i, ramp in planned.ramps { shows_ramp(lines[4 + i].word_list(), 2 + i, ramp) })
-    and lines[4 + planned.ramps.size] == ""
+  end = 3 + segment_count(planned)
+  lines.size > end
+    and shows_segments(lines[3..end].map(line => line.word_list()), planned)
+    and lines[end] == ""
 }
 
-spec fn shows_hold(cells: [List<u8>], planned: Schedule) -> Bool {
+// The last heating segment takes the annealing hold if it ends there and has no hold of its own.
+spec fn anneals_on_arrival(planned: Schedule) -> Bool {
+  planned.heating.last() is some(last)
+    and last.top == planned.hold_temperature
+    and last.hold is none
+}
+
+spec fn segment_count(planned: Schedule) -> Int {
+  planned.heating.size + Int(not anneals_on_arrival(planned)) + planned.ramps.size
+}
+
+// The heating, then the annealing hold, and then the cooling.
+spec fn shows_segments(rows: [List<List<u8>>], planned: Schedule) -> Bool {
+  heated = planned.heating.size
+  held = heated + Int(not anneals_on_arrival(planned))
+  rows.size == segment_count(planned)
+    and (every i, stage in planned.heating {
+      hold = if i + 1 == held { some(planned.hold) } else { stage.hold }
+      shows_segment(rows[i], i + 1, stage.rate, stage.top, hold)
+    })
+    and (if held > heated {
+      shows_segment(rows[heated], held, none, planned.hold_temperature, planned.hold)
+    })
+    and every i, ramp in planned.ramps {
+      shows_segment(rows[held + i], held + i + 1, ramp.rate, ramp.bottom, none)
+    }
+}
+
+spec fn shows_segment(
+  cells: [List<u8>],
+  number: Int,
+  rate: Rate?,
+  target: Target,
+  hold: Hold?,
+) -> Bool {
   cells.size == 5
-    and cells[0] == "1"
-    and cells[1] == "full"
-    and units.number_shown(cells[2]) == planned.hold_temperature.units
-    and units.minutes_shown(cells[3]) == planned.hold.minutes
+    and cells[0] == signed_decimal(number)
+    and (if rate is some(per_hour) {
+      units.number_shown(cells[1]) == per_hour.units
+    } else {
+      cells[1] == "full"
+    })
+    and units.number_shown(cells[2]) == target.units
+    and if hold is some(time) {
+      units.minutes_shown(cells[3]) == time.minutes
+    } else {
+      cells[3] == "-"
+    }
 }
 
-spec fn shows_ramp(cells: [List<u8>], segment: Int, ramp: Ramp) -> Bool {
-  cells.size == 5
-    and cells[0] == signed_decimal(segment)
-    and units.number_shown(cells[1]) == ramp.rate.units
-    and units.number_shown(cells[2]) == ramp.bottom.units
-    and cells[3] == "-"
-}
-
-// The table's blank line is followed by two notes on segment 1 and one on any merging. The lines
-// after those are the warnings that are due.
+// The table's blank line is followed by one or two notes on the annealing hold, and one on any
+// merging. The lines after those are the warnings that are due.
 pub spec fn warns(text: [u8], planned: Schedule, work: Piece) -> Bool {
   lines = text.line_list()
-  first = 5 + planned.ramps.size + usual_note_count(planned)
+  first = 4 + segment_count(planned) + usual_note_count(planned)
   lines.size >= first and are_due(lines[first..], planned, work)
 }
 
 spec fn usual_note_count(planned: Schedule) -> Int {
-  2 + Int(planned.ramps.size < planned.unmerged.size)
+  is_merged = planned.heating.size < planned.unmerged_heating.size
+    or planned.ramps.size < planned.unmerged.size
+  1 + Int(not anneals_on_arrival(planned)) + Int(is_merged)
 }
 
 // Each warning that applies has one line, in this order, and there's no other line.

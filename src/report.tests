@@ -45,6 +45,33 @@ test "a schedule with no merges mentions none" {
   expect not wording(piece_of("12mm"), Controller { ..typical, segments: 4 }).contains("merged")
 }
 
+test "a firing counts its heating and its holds, but not the drop" {
+  work = fired_piece("6mm", "heat to 321 at 100\nheat to 521 at 200 hold 15m\nheat to 821 at 600")
+  expect wording(work, Controller { ..typical, segments: 5 }) == """
+    Firing schedule for a piece 6mm thick
+
+    Segment  Rate °C/h  Target °C   Hold  Elapsed
+          1        100        521  0h15m    5h15m
+          2        600        821      -    5h45m
+          3       full        482  1h00m    6h45m
+          4         80        371      -    8h08m
+          5        500         21      -    8h50m
+
+    Segment 3 is the annealing hold.
+    Elapsed leaves out the drop to it.
+    Stages were merged at the slower rate to fit 5 segments, which adds 1h20m.
+
+    """
+}
+
+test "the annealing hold never replaces a hold of the firing's at the same temperature" {
+  expect wording(fired_piece("6mm", "heat to 482 at 461 hold 5m"), typical).lines()[3..5].join("\n")
+    == """
+            1        461        482  0h05m    1h05m
+            2       full        482  1h00m    2h05m
+      """
+}
+
 // The lines that follow the two about segment 1.
 fn last_notes(work: Piece, kiln: Controller = typical) -> Text {
   wording(work, kiln).cut_text("Don't heat cold glass with it.\n").1 else panic("it was refused")
