@@ -2,7 +2,7 @@
 
 Turns a piece's thickness and your glass's properties into a kiln cooling schedule that fits your
 controller and never cools too fast. Holds grow with the thickness squared, and rates shrink by the
-same factor.
+same factor. With `--firing`, it plans the heating too (see [A whole firing](#a-whole-firing)).
 
     stet build -o tmp/anneal
     tmp/anneal 19mm examples/fusing.glass --segments 3
@@ -23,12 +23,13 @@ prints
 Write the thickness with its unit, as `19mm` or `0.75in`. `full` is the controller's
 as-fast-as-possible setting. `Elapsed` counts from the start of the hold, to the nearest minute.
 
-It exits with 0 for a schedule, 1 if the controller can't anneal the piece safely (and it says why),
-2 for a mistake in the command line or the file, and 3 if the schedule couldn't be written.
+It exits with 0 for a schedule, 1 if the controller can't run a safe one (and it says why),
+2 for a mistake in the command line or a file, and 3 if the schedule couldn't be written.
 
 ## Notes to read before firing
 
 Up to four more notes end a schedule, in this order. They don't change its numbers or the exit code.
+In a whole firing, they're still about the annealing hold and the glass file.
 
 | Note | What to do |
 |-|-|
@@ -56,11 +57,59 @@ A hold takes no decimal point, here or in an option, so even `1.5h` and `90.0m` 
 controllers show an hour and a half as 1.30, and there's no telling which `1.30h` means. Write
 `1h30m` or `90m`.
 
+## A whole firing
+
+`--firing FILE` plans the heating and the cooling as one schedule, from a cold kiln. The file is like
+examples/full-fuse.firing. These are sample numbers too.
+
+    scale C                       # the same as the glass file's
+    reference 6mm                 # the thickness that these rates are for
+    start 21                      # the cold kiln's temperature
+    heat to 150 at 167            # a stage: where it ends, and its rate in degrees an hour
+    heat to 538 at 222
+    heat to 677 at 333 hold 30m   # a stage may hold where it ends
+    heat to 804 at 333 hold 10m
+
+The stages follow the `start` line, each ending hotter than it begins, and the last at the annealing
+temperature or above. Each of the other lines is needed exactly once. Comments, numbers and holds are
+written as in a glass file.
+
+    tmp/anneal 12mm examples/fusing.glass --segments 6 --firing examples/full-fuse.firing
+
+prints
+
+    Firing schedule for a piece 12mm thick
+
+    Segment  Rate °C/h  Target °C   Hold  Elapsed
+          1         41        150      -    3h09m
+          2         55        677  0h30m   13h14m
+          3        333        804  0h10m   13h47m
+          4       full        482  4h00m   17h47m
+          5         20        371      -   23h20m
+          6        125         21      -   26h08m
+
+    Segment 4 is the annealing hold.
+    Elapsed leaves out the drop to it.
+    Stages were merged at the slower rate to fit 6 segments, which adds 3h24m.
+
+- A stage that begins below the annealing temperature has its whole rate shrunk with the thickness
+  squared, but never raised for a thinner piece. The other stages keep their rates. All are rounded
+  down to the controller's steps, and held to its fastest rate.
+- Heating targets and holds are never scaled or rounded. If the controller can't be set to one of
+  them, you're refused. `start` needn't be on a step.
+- `--segments` counts the whole firing. If it doesn't fit, the merges that add the least time are
+  chosen from the heating and the cooling together. A stage with a hold never merges with the next.
+  In a tie, the cooling keeps its segments, and then the earlier stages merge.
+- If the last stage ends at the annealing hold's target and has no hold, it takes the annealing hold,
+  and there's no `full` segment. That's how to anneal cold beads.
+- `Elapsed` counts from the start of the heating, with every hold, but with no time for the `full`
+  drop.
+
 ## The controller
 
 | Option | Default | Meaning |
 |-|-|-|
-| `--segments` | required | How many segments are free. The hold takes one. |
+| `--segments` | required | How many segments are free. The hold takes one, and any heating counts too. |
 | `--temperature-step` | 1 | Targets are multiples of this. |
 | `--rate-step` | 1 | Rates are multiples of this. |
 | `--slowest-rate` | one step | It has to be a multiple of the step. |

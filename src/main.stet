@@ -1,13 +1,15 @@
-// anneal THICKNESS GLASS --segments N
+// anneal THICKNESS GLASS --segments N [--firing FILE]
 //
-// Reads the command line and the glass file, and prints a schedule or the reasons that there's
-// none.
+// Reads the command line, the glass file and any firing file, and prints a schedule or the reasons
+// that there's none.
 import cli
 import io
 import system
 import ./controller { Controller, SegmentCount, TemperatureStep }
+import ./firing { Firing }
 import ./glass
 import ./piece { Piece }
+import ./reading { FileError }
 import ./report
 import ./schedule
 import ./units { Hold, Rate, Thickness }
@@ -21,7 +23,8 @@ const exit_output_lost: u8 = 3
 data Options {
   thickness: Thickness,  // the piece's thickness, such as 19mm or 0.75in
   glass: cli.File,  // the file of the glass's properties
-  segments: SegmentCount,  // how many segments are free, counting one for the hold
+  firing: cli.File?,  // a file of heating stages, to plan the whole firing from a cold kiln
+  segments: SegmentCount,  // how many segments are free, counting the hold and any heating
   temperature_step: TemperatureStep = 1,  // targets are multiples of this
   rate_step: Rate = 1,  // rates are multiples of this, in degrees an hour
   slowest_rate: Rate?,  // the slowest rate, if it's more than one step
@@ -62,6 +65,12 @@ fn Options.kiln(self) -> Controller {
     hold_step: @hold_step,
     longest_hold: @longest_hold,
   }
+}
+
+fn report_mistake(file: cli.File, mistake: FileError) -> u8 {
+  line = if mistake.line_number is some(number) { ":{number}" } else { "" }
+  message = system.unquoted_line("{file.text()}{line}: {mistake.message}")
+  io.report(exit_bad_input, "anneal: {message}")
 }
 
 fn main() -> u8 {
@@ -118,13 +127,17 @@ fn main() -> u8 {
     return io.report(exit_bad_input, "anneal: {e}")
   }
 
-  properties = glass.parse(text) catch e {
-    line = if e.line_number is some(number) { ":{number}" } else { "" }
-    message = system.unquoted_line("{options.glass.text()}{line}: {e.message}")
-    return io.report(exit_bad_input, "anneal: {message}")
+  properties = glass.parse(text) catch e { return report_mistake(options.glass, e) }
+  var heating: Firing? = none
+  if options.firing is some(file) {
+    firing_text = io.read_text(file.path()) catch e {
+      return io.report(exit_bad_input, "anneal: {e}")
+    }
+
+    heating = firing.parse(firing_text, properties) catch e { return report_mistake(file, e) }
   }
 
-  work = Piece { glass: properties, thickness: options.thickness }
+  work = Piece { glass: properties, thickness: options.thickness, firing: heating }
   kiln = options.kiln()
   planned = schedule.plan(work, kiln) catch refusal {
     io.print_error("anneal: {report.refusal_text(refusal, work, kiln)}")

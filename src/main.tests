@@ -2,10 +2,12 @@
 import server/scenarios { CommandResult, run_command, start_command, write_file }
 
 const fusing: [u8] = embed "../examples/fusing.glass"
+const full_fuse: [u8] = embed "../examples/full-fuse.firing"
 
 fn with_tool(scene: fn()) {
   scenarios.run(main, autostart: false, () => {
     write_file("fusing.glass", fusing)
+    write_file("full-fuse.firing", full_fuse)
     scene()
   })
 }
@@ -310,5 +312,223 @@ test "a schedule that can't be written doesn't end in success" with scenarios {
     process = start_command("6mm fusing.glass --segments 3")
     process.close_output()
     expect process.wait_for_exit(1m) == 3
+  })
+}
+
+test "prints a whole firing" with scenarios {
+  with_tool(() => {
+    expect run_command("12mm fusing.glass --segments 8 --firing full-fuse.firing")
+      == CommandResult {
+        stdout: """
+          Firing schedule for a piece 12mm thick
+
+          Segment  Rate °C/h  Target °C   Hold  Elapsed
+                1         41        150      -    3h09m
+                2         55        538      -   10h12m
+                3        333        677  0h30m   11h07m
+                4        333        804  0h10m   11h40m
+                5       full        482  4h00m   15h40m
+                6         20        427      -   18h25m
+                7         37        371      -   19h56m
+                8        125         21      -   22h44m
+
+          Segment 5 is the annealing hold.
+          Elapsed leaves out the drop to it.
+
+          """,
+      }
+  })
+}
+
+test "heating and cooling stages merge together to fit" with scenarios {
+  with_tool(() => {
+    expect run_command("12mm fusing.glass --segments 6 --firing full-fuse.firing")
+      == CommandResult {
+        stdout: """
+          Firing schedule for a piece 12mm thick
+
+          Segment  Rate °C/h  Target °C   Hold  Elapsed
+                1         41        150      -    3h09m
+                2         55        677  0h30m   13h14m
+                3        333        804  0h10m   13h47m
+                4       full        482  4h00m   17h47m
+                5         20        371      -   23h20m
+                6        125         21      -   26h08m
+
+          Segment 4 is the annealing hold.
+          Elapsed leaves out the drop to it.
+          Stages were merged at the slower rate to fit 6 segments, which adds 3h24m.
+
+          """,
+      }
+  })
+}
+
+test "in a tie, the cooling keeps its segments, and the earlier heating stages merge"
+    with scenarios {
+  with_tool(() => {
+    write_file(
+      "g.glass",
+      """
+        scale C
+        reference 6mm
+        anneal 480
+        hold 60m
+        cool to 420 at 60
+        cool to 360 at 120
+        cool to 20 at 400
+        """,
+    )
+    write_file(
+      "f.firing",
+      """
+        scale C
+        reference 6mm
+        start 20
+        heat to 140 at 120
+        heat to 260 at 240
+        heat to 500 at 120
+        heat to 800 at 600 hold 10m
+        """,
+    )
+    expect run_command("6mm g.glass --segments 7 --firing f.firing") == CommandResult {
+      stdout: """
+        Firing schedule for a piece 6mm thick
+
+        Segment  Rate °C/h  Target °C   Hold  Elapsed
+              1        120        260      -    2h00m
+              2        120        500      -    4h00m
+              3        600        800  0h10m    4h40m
+              4       full        480  1h00m    5h40m
+              5         60        420      -    6h40m
+              6        120        360      -    7h10m
+              7        400         20      -    8h01m
+
+        Segment 4 is the annealing hold.
+        Elapsed leaves out the drop to it.
+        Stages were merged at the slower rate to fit 7 segments, which adds 0h30m.
+
+        """,
+    }
+  })
+}
+
+test "a thin piece is heated as written, up to the fastest rate" with scenarios {
+  with_tool(() => {
+    write_file(
+      "g.glass",
+      """
+        scale F
+        reference 6mm
+        anneal 900
+        hold 60m
+        cool to 700 at 100
+        cool to 70 at 900
+        """,
+    )
+    write_file(
+      "f.firing",
+      """
+        scale F
+        reference 0.25in
+        start 68
+        heat to 900 at 400
+        heat to 1225 at 600 hold 45m
+        heat to 1490 at 9999 hold 10m
+        """,
+    )
+    expect run_command("3mm g.glass --segments 9 --fastest-rate 999 --firing f.firing")
+      == CommandResult {
+        stdout: """
+          Firing schedule for a piece 3mm thick
+
+          Segment  Rate °F/h  Target °F   Hold  Elapsed
+                1        400        900      -    2h05m
+                2        600       1225  0h45m    3h22m
+                3        999       1490  0h10m    3h48m
+                4       full        900  0h15m    4h03m
+                5        400        700      -    4h33m
+                6        999         70      -    5h11m
+
+          Segment 4 is the annealing hold.
+          Elapsed leaves out the drop to it.
+          This piece is thinner than the 6mm reference. Check that the figures scale down.
+
+          """,
+      }
+  })
+}
+
+test "cold beads are heated straight to the annealing hold" with scenarios {
+  with_tool(() => {
+    write_file(
+      "f.firing",
+      """
+        scale C
+        reference 10mm
+        start 21
+        heat to 485 at 220
+        """,
+    )
+    expect run_command("12mm fusing.glass --segments 2 --temperature-step 5 --firing f.firing")
+      == CommandResult {
+        stdout: """
+          Firing schedule for a piece 12mm thick
+
+          Segment  Rate °C/h  Target °C   Hold  Elapsed
+                1        152        485  4h00m    7h03m
+                2         20         20      -   30h18m
+
+          Segment 1 is the annealing hold.
+          Stages were merged at the slower rate to fit 2 segments, which adds 15h58m.
+          The hold is at 485°C, not 482°C, to fit the controller's steps.
+          The last target is 20°C, not 21°C, to fit the controller's steps.
+
+          """,
+      }
+  })
+}
+
+fn refused(thickness: Str, reason: Str) -> CommandResult {
+  CommandResult {
+    exit_code: 1,
+    stderr: "anneal: this controller can't safely fire a piece {thickness} thick:\n- {reason}\n",
+  }
+}
+
+test "a firing that doesn't fit is refused, with the segments that it needs" with scenarios {
+  with_tool(() => {
+    reason = "but the firing needs 4 segments, even with every merge."
+    expect run_command("12mm fusing.glass --segments 3 --firing full-fuse.firing")
+      == refused("12mm", "It takes only 3 segments, {reason}")
+    expect run_command("12mm fusing.glass --segments 1 --firing full-fuse.firing")
+      == refused("12mm", "It takes only 1 segment, {reason}")
+  })
+}
+
+test "a heating target is never rounded" with scenarios {
+  with_tool(() => {
+    write_file(
+      "x",
+      "scale C\nreference 6mm\nstart 21\nheat to 540 at 222\nheat to 804 at 333 hold 10m\n",
+    )
+    expect run_command("6mm fusing.glass --segments 8 --temperature-step 5 --firing x")
+      == refused("6mm", "Its targets are multiples of 5°C, but the firing heats to 804°C.")
+  })
+}
+
+test "a bad firing file is named, with the line if there is one" with scenarios {
+  with_tool(() => {
+    command = "6mm fusing.glass --segments 8 --firing f.firing"
+    expect run_command(command) == bad_input("\"f.firing\": no such file or folder")
+    write_file("f.firing", "")
+    expect run_command(command) == bad_input("f.firing: a line like `scale C` is missing")
+    write_file("f.firing", "\nscale F")
+    expect run_command(command)
+      == bad_input("f.firing:2: the scale must be C, as in the glass file")
+    write_file("f.firing", "scale C\nreference 6mm\nstart 21\nheat to 480 at 222\n")
+    expect run_command(command) == bad_input(
+      "f.firing:4: the last stage has to end at or above 482, the annealing temperature"
+    )
   })
 }
