@@ -134,7 +134,7 @@ fn time_text(minutes: Int) -> Text { "{minutes / 60}h{minutes % 60 / 10}{minutes
 
 fn World.thickness_text(self) -> Text { length_text(@thickness, @is_thickness_in_inches) }
 
-fn World.run(self) -> CommandResult {
+fn World.run(self, segments: Int, more_options: [Text] = []) -> CommandResult {
   var bottom = @anneal, file = """
     scale {@scale()}
     reference {length_text(reference, @is_reference_in_inches)}
@@ -147,16 +147,16 @@ fn World.run(self) -> CommandResult {
   }
 
   write_file("glass", file)
-  run_command(
-    [
-      "{@thickness_text()} glass --segments {@segments}",
-      "--temperature-step {@temperature_grain.write(@temperature_step)}",
-      "--rate-step {@rate_grain.write(@rate_step)}",
-      "--slowest-rate {@rate_grain.write(@slowest_rate())}",
-      "--fastest-rate {@rate_grain.write(fastest_rate)}",
-      "--hold-step {@hold_step}m --longest-hold {longest_hold}m",
-    ].join(" ")
-  )
+  options: List<Text> = [
+    "{@thickness_text()} glass --segments {segments}",
+    "--temperature-step {@temperature_grain.write(@temperature_step)}",
+    "--rate-step {@rate_grain.write(@rate_step)}",
+    "--slowest-rate {@rate_grain.write(@slowest_rate())}",
+    "--fastest-rate {@rate_grain.write(fastest_rate)}",
+    "--hold-step {@hold_step}m --longest-hold {longest_hold}m",
+  ]
+
+  run_command((options + more_options).join(" "))
 }
 
 // The message that names every limit that's in the way.
@@ -166,6 +166,11 @@ fn World.refusal(self) -> Text {
     text += "- It takes only 1 segment, but the piece needs one to hold and one to cool.\n"
   }
 
+  text + @annealing_obstacles()
+}
+
+fn World.annealing_obstacles(self) -> Text {
+  var text = ""
   if @shortest_hold() is none {
     longest = time_text(longest_hold - longest_hold % @hold_step)
     needed = time_text((@hold * @thickness * @thickness).ceil_div(reference * reference))
@@ -227,7 +232,7 @@ fn World.is_nearest_minute(self, cell: Str, hold: Int, ticks: Int) -> Bool {
 
 fn compare(world: World) {
   start = world.anneal.round_up(world.temperature_step)
-  printed = world.run()
+  printed = world.run(world.segments)
   (some(hold), some(least)) = (
     world.shortest_hold(),
     world.least_ticks(start, world.segments - 1),
@@ -294,6 +299,306 @@ test "every order of three rates over five stages merges best" with scenarios {
         rate_step: 1,
         steps_in_slowest_rate: 1,
         hold_step: 1,
+      })
+    },
+  )
+}
+
+// The rest of this file does the same for a whole firing, by trying every choice of heating merges
+// with the quickest cooling that fits beside it.
+
+type OneToNine = Int where 1 <= it <= 9
+type SmallHeats = List<SmallHeat> where 1 <= it.size <= 5
+
+// Its rise and its hold are counted in the controller's steps.
+data SmallHeat { rise: OneToThree, rate: SmallRate, hold: OneToThree? }
+
+// These may spoil a firing whose targets and holds would all be on the steps.
+type Flaw = target_off_steps | hold_off_steps | hold_too_long
+
+data SmallFiring {
+  reference: TwentiethsOfAnInch,
+  heats: SmallHeats,
+  steps_above_hold: Int where 0 <= it <= 4,
+  start_above_step: Int where 0 <= it <= 2,
+  flaw: Flaw?,
+  segments: OneToNine,
+}
+
+data Heat { bottom: Int, top: Int, rate: Int, hold: Int? }
+
+fn World.hold_target(self) -> Int { @anneal.round_up(@temperature_step) }
+
+// The stages that the file has.
+fn SmallFiring.stages(self, world: World) -> List<Heat> {
+  step = world.temperature_step
+  var stages = List<Heat>(), top = world.hold_target() + @steps_above_hold * step
+  for heat in reverse @heats {
+    bottom = top - heat.rise * step
+    if bottom < 0 { break }
+    hold = heat.hold.map(steps => steps * world.hold_step)
+    stages.insert(0, Heat { bottom, top, rate: heat.rate, hold })
+    top = bottom
+  }
+
+  stages[0].bottom += @start_above_step % step
+  match @flaw {
+    some(:target_off_steps) => stages[stages.size - 1].top += 1
+    some(:hold_off_steps) => stages[0].hold = world.hold_step + 1
+    some(:hold_too_long) => stages[0].hold = longest_hold + 1
+    none => {}
+  }
+
+  stages
+}
+
+fn SmallFiring.run(self, world: World) -> CommandResult {
+  stages = @stages(world)
+  var file = """
+    scale {world.scale()}
+    reference {length_text(@reference, world.is_thickness_in_inches)}
+    start {world.temperature_grain.write(stages[0].bottom)}
+    """
+  for stage in stages {
+    file += "\nheat to {world.temperature_grain.write(stage.top)} at {world.rate_grain.write(stage.rate)}"
+    if stage.hold is some(minutes) { file += " hold {minutes}m" }
+  }
+
+  write_file("firing", file)
+  world.run(@segments, ["--firing firing"])
+}
+
+// The stage's limit for this piece, if `unit` is what 1 stands for.
+fn SmallFiring.limit(self, world: World, stage: Heat, unit: Int = 1) -> Int {
+  if stage.bottom >= world.anneal or world.thickness <= @reference { return stage.rate * unit }
+  stage.rate * unit * @reference.pow(2) / world.thickness.pow(2)
+}
+
+// The segments, if each stage whose bit is set in `merges` merges with the next. It's none if one
+// of those has a hold.
+fn SmallFiring.merged(self, world: World, merges: Int) -> List<Heat>? {
+  var segments = List<Heat>(), open: Heat? = none
+  for index, stage in @stages(world) {
+    limit = min(@limit(world, stage), open?.rate else fastest_rate)
+    segment = Heat {
+      ..stage,
+      bottom: open?.bottom else stage.bottom,
+      rate: limit - limit % world.rate_step,
+    }
+
+    if merges / 2.pow(index) % 2 == 0 {
+      segments.push(segment)
+      open = none
+    } else if stage.hold is none {
+      open = segment
+    } else {
+      return none
+    }
+  }
+
+  segments
+}
+
+fn SmallFiring.choices(self, world: World) -> List<List<Heat>> {
+  var choices = List<List<Heat>>()
+  for merges in 0..2.pow(@stages(world).size - 1) {
+    if @merged(world, merges) is some(segments) { choices.push(segments) }
+  }
+
+  choices
+}
+
+fn SmallFiring.full_segments(self, world: World) -> Int {
+  last = @stages(world).last() else panic("a firing has a stage")
+  Int(last.hold is not none or last.top != world.hold_target())
+}
+
+fn SmallFiring.obstacles(self, world: World) -> Text {
+  var text = ""
+  fewest = @choices(world).map(segments => segments.size).min() else panic("no merges is a choice")
+  needed = fewest + @full_segments(world) + 1
+  if @segments < needed {
+    text += "- It takes only {@segments} segment{if @segments == 1 { "" } else { "s" }}, but the "
+    text += "firing needs {needed} segments, even with every merge.\n"
+  }
+
+  per_hour = "°{world.scale()}/h"
+  longest = longest_hold - longest_hold % world.hold_step
+  for stage in @stages(world) {
+    top = world.degrees(stage.top)
+    if @limit(world, stage) < world.slowest_rate() {
+      limit = decimal_text(@limit(world, stage, world.rate_grain.ten_thousandths))
+      text += "- Its slowest rate is {world.rate_grain.write(world.slowest_rate())}{per_hour}, but "
+      text += "heating from {world.temperature_grain.write(stage.bottom)} to {top} the piece needs "
+      text += "{limit}{per_hour} or slower.\n"
+    }
+
+    if stage.top % world.temperature_step != 0 {
+      step = world.degrees(world.temperature_step)
+      text += "- Its targets are multiples of {step}, but the firing heats to {top}.\n"
+    }
+
+    minutes = stage.hold else continue
+    but = "but the firing holds for {time_text(minutes)} at {top}.\n"
+    if minutes % world.hold_step != 0 {
+      text += "- Its holds are multiples of {time_text(world.hold_step)}, {but}"
+    }
+
+    if minutes > longest { text += "- Its longest hold is {time_text(longest)}, {but}" }
+  }
+
+  text + world.annealing_obstacles()
+}
+
+fn heating_ticks(segments: [Heat]) -> Int {
+  segments.sum(segment => (segment.top - segment.bottom) * ticks_per_hour / segment.rate)
+}
+
+// The cells of each segment's line.
+fn rows_of(printed: CommandResult) -> List<List<Text>> {
+  lines = printed.stdout.lines().filter(line => line.starts_with(" "))
+  lines.map(line => line.words().map(word => "{word}"))
+}
+
+// The least of these is the one to print: the quickest, then the one that leaves the most segments
+// for the cooling, and then for the heating after each hold from the last back, and then the one
+// whose later segments start latest.
+fn World.rank(self, segments: [Heat], ramps: Int) -> List<Int> {
+  cooling = @least_ticks(@hold_target(), ramps) else panic("there were no obstacles")
+  var rank: List<Int> = [heating_ticks(segments) + cooling, segments.size]
+  for index, segment in reverse segments {
+    if segment.hold is not none { rank.push(index) }
+  }
+
+  rank + segments.reversed().map(segment => -segment.bottom)
+}
+
+fn compare_firing(world: World, firing: SmallFiring) {
+  printed = firing.run(world)
+  obstacles = firing.obstacles(world)
+  if not obstacles.is_empty() {
+    heading = "anneal: this controller can't safely fire a piece {world.thickness_text()} thick:"
+    expect printed == CommandResult { exit_code: 1, stderr: "{heading}\n{obstacles}" }
+    return
+  }
+
+  // The cooling by itself is checked by `compare`.
+  all_ramps = rows_of(world.run(99)).size - 1
+  choices = firing.choices(world)
+  full = firing.full_segments(world)
+  unmerged_size = choices[0].size + full + all_ramps
+  size = min(firing.segments, unmerged_size)
+  fitting = choices.filter(segments => 1 <= size - full - segments.size <= all_ramps)
+  best = fitting.min_by(segments => world.rank(segments, size - full - segments.size))
+    else panic("there were no obstacles")
+  held = best.size + full
+  annealing = rows_of(world.run(1 + size - held))
+
+  expect (printed.exit_code, printed.stderr) == (0, "")
+  rows = rows_of(printed)
+  expect rows.size == size
+  var ticks = 0, minutes = 0, top = world.hold_target()
+  for index, row in rows {
+    var cells: List<Text> = []
+    if best.get(index) is some(segment) {
+      ticks += heating_ticks([segment])
+      minutes += segment.hold else 0
+      hold = if index + 1 == held {
+        annealing[0][3]
+      } else {
+        segment.hold.map(time => time_text(time)) else "-"
+      }
+
+      cells = [
+        world.rate_grain.write(segment.rate),
+        world.temperature_grain.write(segment.top),
+        hold,
+      ]
+    } else {
+      cells = annealing[index + 1 - held][1..4]
+    }
+
+    if index + 1 == held {
+      minutes += world.shortest_hold() else panic("there were no obstacles")
+    }
+
+    if index >= held {
+      bottom = world.temperature_grain.read(cells[1])
+      ticks += (top - bottom) * ticks_per_hour / world.rate_grain.read(cells[0])
+      top = bottom
+    }
+
+    expect row.size == 5 and row[0] == "{index + 1}" and row[1..4] == cells
+    expect world.is_nearest_minute(row[4], minutes, ticks)
+  }
+
+  expect ticks == world.rank(best, size - held)[0]
+
+  lines = printed.stdout.lines().map(line => "{line}")
+  var notes: List<Text> = ["Segment {held} is the annealing hold."]
+  if full == 1 { notes.push("Elapsed leaves out the drop to it.") }
+  if size < unmerged_size {
+    added = lines[size + 4 + notes.size].cut_last(' ').1 else panic("the note has words")
+    expect world.is_nearest_minute(
+      added.trim_suffix("."),
+      0,
+      ticks - world.rank(choices[0], all_ramps)[0],
+    )
+    notes.push("Stages were merged at the slower rate to fit {size} segments, which adds {added}")
+  }
+
+  expect lines[0] == "Firing schedule for a piece {world.thickness_text()} thick"
+  expect lines[size + 4..] == notes + world.warnings(world.hold_target(), top)
+}
+
+test "a whole firing has the quickest merges, and is refused only for the listed reasons" (
+  world: World,
+  firing: SmallFiring,
+) with scenarios {
+  // The search of the cooling is too slow for many stages that all have a segment.
+  shorter = World { ..world, stages: world.stages.first_items(3) }
+  scenarios.run(main.main, autostart: false, () => compare_firing(shorter, firing))
+}
+
+// Equal spans and just two rates make many ties.
+test "every order of two rates over the heating and the cooling merges best" with scenarios {
+  rates: List<SmallRate> = [6, 12]
+  segments: OneToNine = each(4, 5, 6, 7, 8)
+  held_stage = each(1, 2, 4)
+  scenarios.run(
+    main.main,
+    autostart: false,
+    () => for choice in 0..2.pow(8) {
+      world = World {
+        thickness: 6,
+        is_thickness_in_inches: false,
+        is_reference_in_inches: false,
+        is_fahrenheit: false,
+        temperature_grain: :whole,
+        rate_grain: :whole,
+        anneal: 41,
+        stages: List.filled_by(3, i => SmallStage { drop: 2, rate: rates[choice / 2.pow(i) % 2] }),
+        hold: 10,
+        segments: 1,
+        temperature_step: 2,
+        rate_step: 1,
+        steps_in_slowest_rate: 1,
+        hold_step: 1,
+      }
+
+      heats = List.filled_by(5, i => SmallHeat {
+        rise: 1,
+        rate: rates[choice / 2.pow(3 + i) % 2],
+        hold: if i == held_stage { 3 } else { none },
+      })
+
+      compare_firing(world, SmallFiring {
+        reference: 6,
+        heats,
+        steps_above_hold: choice % 3,
+        start_above_step: 0,
+        flaw: none,
+        segments,
       })
     },
   )

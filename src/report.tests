@@ -1,5 +1,6 @@
 import ./samples { fired_piece, piece_of, typical }
 import ./controller { SegmentCount, TemperatureStep }
+import ./firing
 import ./glass
 import ./units { Hold, Rate, Temperature, Thickness }
 
@@ -164,6 +165,29 @@ test "the slowest possible schedule can be printed" {
   }
 
   expect wording(work, kiln).contains(" 19999980001h00m\n")
+}
+
+test "a start between the annealing temperature and its target isn't slowed" {
+  var work = piece_of("12mm")
+  work.firing = firing.parse("scale C\nreference 6mm\nstart 483\nheat to 600 at 200", work.glass)
+  expect wording(work, Controller { ..typical, temperature_step: 5 })
+      .lines()[3]
+      .words()
+      .list()
+      .join(" ")
+    == "1 200 600 - 0h35m"
+}
+
+test "the slowest possible firing can be printed" {
+  work = fired_piece("6mm", "heat to 1000000 at 0.0001 hold 10000h")
+  kiln = Controller {
+    ..typical,
+    rate_step: 0.0001,
+    slowest_rate: 0.0001,
+    longest_hold: Hold { minutes: 600_000 },
+  }
+
+  expect wording(work, kiln).contains(" 10000h00m  9999800000h00m\n")
 }
 
 test "numbers from anywhere in their ranges get a schedule or a refusal" (

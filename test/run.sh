@@ -50,3 +50,14 @@ awk 'BEGIN {
 }' > long
 expect_exit 0 "$PROGRAM" 6mm long --segments 9 --rate-step 0.0001
 expect_text out 'to fit 9 segments'
+
+# The same glass after 1,000 heating stages, with a hold after every 250.
+awk 'BEGIN {
+  print "scale C\nreference 6mm\nstart 20"
+  for (i = 1; i <= 1000; i++)
+    printf "heat to %d at %d.%04d%s\n", 20 + i, i, i * 7907 % 10000, i % 250 ? "" : " hold 5m"
+}' > firing
+expect_exit 0 "$PROGRAM" 6mm long --segments 12 --rate-step 0.0001 --firing firing
+expect_text out 'to fit 12 segments'
+expect_exit 0 "$PROGRAM" 6mm long --segments 1990 --rate-step 0.0001 --firing firing
+expect_text out 'to fit 1990 segments'
