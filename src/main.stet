@@ -39,6 +39,7 @@ data Options {
 Options is cli.Cli {
   thickness as "THICKNESS",
   glass as "GLASS",
+  firing as "--firing FILE",
   hold_step as "--hold-step TIME",
   longest_hold as "--longest-hold TIME"
 }
