@@ -50,6 +50,11 @@ pub fn Piece.safe_rate_units(self, stage: Stage) -> i128 {
 // The same for a heating stage. Only glass that's below its annealing temperature can crack, and
 // a thin piece is never heated faster than the file says.
 pub fn Piece.safe_heating_units(self, stage: HeatingStage) -> i128 {
+  claim result >= 0
+  claim every rate_units: Int {
+    @is_safe_heating(stage, rate_units) == (rate_units <= result)
+  }
+
   written = i128(stage.rate.units)
   if @firing is some(given) and stage.bottom < @glass.annealing_temperature() {
     min(written * given.reference.squared() / @thickness.squared(), written)
