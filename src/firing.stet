@@ -9,6 +9,10 @@ import ./units { Hold, Rate, Temperature, Thickness, degrees_text }
 pub data HeatingStage { bottom: Temperature, top: Temperature, rate: Rate, hold: Hold? }
   where bottom < top
 
+pub spec fn HeatingStage.overlaps(self, other: HeatingStage) -> Bool {
+  @bottom < other.top and other.bottom < @top
+}
+
 // The stages run up from the cold kiln's temperature, with no gaps. Their rates are for the
 // `reference` thickness.
 pub data Firing { reference: Thickness, stages: List<HeatingStage> }

@@ -75,13 +75,25 @@ fn report_mistake(file: cli.File, mistake: FileError) -> u8 {
 }
 
 fn main() -> u8 {
-  // All that's read, parsed and planned for is the user's own file, thickness and options.
+  // All that's read, parsed and planned for is the user's own files, thickness and options.
   claim before io.read_text(path, _) {
-    any cli.read<Options>(_, _, _, _, _) returned given { path == given.glass.path() }
+    any cli.read<Options>(_, _, _, _, _) returned given {
+      path == given.glass.path() or given.firing is some(file) and path == file.path()
+    }
   }
 
   claim before glass.parse(parsed) {
-    any io.read_text(_, _) returned file { parsed == file }
+    any cli.read<Options>(_, _, _, _, _) returned given {
+      any io.read_text(path, _) returned file { path == given.glass.path() and parsed == file }
+    }
+  }
+
+  claim before firing.parse(parsed, fired) {
+    any cli.read<Options>(_, _, _, _, _) returned given {
+      any io.read_text(path, _) returned file {
+        given.firing is some(named) and path == named.path() and parsed == file
+      }
+    } and any glass.parse(_) returned properties { fired == properties }
   }
 
   claim before schedule.plan(planned_for, controller) {
@@ -91,6 +103,19 @@ fn main() -> u8 {
           and glass.describes(file.lines(), planned_for.glass)
           and planned_for.thickness == given.thickness
           and given.describes(controller)
+          and (planned_for.firing is none) == (given.firing is none)
+      }
+    }
+  }
+
+  claim before schedule.plan(planned_for, _) {
+    if planned_for.firing is some(heated) {
+      any cli.read<Options>(_, _, _, _, _) returned given {
+        any io.read_text(path, _) returned file {
+          given.firing is some(named)
+            and path == named.path()
+            and firing.describes(file.lines(), heated, planned_for.glass)
+        }
       }
     }
   }
@@ -100,6 +125,7 @@ fn main() -> u8 {
     or cli.read<Options> failed _
     or io.read_text failed _
     or glass.parse failed _
+    or firing.parse failed _
 
   claim after schedule.plan(_, _) returned _ { io.write_stdout called }
 
@@ -120,7 +146,10 @@ fn main() -> u8 {
   claim if result == exit_refused { io.print_error called and io.write_stdout never called }
   claim if result == 0 { io.write_stdout returned _ or cli.report called }
   claim if io.write_stdout returned _ { result == 0 }
-  claim if io.read_text failed _ or glass.parse failed _ { result == exit_bad_input }
+  claim if io.read_text failed _ or glass.parse failed _ or firing.parse failed _ {
+    result == exit_bad_input
+  }
+
   claim (result == exit_output_lost) == (io.write_stdout failed _)
 
   options = cli.read<Options>("anneal") catch e { return cli.report(e) }

@@ -37,8 +37,21 @@ pub spec fn are_nowhere_faster(rival: [Ramp], unmerged: [Ramp]) -> Bool {
   }
 }
 
-// `no_rival_beats_merged` shows that no ramps which could replace these take less time.
-pub spec fn are_quickest_ends(ends: [Target], unmerged: [Ramp], count: Int) -> Bool {
+// A clock for the claims, whose ticks in an hour have no limit.
+pub spec data AnyClock { ticks: Int }
+
+// `rival_takes_least_or_more` shows that no ramps which could replace the unmerged ones take less
+// time than `least_ticks`.
+pub spec fn take_least_time(merged: [Ramp], unmerged: [Ramp], count: Int) -> Bool {
+  opaque
+  every clock: AnyClock {
+    if ramps.is_exact_for(clock.ticks, unmerged) {
+      ramps.ticks(merged, clock.ticks) <= least_ticks(unmerged, clock.ticks, count, unmerged.size)
+    }
+  }
+}
+
+spec fn are_quickest_ends(ends: [Target], unmerged: [Ramp], count: Int) -> Bool {
   opaque
   any clock: Nat { take_least_ticks(ends, unmerged, count, clock.value()) }
 }
@@ -56,17 +69,10 @@ pub fn merged_to_fit(start: Target, unmerged: [Ramp], room: Int, stages: [Stage]
   }
 
   claim every ramp in result { ramp.has_slowest_rate(stages) }
-  claim every rival: List<Ramp> {
-    if rival.size <= room and could_replace(rival, unmerged) { ramps.take_no_longer(result, rival) }
-  }
+  claim take_least_time(result, unmerged, room)
 
   if unmerged.size <= room {
-    prove every rival: List<Ramp> {
-      if could_replace(rival, unmerged) { ramps.take_no_longer(unmerged, rival) }
-    } by {
-      no_rival_beats_unmerged(unmerged, rival)
-    }
-
+    proof unmerged_take_least_time(unmerged, room)
     return unmerged
   }
 
@@ -75,12 +81,7 @@ pub fn merged_to_fit(start: Target, unmerged: [Ramp], room: Int, stages: [Stage]
   merged = ramps.through(start, ends, stages)
   proof ramps.each_end_has_its_ramp(merged, start, ends)
   proof merged_runs_through(merged, ends, unmerged, stages)
-  prove every rival: List<Ramp> {
-    if rival.size <= room and could_replace(rival, unmerged) { ramps.take_no_longer(merged, rival) }
-  } by {
-    no_rival_beats_merged(merged, ends, unmerged, rival)
-  }
-
+  proof merged_take_least_time(merged, ends, unmerged)
   merged
 }
 
@@ -108,6 +109,11 @@ pub fn least_times(unmerged: [Ramp], clock: Nat, fewest: Int, most: Int) -> List
   require 1 <= fewest <= most <= unmerged.size
   proved require ramps.are_joined(unmerged[0].top, unmerged)
   proved require ramps.is_exact_for(clock.value(), unmerged)
+
+  claim result.size == most - fewest + 1
+  claim every i, time in result {
+    time.value() == least_ticks(unmerged, clock.value(), fewest + i, unmerged.size)
+  }
 
   with_paces(unmerged, clock).quickest_routes(fewest, most).map(route => route.time)
 }

@@ -91,3 +91,16 @@ pub proof fn thicker_is_never_rushed(thin: Piece, thick: Piece, stage: Stage) {
   prove thin.is_safe_rate(stage, thick.safe_rate_units(stage))
   prove thin.is_long_enough(thick.needed_minutes())
 }
+
+// However the reference is chosen, cold glass mustn't be rushed for being thick, or for being thin.
+pub proof fn thicker_is_never_heated_faster(thin: Piece, thick: Piece, stage: HeatingStage) {
+  require thin.glass == thick.glass, thin.firing == thick.firing
+  require thin.thickness.unit == thick.thickness.unit
+  require thin.thickness.amount <= thick.thickness.amount
+
+  claim thick.safe_heating_units(stage) <= thin.safe_heating_units(stage) <= stage.rate.units
+
+  prove exact_square(thin.thickness) <= exact_square(thick.thickness)
+  prove thick.is_safe_heating(stage, thick.safe_heating_units(stage))
+  prove thin.is_safe_heating(stage, thick.safe_heating_units(stage))
+}

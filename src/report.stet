@@ -95,7 +95,7 @@ fn moved_text(target: Degrees, wanted: Degrees, degrees: Str) -> Text {
 fn segment_rows(planned: Schedule, degrees: Str) -> List<List<Text>> {
   proved require layout.is_one_line(degrees)
 
-  claim result.size == 1 + segment_count(planned)
+  claim result.size == 1 + planned.segment_count()
   claim every cell in result[0] { layout.is_one_line(cell) }
   claim every row in result[1..] {
     every cell in row { units.is_word(cell) }
@@ -220,28 +220,17 @@ fn estimate_text(minutes: F64) -> Text {
 // ends the table.
 pub spec fn shows(text: [u8], planned: Schedule) -> Bool {
   lines = text.line_list()
-  end = 3 + segment_count(planned)
+  end = 3 + planned.segment_count()
   lines.size > end
     and shows_segments(lines[3..end].map(line => line.word_list()), planned)
     and lines[end] == ""
 }
 
-// The last heating segment takes the annealing hold if it ends there and has no hold of its own.
-spec fn anneals_on_arrival(planned: Schedule) -> Bool {
-  planned.heating.last() is some(last)
-    and last.top == planned.hold_temperature
-    and last.hold is none
-}
-
-spec fn segment_count(planned: Schedule) -> Int {
-  planned.heating.size + Int(not anneals_on_arrival(planned)) + planned.ramps.size
-}
-
 // The heating, then the annealing hold, and then the cooling.
 spec fn shows_segments(rows: [List<List<u8>>], planned: Schedule) -> Bool {
   heated = planned.heating.size
-  held = heated + Int(not anneals_on_arrival(planned))
-  rows.size == segment_count(planned)
+  held = heated + Int(not planned.anneals_on_arrival())
+  rows.size == planned.segment_count()
     and (every i, stage in planned.heating {
       hold = if i + 1 == held { some(planned.hold) } else { stage.hold }
       shows_segment(rows[i], i + 1, stage.rate, stage.top, hold)
@@ -280,14 +269,14 @@ spec fn shows_segment(
 // merging. The lines after those are the warnings that are due.
 pub spec fn warns(text: [u8], planned: Schedule, work: Piece) -> Bool {
   lines = text.line_list()
-  first = 4 + segment_count(planned) + usual_note_count(planned)
+  first = 4 + planned.segment_count() + usual_note_count(planned)
   lines.size >= first and are_due(lines[first..], planned, work)
 }
 
 spec fn usual_note_count(planned: Schedule) -> Int {
   is_merged = planned.heating.size < planned.unmerged_heating.size
     or planned.ramps.size < planned.unmerged.size
-  1 + Int(not anneals_on_arrival(planned)) + Int(is_merged)
+  1 + Int(not planned.anneals_on_arrival()) + Int(is_merged)
 }
 
 // Each warning that applies has one line, in this order, and there's no other line.

@@ -50,6 +50,9 @@ pub fn plan(work: Piece, kiln: Controller) -> Schedule {
   claim terminates
   claim succeeds == is_possible(work, kiln)
   claim if fails Refusal(refusal) { lists_real_obstacles(refusal.obstacles, work, kiln) }
+  claim if succeeds { result.never_heats_too_fast(work) }
+  claim if succeeds { result.keeps_top_and_holds(work) }
+  claim if succeeds { result.never_heats_at_full_speed() }
   claim if succeeds { result.never_cools_too_fast(work) }
   claim if succeeds { result.holds_enough(work) }
   claim if succeeds { result.fits(kiln) }
@@ -58,7 +61,7 @@ pub fn plan(work: Piece, kiln: Controller) -> Schedule {
   claim if succeeds { result.merges_only_to_fit(work, kiln) }
   claim if succeeds { result.is_best(work, kiln) }
   claim every rival: Schedule {
-    if rival.anneals(work, kiln) { succeeds }
+    if rival.anneals(work, kiln) and takes_heating_targets(work, kiln) { succeeds }
   } by {
     schedule_shows_it_is_possible(rival, work, kiln)
   }
@@ -72,23 +75,20 @@ pub fn plan(work: Piece, kiln: Controller) -> Schedule {
   unmerged = ramps.over_stages(start, stages, kiln)
   unmerged_heating = heating.rounded_stages(work, kiln)
 
-  // The cooling is the last run, so in a tie it keeps its segments.
-  climbs = heating.climbs(unmerged_heating)
+  proof heating.rounding_keeps_shape(unmerged_heating, work, kiln)
   room = kiln.segments - Int(needs_full_segment(unmerged_heating, start))
-  counts =
-    sharing.quickest_counts(climbs.map(climb => heating.as_cooling(climb)) + [unmerged], room)
-  merged_heating = heating.merged(climbs, counts[..climbs.size])
-  merged = merging.merged_to_fit(start, unmerged, counts[climbs.size], stages)
+  (merged_heating, merged) = merged_together(unmerged_heating, unmerged, room, stages)
+  proof heating.merges_are_safe(merged_heating, unmerged_heating, work, kiln)
+  proof heating.same_ending(merged_heating, work.heating_stages())
   prove every ramp in merged { has_fastest_safe_rate(ramp, work, kiln) } by {
     slowest_is_fastest_safe(ramp, stages, work, kiln)
   }
 
   prove every rival: Schedule {
-    if rival.anneals(work, kiln) {
-      merging.could_replace(rival.ramps, unmerged) and rival.ramps.size < kiln.segments
-    }
+    if rival.anneals(work, kiln) { rival.could_replace(unmerged_heating, unmerged, room) }
   } by {
     safe_rival_could_replace(rival, unmerged, stages, work, kiln)
+    safe_heating_could_replace(rival, unmerged_heating, start, work, kiln)
   }
 
   prove every rival: Schedule {
@@ -107,6 +107,60 @@ pub fn plan(work: Piece, kiln: Controller) -> Schedule {
   }
 }
 
+// The heating and the cooling, after the quickest merges that leave them `room` segments at most.
+fn merged_together(
+  heating_stages: [HeatingStage],
+  unmerged: [Ramp],
+  room: Int,
+  stages: [Stage],
+) -> (List<HeatingStage>, List<Ramp>) {
+  proved require heating.are_joined(heating_stages)
+  proved require room
+    > heating_stages.count(stage => stage.hold is not none)
+      + Int(heating.ends_without_hold(heating_stages))
+  proved require unmerged.size > 0 and ramps.are_joined(unmerged[0].top, unmerged)
+  proved require every ramp in unmerged { ramp.has_slowest_rate(stages) }
+
+  claim heating.are_merges_of(result.0, heating_stages)
+  claim result.0.size + result.1.size == min(room, heating_stages.size + unmerged.size)
+  claim if heating_stages.size + unmerged.size <= room { result.1 == unmerged }
+  claim ramps.are_joined(unmerged[0].top, result.1)
+  claim result.1[result.1.size - 1].bottom == unmerged[unmerged.size - 1].bottom
+  claim every ramp in result.1 {
+    any kept in unmerged { kept.bottom == ramp.bottom }
+  }
+
+  claim every ramp in result.1 { ramp.has_slowest_rate(stages) }
+  claim every rival: Schedule {
+    if rival.could_replace(heating_stages, unmerged, room) {
+      ramps.take_no_longer(heating.upside_down(result.0) + result.1, rival.timed_ramps())
+    }
+  }
+
+  // The cooling is the last run, so in a tie it keeps its segments.
+  climbs = heating.climbs(heating_stages)
+  runs = climbs.map(climb => heating.as_cooling(climb)) + [unmerged]
+  prove runs == heating.as_runs(climbs) + [unmerged]
+  proof climbs_and_cooling_are_runs(runs, climbs, unmerged)
+  counts = sharing.quickest_counts(runs, room)
+  proof sharing.counts_are_bounded(counts, runs)
+  prove every i, climb in climbs { 1 <= counts[i] <= climb.size }
+  merged_heating = heating.merged(climbs, counts[..climbs.size])
+  merged = merging.merged_to_fit(unmerged[0].top, unmerged, counts[climbs.size], stages)
+
+  spec timed = heating.upside_down(merged_heating) + merged
+  proof sharing.one_more_run(heating.upside_down(merged_heating), merged, runs, counts)
+  prove every rival: Schedule {
+    if rival.could_replace(heating_stages, unmerged, room) {
+      ramps.take_no_longer(timed, rival.timed_ramps())
+    }
+  } by {
+    rival_is_no_quicker(timed, rival, climbs, unmerged, counts, room)
+  }
+
+  (merged_heating, merged)
+}
+
 // Rounding down would drop into the first stage at full speed, and relax stress more slowly.
 fn annealing_target(work: Piece, kiln: Controller) -> Target {
   kiln.target_at_least(work.glass.annealing_temperature())
@@ -114,6 +168,8 @@ fn annealing_target(work: Piece, kiln: Controller) -> Target {
 
 // With every merge, there's a segment for each climb, one to cool, and perhaps one to hold.
 pub fn fewest_segments(work: Piece, kiln: Controller) -> Int {
+  claim result == needed_segments(work, kiln)
+
   stages = work.heating_stages()
   heating.climbs(stages).size + Int(needs_full_segment(stages, annealing_target(work, kiln))) + 1
 }
@@ -141,8 +197,20 @@ fn find_obstacles(work: Piece, kiln: Controller) -> List<Obstacle> {
 }
 
 fn heating_obstacles(work: Piece, kiln: Controller) -> List<Obstacle> {
+  claim every obstacle: Obstacle {
+    result.count_of(obstacle)
+      == Int(obstacle.is_real(work, kiln) and obstacle.heating_index() is not none)
+  }
+
+  claim result.is_empty() == can_enter_heating(work, kiln)
+
   var obstacles = List<Obstacle>()
   for index, stage in work.heating_stages() {
+    invariant every obstacle: Obstacle {
+      is_done = obstacle.heating_index() is some(earlier) and earlier < index
+      obstacles.count_of(obstacle) == Int(obstacle.is_real(work, kiln) and is_done)
+    }
+
     if kiln.rate_at_most(work.safe_heating_units(stage)) is none {
       obstacles.push(:heating_too_slow(index))
     }
@@ -165,6 +233,11 @@ fn heating_obstacles(work: Piece, kiln: Controller) -> List<Obstacle> {
 
 // The glass's stages, each with the fastest rate of the controller's that's safe for this piece.
 fn rounded_stages(work: Piece, kiln: Controller) -> List<Stage> {
+  proved require every stage in work.glass.stages {
+    work.is_safe_rate(stage, kiln.slowest_rate.units)
+  }
+
+  claim never panics
   claim are_rounded(result, work, kiln)
   claim result.size == work.glass.stages.size
   claim every i in 0..result.size {
@@ -183,13 +256,21 @@ fn rounded_stages(work: Piece, kiln: Controller) -> List<Stage> {
 // slowest rate is slow enough.
 spec fn is_possible(work: Piece, kiln: Controller) -> Bool {
   kiln.segments >= needed_segments(work, kiln)
-    and (every stage in work.heating_stages() {
-      work.is_safe_heating(stage, kiln.slowest_rate.units)
-        and kiln.takes_target(stage.top)
-        and if stage.hold is some(hold) { kiln.takes_hold(hold.minutes) }
-    })
+    and can_enter_heating(work, kiln)
     and work.is_long_enough(kiln.longest_minutes())
     and every stage in work.glass.stages { work.is_safe_rate(stage, kiln.slowest_rate.units) }
+}
+
+spec fn can_enter_heating(work: Piece, kiln: Controller) -> Bool {
+  takes_heating_targets(work, kiln) and every stage in work.heating_stages() {
+    work.is_safe_heating(stage, kiln.slowest_rate.units)
+      and if stage.hold is some(hold) { kiln.takes_hold(hold.minutes) }
+  }
+}
+
+// This includes the targets that merges might leave out.
+spec fn takes_heating_targets(work: Piece, kiln: Controller) -> Bool {
+  every stage in work.heating_stages() { kiln.takes_target(stage.top) }
 }
 
 // Each of the firing's holds takes a segment, and so do the annealing hold and the cooling. So does
@@ -236,6 +317,32 @@ spec fn lists_real_obstacles(listed: [Obstacle], work: Piece, kiln: Controller) 
   }
 }
 
+// Each heating segment is safe for every stage that it passes through.
+spec fn Schedule.never_heats_too_fast(self, work: Piece) -> Bool {
+  heating.are_safe(@heating, work)
+}
+
+spec fn Schedule.keeps_top_and_holds(self, work: Piece) -> Bool {
+  heating.keep_shape(@heating, work.heating_stages())
+}
+
+// No rate limits the `full` segment, so after heating it must never go up.
+spec fn Schedule.never_heats_at_full_speed(self) -> Bool {
+  if @heating.last() is some(last) { @hold_temperature <= last.top }
+}
+
+// The last heating segment takes the annealing hold if it ends there and has no hold of its own.
+pub spec fn Schedule.anneals_on_arrival(self) -> Bool {
+  @heating.last() is some(last) and last.top == @hold_temperature and last.hold is none
+}
+
+pub spec fn Schedule.segment_count(self) -> Int {
+  @heating.size + Int(not @anneals_on_arrival()) + @ramps.size
+}
+
+// All that takes time, besides the holds.
+spec fn Schedule.timed_ramps(self) -> List<Ramp> { heating.upside_down(@heating) + @ramps }
+
 // The ramps run without a gap from the hold to the end of the last stage, and each is safe for
 // every stage that it passes through.
 spec fn Schedule.never_cools_too_fast(self, work: Piece) -> Bool {
@@ -253,7 +360,8 @@ spec fn Schedule.holds_enough(self, work: Piece) -> Bool {
 }
 
 spec fn Schedule.fits(self, kiln: Controller) -> Bool {
-  1 + @ramps.size <= kiln.segments
+  @segment_count() <= kiln.segments
+    and heating.can_be_entered(@heating, kiln)
     and kiln.takes_target(@hold_temperature)
     and kiln.takes_hold(@hold.minutes)
     and every ramp in @ramps {
@@ -261,17 +369,24 @@ spec fn Schedule.fits(self, kiln: Controller) -> Bool {
     }
 }
 
-// The controller can run it, and it's safe for the piece, however it was made.
+// The controller can run it, and it's safe for the piece, however it was made. A firing may not
+// save its `full` segment by annealing any hotter than it has to.
 pub spec fn Schedule.anneals(self, work: Piece, kiln: Controller) -> Bool {
   opaque
-  @never_cools_too_fast(work) and @holds_enough(work) and @fits(kiln)
+  @never_heats_too_fast(work)
+    and @keeps_top_and_holds(work)
+    and @never_cools_too_fast(work)
+    and @holds_enough(work)
+    and @fits(kiln)
+    and (work.firing is none or is_annealing_step(@hold_temperature, work, kiln))
 }
 
-// It's safe, and no schedule that's safe has a shorter hold or cools in less time.
+// It's safe, and no schedule that's safe has a shorter hold or heats and cools in less time.
 pub spec fn Schedule.is_best(self, work: Piece, kiln: Controller) -> Bool {
   @anneals(work, kiln) and every rival: Schedule {
     if rival.anneals(work, kiln) {
-      @hold.minutes <= rival.hold.minutes and ramps.take_no_longer(@ramps, rival.ramps)
+      @hold.minutes <= rival.hold.minutes
+        and ramps.take_no_longer(@timed_ramps(), rival.timed_ramps())
     }
   }
 }
@@ -297,7 +412,8 @@ spec fn Schedule.stops_with_last_stage(self, work: Piece, kiln: Controller) -> B
 }
 
 // Before any merging, there's a ramp at most for each stage, and one ends at each boundary that's
-// on a step. Those ramps are kept if they fit, and otherwise every segment is used.
+// on a step. Those ramps and the heating stages are kept if they fit, and otherwise every segment
+// is used. Every heating target is one of the firing's.
 spec fn Schedule.merges_only_to_fit(self, work: Piece, kiln: Controller) -> Bool {
   @unmerged.size <= work.glass.stages.size
     and (every stage in work.glass.stages {
@@ -305,9 +421,14 @@ spec fn Schedule.merges_only_to_fit(self, work: Piece, kiln: Controller) -> Bool
         any ramp in @unmerged { ramp.bottom == stage.bottom }
       }
     })
-    and if @unmerged.size < kiln.segments {
-      @ramps == @unmerged
-    } else {
-      1 + @ramps.size == kiln.segments
-    }
+    and @unmerged_heating.size == work.heating_stages().size
+    and (every segment in @heating {
+      any stage in work.heating_stages() { stage.top == segment.top }
+    })
+    and if @unmerged_heating.size + Int(not @anneals_on_arrival()) + @unmerged.size
+        <= kiln.segments {
+          @ramps == @unmerged and @heating.size == @unmerged_heating.size
+        } else {
+          @segment_count() == kiln.segments
+        }
 }

@@ -62,7 +62,7 @@ spec fn ticks_through(unmerged: [Ramp], clock: Int, ends: [Target]) -> Int {
 }
 
 // The least time for the first `done` ramps, once they're merged down to `count` or fewer.
-spec fn least_ticks(unmerged: [Ramp], clock: Int, count: Int, done: Int) -> Int {
+pub spec fn least_ticks(unmerged: [Ramp], clock: Int, count: Int, done: Int) -> Int {
   decreases (count, 1, 0)
 
   if done <= 0 { return 0 }

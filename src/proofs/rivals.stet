@@ -5,49 +5,49 @@
 // the rival is a choice of merges, and the table has tried all of those.
 part of merging
 
-pub proof fn no_rival_beats_unmerged(unmerged: [Ramp], rival: [Ramp]) {
-  require could_replace(rival, unmerged), ramps.are_joined(unmerged[0].top, unmerged)
+proof fn unmerged_take_least_time(unmerged: [Ramp], count: Int) {
+  require 0 < unmerged.size <= count, ramps.are_joined(unmerged[0].top, unmerged)
 
-  claim ramps.take_no_longer(unmerged, rival)
+  claim take_least_time(unmerged, unmerged, count)
 
-  spec clock = ramps.exact_clock(unmerged + rival)
-  spec count = max(unmerged.size, rival.size)
-  rival_takes_least_or_more(unmerged, clock, count, rival)
-  least_without_merges(unmerged, clock, count, unmerged.size)
-}
-
-// `merged` runs through the quickest ends, and none of its ramps is slower than it has to be.
-pub proof fn no_rival_beats_merged(
-  merged: [Ramp],
-  ends: [Target],
-  unmerged: [Ramp],
-  rival: [Ramp],
-) {
-  require could_replace(rival, unmerged), rival.size <= ends.size
-  require ramps.are_joined(unmerged[0].top, unmerged), are_quickest_ends(ends, unmerged, ends.size)
-  require runs_through(merged, ends, unmerged)
-
-  claim ramps.take_no_longer(merged, rival)
-
-  // The code's clock needn't be exact for the rival, so the two are compared on a finer one.
-  spec theirs = ramps.exact_clock(merged + rival)
-  prove ramps.is_exact_for(theirs, merged) and ramps.is_exact_for(theirs, rival)
-  prove every ours: Nat {
-    if take_least_ticks(ends, unmerged, ends.size, ours.value()) {
-      ramps.ticks(merged, theirs) <= ramps.ticks(rival, theirs)
+  prove every clock: AnyClock {
+    if ramps.is_exact_for(clock.ticks, unmerged) {
+      ramps.ticks(unmerged, clock.ticks) <= least_ticks(unmerged, clock.ticks, count, unmerged.size)
     }
   } by {
-    spec finer = ours.value() * theirs
-    merged_takes_ticks_through(merged, ends, unmerged, finer)
-    ticks_through_scale(unmerged, ours.value(), theirs, ends)
-    least_ticks_scale(unmerged, ours.value(), theirs, ends.size, unmerged.size)
-    rival_takes_least_or_more(unmerged, finer, ends.size, rival)
-    prove ramps.ticks(merged, finer) <= ramps.ticks(rival, finer)
-    ramps.ticks_scale(rival, theirs, ours.value())
+    least_without_merges(unmerged, clock.ticks, count, unmerged.size)
   }
 }
 
-pub spec fn runs_through(merged: [Ramp], ends: [Target], unmerged: [Ramp]) -> Bool {
+// `merged` runs through the quickest ends, and none of its ramps is slower than it has to be.
+proof fn merged_take_least_time(merged: [Ramp], ends: [Target], unmerged: [Ramp]) {
+  require are_quickest_ends(ends, unmerged, ends.size), runs_through(merged, ends, unmerged)
+
+  claim take_least_time(merged, unmerged, ends.size)
+
+  prove every clock: AnyClock {
+    if ramps.is_exact_for(clock.ticks, unmerged) {
+      ramps.ticks(merged, clock.ticks)
+        <= least_ticks(unmerged, clock.ticks, ends.size, unmerged.size)
+    }
+  } by {
+    merged_takes_ticks_through(merged, ends, unmerged, clock.ticks)
+
+    // The code's clock may be another, so the two are compared on a finer one.
+    prove every ours: Nat {
+      if take_least_ticks(ends, unmerged, ends.size, ours.value()) {
+        take_least_ticks(ends, unmerged, ends.size, clock.ticks)
+      }
+    } by {
+      ticks_through_scale(unmerged, ours.value(), clock.ticks, ends)
+      ticks_through_scale(unmerged, clock.ticks, ours.value(), ends)
+      least_ticks_scale(unmerged, ours.value(), clock.ticks, ends.size, unmerged.size)
+      least_ticks_scale(unmerged, clock.ticks, ours.value(), ends.size, unmerged.size)
+    }
+  }
+}
+
+spec fn runs_through(merged: [Ramp], ends: [Target], unmerged: [Ramp]) -> Bool {
   merged.size == ends.size and unmerged.size > 0 and every i in 0..merged.size {
     merged[i].top == (if i == 0 { unmerged[0].top } else { ends[i - 1] })
       and merged[i].bottom == ends[i]
@@ -72,8 +72,9 @@ proof fn merged_takes_ticks_through(merged: [Ramp], ends: [Target], unmerged: [R
   }
 }
 
-proof fn rival_takes_least_or_more(unmerged: [Ramp], clock: Int, count: Int, rival: [Ramp]) {
-  require are_in_order(unmerged), clock > 0, could_replace(rival, unmerged), rival.size <= count
+pub proof fn rival_takes_least_or_more(unmerged: [Ramp], clock: Int, count: Int, rival: [Ramp]) {
+  require could_replace(rival, unmerged), ramps.are_joined(unmerged[0].top, unmerged)
+  require clock > 0, rival.size <= count
 
   claim least_ticks(unmerged, clock, count, unmerged.size) <= ramps.ticks(rival, clock)
 
@@ -321,7 +322,7 @@ proof fn ticks_through_scale(unmerged: [Ramp], clock: Int, factor: Int, ends: [T
   }
 }
 
-proof fn least_ticks_scale(unmerged: [Ramp], clock: Int, factor: Int, count: Int, done: Int) {
+pub proof fn least_ticks_scale(unmerged: [Ramp], clock: Int, factor: Int, count: Int, done: Int) {
   require ramps.is_exact_for(clock, unmerged), factor > 0
   decreases (count, 1, 0)
 

@@ -49,7 +49,7 @@ proof fn safe_rival_could_replace(
   require kiln.takes_target(end),
     end + kiln.temperature_step > work.glass.stages[work.glass.stages.size - 1].bottom
 
-  claim merging.could_replace(rival.ramps, unmerged) and rival.ramps.size < kiln.segments
+  claim merging.could_replace(rival.ramps, unmerged)
 
   ramps.targets_are_a_step_apart(kiln, rival.hold_temperature, start)
   ramps.targets_are_a_step_apart(kiln, end, rival.ramps[rival.ramps.size - 1].bottom)
@@ -81,11 +81,19 @@ proof fn safe_rate_is_at_most_rounded(
 }
 
 proof fn schedule_shows_it_is_possible(rival: Schedule, work: Piece, kiln: Controller) {
-  require rival.anneals(work, kiln)
+  require rival.anneals(work, kiln), takes_heating_targets(work, kiln)
 
   claim is_possible(work, kiln)
 
   prove rival.never_cools_too_fast(work) and rival.holds_enough(work) and rival.fits(kiln)
+
+  prove rival.never_heats_too_fast(work) and rival.keeps_top_and_holds(work)
+
+  heating.same_ending(rival.heating, work.heating_stages())
+  heating.each_climb_takes_a_segment(rival.heating, work.heating_stages())
+  heating.segments_show_stages_fit(rival.heating, work, kiln)
+  prove work.firing is none or is_annealing_step(rival.hold_temperature, work, kiln)
+  prove rival.segment_count() >= needed_segments(work, kiln)
 
   ramps.stages_descend(work.glass.stages)
   prove every stage in work.glass.stages { work.is_safe_rate(stage, kiln.slowest_rate.units) } by {
@@ -100,4 +108,90 @@ proof fn no_safe_hold_is_shorter(hold: Hold, rival: Schedule, work: Piece, kiln:
   claim hold.minutes <= rival.hold.minutes
 
   prove kiln.takes_hold(rival.hold.minutes) and work.is_long_enough(rival.hold.minutes)
+}
+
+spec fn Obstacle.heating_index(self) -> Size? {
+  match self {
+    :heating_too_slow(index)
+      | :heating_target_off_steps(index)
+      | :heating_hold_off_steps(index)
+      | :heating_hold_too_long(index) => index
+    :too_few_segments | :hold_too_long | :stage_too_slow(_) => none
+  }
+}
+
+// It has the same shape as the unmerged segments, is nowhere faster, and fits in the room.
+spec fn Schedule.could_replace(
+  self,
+  heating_stages: [HeatingStage],
+  unmerged: [Ramp],
+  room: Int,
+) -> Bool {
+  opaque
+  heating.could_replace(@heating, heating_stages)
+    and merging.could_replace(@ramps, unmerged)
+    and @heating.size + @ramps.size <= room
+}
+
+proof fn safe_heating_could_replace(
+  rival: Schedule,
+  rounded: [HeatingStage],
+  start: Target,
+  work: Piece,
+  kiln: Controller,
+) {
+  require rival.anneals(work, kiln),
+    heating.are_rounded(rounded, work, kiln),
+    is_annealing_step(start, work, kiln)
+
+  spec arrives = rounded.last() is some(last) and last.top == start and last.hold is none
+  claim heating.could_replace(rival.heating, rounded)
+  claim rival.heating.size + rival.ramps.size <= kiln.segments - Int(not arrives)
+
+  prove rival.never_heats_too_fast(work) and rival.keeps_top_and_holds(work) and rival.fits(kiln)
+  prove work.firing is none or is_annealing_step(rival.hold_temperature, work, kiln)
+  ramps.targets_are_a_step_apart(kiln, rival.hold_temperature, start)
+  ramps.targets_are_a_step_apart(kiln, start, rival.hold_temperature)
+  heating.rounding_keeps_shape(rounded, work, kiln)
+  heating.same_ending(rival.heating, work.heating_stages())
+  heating.safe_segments_could_replace(rival.heating, rounded, work, kiln)
+}
+
+proof fn climbs_and_cooling_are_runs(
+  runs: [List<Ramp>],
+  climbs: [List<HeatingStage>],
+  unmerged: [Ramp],
+) {
+  require heating.are_climbs(climbs), heating.are_joined(heating.all_stages(climbs))
+  require unmerged.size > 0, ramps.are_joined(unmerged[0].top, unmerged)
+  require runs == heating.as_runs(climbs) + [unmerged]
+
+  claim sharing.are_runs(runs)
+  claim sharing.ramp_count(runs) == heating.all_stages(climbs).size + unmerged.size
+
+  heating.climbs_are_runs(climbs)
+}
+
+proof fn rival_is_no_quicker(
+  timed: [Ramp],
+  rival: Schedule,
+  climbs: [List<HeatingStage>],
+  unmerged: [Ramp],
+  counts: [Int],
+  room: Int,
+) {
+  spec runs = heating.as_runs(climbs) + [unmerged]
+
+  require heating.are_climbs(climbs), heating.are_joined(heating.all_stages(climbs))
+  require sharing.are_runs(runs), sharing.are_quickest(counts, runs, room)
+  require sharing.take_least_total(timed, runs, counts)
+  require rival.could_replace(heating.all_stages(climbs), unmerged, room)
+
+  claim ramps.take_no_longer(timed, rival.timed_ramps())
+
+  spec rivals = heating.cut_like(rival.heating, climbs) + [rival.ramps]
+  heating.pieces_could_replace(rival.heating, climbs)
+  prove rivals.flat_map(run => run) == rival.timed_ramps()
+  prove sharing.could_replace_all(rivals, runs)
+  sharing.no_rival_beats_merged(timed, counts, runs, room, rivals)
 }
