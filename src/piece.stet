@@ -89,6 +89,9 @@ pub proof fn thicker_is_never_rushed(thin: Piece, thick: Piece, stage: Stage) {
 
   prove exact_square(thin.thickness) <= exact_square(thick.thickness)
   prove thin.is_safe_rate(stage, thick.safe_rate_units(stage))
+
+  // The thick piece's hold is long enough for it, and so for the thin one.
+  prove thick.is_long_enough(thick.needed_minutes())
   prove thin.is_long_enough(thick.needed_minutes())
 }
 
@@ -102,5 +105,4 @@ pub proof fn thicker_is_never_heated_faster(thin: Piece, thick: Piece, stage: He
 
   prove exact_square(thin.thickness) <= exact_square(thick.thickness)
   prove thick.is_safe_heating(stage, thick.safe_heating_units(stage))
-  prove thin.is_safe_heating(stage, thick.safe_heating_units(stage))
 }

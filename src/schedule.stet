@@ -140,11 +140,9 @@ fn merged_together(
   // The cooling is the last run, so in a tie it keeps its segments.
   climbs = heating.climbs(heating_stages)
   runs = climbs.map(climb => heating.as_cooling(climb)) + [unmerged]
-  prove runs == heating.as_runs(climbs) + [unmerged]
   proof climbs_and_cooling_are_runs(runs, climbs, unmerged)
   counts = sharing.quickest_counts(runs, room)
   proof sharing.counts_are_bounded(counts, runs)
-  prove every i, climb in climbs { 1 <= counts[i] <= climb.size }
   merged_heating = heating.merged(climbs, counts[..climbs.size])
   merged = merging.merged_to_fit(unmerged[0].top, unmerged, counts[climbs.size], stages)
 

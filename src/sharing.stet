@@ -59,11 +59,11 @@ fn quickest_extras(times: [List<Nat>], spare: Int) -> List<Int> {
   claim are_extras(result, times) and result.sum() == spare
   claim are_quickest_extras(result, times)
 
-  // shares[given] is the quickest way to give that many to the runs so far.
   var shares: List<Share> = [Share { extras: [], time: Nat.zero() }]
   for at, run_times in times {
-    invariant shares.size == min(most_extras(times[..at]), spare) + 1
+    // shares[given] is the quickest way to give that many to the runs so far.
     invariant every given, share in shares { share.is_quickest(times[..at], given) }
+    invariant shares.size == min(most_extras(times[..at]), spare) + 1
 
     most = min(shares.size - 1 + run_times.size - 1, spare)
     spec before = shares
@@ -85,7 +85,6 @@ fn with_run(shares: [Share], run_times: [Nat], given: Int) -> Share {
   fewest = max(given - (shares.size - 1), 0)
   var best = fewest, least_time = shares[given - fewest].time.add(run_times[fewest])
   for extra in fewest + 1..min(given + 1, run_times.size) {
-    invariant fewest <= best < extra and best <= given and best < run_times.size
     invariant least_time.value() == shares[given - best].time.value() + run_times[best].value()
     invariant every tried in fewest..extra {
       least_time.value() <= shares[given - tried].time.value() + run_times[tried].value()

@@ -38,14 +38,6 @@ pub proof fn rounding_keeps_shape(rounded: [HeatingStage], work: Piece, kiln: Co
   claim are_joined(rounded) and rounded.size == stages.size and end_alike(rounded, stages)
   claim rounded.count(stage => stage.hold is not none)
     == stages.count(stage => stage.hold is not none)
-
-  same_holds_count_alike(rounded, stages)
-}
-
-proof fn same_holds_count_alike(ours: [HeatingStage], theirs: [HeatingStage]) {
-  require ours.size == theirs.size, every i in 0..ours.size { ours[i].hold == theirs[i].hold }
-
-  claim ours.count(stage => stage.hold is not none) == theirs.count(stage => stage.hold is not none)
 }
 
 proof fn shape_ignores_rates(
@@ -58,7 +50,6 @@ proof fn shape_ignores_rates(
 
   claim keep_shape(segments, rounded) == keep_shape(segments, work.heating_stages())
 
-  prove has_holds_of(segments, rounded) == has_holds_of(segments, work.heating_stages())
   prove has_holds_of(rounded, segments) == has_holds_of(work.heating_stages(), segments)
 }
 
@@ -89,12 +80,9 @@ pub proof fn merges_are_safe(
     prove segment.rate <= rounded[i].rate and work.is_safe_heating(stage, rounded[i].rate.units)
   }
 
-  prove every segment in segments { kiln.takes_rate(segment.rate.units) }
   prove every segment in segments {
     any stage in stages { stage.top == segment.top }
   }
-
-  prove has_holds_of(stages, segments)
 }
 
 pub spec fn could_replace(segments: [HeatingStage], stages: [HeatingStage]) -> Bool {
@@ -120,7 +108,6 @@ pub proof fn safe_segments_could_replace(
 
   claim could_replace(segments, rounded)
 
-  shape_ignores_rates(segments, rounded, work, kiln)
   prove every segment in segments {
     every i in 0..rounded.size {
       if segment.overlaps(rounded[i]) { segment.rate <= rounded[i].rate }
@@ -128,23 +115,7 @@ pub proof fn safe_segments_could_replace(
   } by {
     prove work.is_safe_heating(stages[i], segment.rate.units)
       and kiln.takes_rate(segment.rate.units)
-    safe_rate_is_at_most_rounded(segment.rate.units, rounded[i].rate.units, stages[i], work, kiln)
   }
-}
-
-proof fn safe_rate_is_at_most_rounded(
-  rate: Int,
-  rounded: Int,
-  stage: HeatingStage,
-  work: Piece,
-  kiln: Controller,
-) {
-  spec faster = rounded + kiln.rate_step.units
-
-  require kiln.takes_rate(rate), kiln.takes_rate(rounded), work.is_safe_heating(stage, rate)
-  require faster > kiln.fastest_rate.units or not work.is_safe_heating(stage, faster)
-
-  claim rate <= rounded
 }
 
 pub proof fn segments_show_stages_fit(segments: [HeatingStage], work: Piece, kiln: Controller) {
@@ -182,11 +153,7 @@ pub proof fn each_climb_takes_a_segment(segments: [HeatingStage], stages: [Heati
     >= stages.count(stage => stage.hold is not none) + Int(ends_without_hold(stages))
 
   if stages.size > 0 {
-    stages_rise(segments)
     stages_rise(stages)
-    prove segments.size > 0 and has_holds_of(segments, stages)
-    prove segments[segments.size - 1].top == stages[stages.size - 1].top
-    earlier_holds_come_earlier(segments, stages, segments.size - 1, stages.size - 1)
     each_hold_takes_a_segment(segments[..segments.size - 1], stages[..stages.size - 1])
   }
 }
@@ -214,7 +181,6 @@ proof fn each_hold_takes_a_segment(segments: [HeatingStage], stages: [HeatingSta
     if last.hold is none {
       each_hold_takes_a_segment(segments, stages[..stages.size - 1])
     } else if segments.find_where(segment => segment.top == last.top) is some(i) {
-      earlier_holds_come_earlier(segments, stages, i, stages.size - 1)
       each_hold_takes_a_segment(segments[..i], stages[..stages.size - 1])
     }
   }
@@ -236,9 +202,6 @@ proof fn own_rates_are_slowest(climb: [HeatingStage], stages: [Stage]) {
   claim every ramp in unmerged { ramp.has_slowest_rate(stages) }
 
   stages_rise(climb)
-  prove every i, ramp in unmerged {
-    ramp.passes_through(stages[i]) and ramp.rate == stages[i].rate
-  }
 }
 
 proof fn turned_back_are_merges(segments: [HeatingStage], climb: [HeatingStage], stages: [Stage]) {
@@ -261,9 +224,6 @@ proof fn turned_back_are_merges(segments: [HeatingStage], climb: [HeatingStage],
 
   claim are_merges_of(segments, climb)
 
-  prove are_joined(segments) and segments[segments.size - 1].top == last.top
-  prove has_holds_of(segments, climb) and has_holds_of(climb, segments)
-  prove keep_shape(segments, climb)
   prove every i, segment in segments {
     every j, stage in climb {
       if segment.overlaps(stage) { segment.rate <= stage.rate }
@@ -297,20 +257,12 @@ proof fn climb_is_joined(all_climbs: [List<HeatingStage>], index: Int) {
 
   claim all_stages(all_climbs[..index + 1]) == all_stages(all_climbs[..index]) + all_climbs[index]
   claim are_joined(all_stages(all_climbs[..index + 1])) and are_joined(all_climbs[index])
-
-  prove all_climbs == all_climbs[..index + 1] + all_climbs[index + 1..]
-
-  flat_map_join(all_climbs[..index + 1], all_climbs[index + 1..], climb => climb)
-  parts_are_joined(all_stages(all_climbs[..index + 1]), all_stages(all_climbs[index + 1..]))
-  parts_are_joined(all_stages(all_climbs[..index]), all_climbs[index])
 }
 
 proof fn climbs_are_joined(all_climbs: [List<HeatingStage>]) {
   require are_joined(all_stages(all_climbs))
 
-  claim every i in 0..all_climbs.size { are_joined(all_climbs[i]) } by {
-    climb_is_joined(all_climbs, i)
-  }
+  claim every i in 0..all_climbs.size { are_joined(all_climbs[i]) }
 }
 
 pub proof fn climbs_are_runs(all_climbs: [List<HeatingStage>]) {
@@ -355,8 +307,6 @@ proof fn one_more_climb(
 
   climb_is_joined(all_climbs, index)
   merges_join(segments, more, all_stages(all_climbs[..index]), all_climbs[index])
-  prove as_runs(all_climbs[..index + 1])[..index] == as_runs(all_climbs[..index])
-  prove upside_down(segments + more) == upside_down(segments) + upside_down(more)
   sharing.one_more_run(
     upside_down(segments),
     upside_down(more),
@@ -379,24 +329,11 @@ proof fn merges_join(
 
   if stages.size > 0 and climb.size > 0 {
     parts_are_joined(stages, climb)
-    stages_rise(segments)
     stages_rise(more)
     stages_rise(stages)
     stages_rise(climb)
-    spec seam = climb[0].bottom
-    prove (every stage in stages { stage.top <= seam })
-      and every segment in segments { segment.top <= seam }
-    prove (every stage in climb { stage.bottom >= seam })
-      and every segment in more { segment.bottom >= seam }
-    prove are_joined(segments + more)
     prove has_holds_of(segments + more, stages + climb)
     prove has_holds_of(stages + climb, segments + more)
-    prove keep_shape(segments + more, stages + climb)
-    prove are_nowhere_faster(segments + more, stages + climb)
-  } else if stages.size == 0 {
-    prove segments + more == more and stages + climb == climb
-  } else {
-    prove segments + more == segments and stages + climb == stages
   }
 }
 
@@ -432,16 +369,9 @@ pub proof fn pieces_could_replace(segments: [HeatingStage], all_climbs: [List<He
   if all_climbs.last() is some(climb) {
     spec earlier = all_climbs[..all_climbs.size - 1]
     spec cut = count_before(segments, climb)
-    prove all_stages(all_climbs) == all_stages(earlier) + climb
-    parts_are_joined(all_stages(earlier), climb)
-    if earlier.last() is some(previous) {
-      prove all_stages(earlier) == all_stages(earlier[..earlier.size - 1]) + previous
-    }
 
-    prove not ends_without_hold(all_stages(earlier))
     cut_at_last_climb(segments, all_stages(earlier), climb)
     pieces_could_replace(segments[..cut], earlier)
-    prove upside_down(segments) == upside_down(segments[..cut]) + upside_down(segments[cut..])
   }
 }
 
@@ -458,24 +388,13 @@ proof fn cut_at_last_climb(
   claim merging.could_replace(upside_down(segments[cut..]), upside_down(climb))
 
   spec stages = earlier + climb
-  prove segments.size > 0 and are_joined(segments) and segments[0].bottom == stages[0].bottom
-  prove segments[segments.size - 1].top == climb[climb.size - 1].top
   prove has_holds_of(segments, stages) and are_nowhere_faster(segments, stages)
-  parts_are_joined(earlier, climb)
   stages_rise(segments)
-  stages_rise(stages)
   if earlier.last() is some(held) {
-    prove stages[earlier.size - 1] == held
-    prove cut > 0 and segments[cut - 1].top == held.top
     earlier_holds_come_earlier(segments, stages, cut - 1, earlier.size - 1)
-    prove stages[..earlier.size] == earlier
     prove are_nowhere_faster(segments[..cut], earlier)
-  } else {
-    prove cut == 0
   }
 
-  prove cut < segments.size and segments[cut].bottom == climb[0].bottom
-  prove are_nowhere_faster(segments[cut..], climb)
   upside_down_could_replace(segments[cut..], climb)
 }
 

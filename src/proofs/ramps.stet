@@ -86,13 +86,6 @@ pub proof fn kept_ends_leave_no_ramp_empty(
   claim leave_no_ramp_empty(start, ends, stages)
 
   ramps_descend(start, ramps)
-  prove every low in ramps {
-    every high in ramps {
-      if low.bottom < high.bottom {
-        low.top <= high.bottom and has_stage_between(stages, high.bottom, low.bottom)
-      }
-    }
-  }
 }
 
 proof fn ramps_are_slow_throughout(
@@ -143,9 +136,7 @@ proof fn slowest_stage_fills_ramp(
       }
     }
 
-    prove other.bottom < stages[i].top by {
-      if i > 0 and other.bottom >= stages[i].top { prove ramp.passes_through(stages[i - 1]) }
-    }
+    prove other.bottom < stages[i].top
   }
 }
 

@@ -139,7 +139,6 @@ proof fn moving_the_end_saves_time(
   spec pace = last.pace(clock)
   spec first = moved_end(unmerged, clock, before, pace)
   spec own = side(unmerged, clock, last, next_pace)
-  prove pace >= 0
   side_is_beside(unmerged, clock, last, next_pace)
   if last.bottom.units >= level(unmerged, 0) {
     // The rival hasn't come down to the first unmerged ramp yet.
@@ -151,8 +150,6 @@ proof fn moving_the_end_saves_time(
     if before.size > 0 {
       moving_the_end_saves_time(unmerged, clock, count, before, pace)
       moving_the_end_saves_time(unmerged, clock, count - 1, before, pace)
-    } else {
-      prove first == 0
     }
 
     prove is_beside(unmerged, first, last.top.units)
@@ -161,7 +158,6 @@ proof fn moving_the_end_saves_time(
 
       // The last ramp lies inside one unmerged ramp, and the next is as fast, so that takes over.
       prove level(unmerged, own) > last.top.units and last.bottom.units > level(unmerged, own + 1)
-      prove next_pace <= pace
       prove (last.top.units - last.bottom.units) * next_pace
         <= (last.top.units - last.bottom.units) * pace
     } else {
@@ -171,7 +167,6 @@ proof fn moving_the_end_saves_time(
         <= (level(unmerged, own) - last.bottom.units) * pace
       if first < own {
         prove every i in first..own { unmerged[i].pace(clock) <= pace } by {
-          prove last.overlaps(unmerged[i])
           slower_takes_longer(last, unmerged[i], clock)
         }
 
@@ -239,7 +234,6 @@ proof fn group_is_no_slower(unmerged: [Ramp], clock: Int, first: Int, done: Int,
   spec bottom = level(unmerged, done)
   claim group_ticks(unmerged, clock, first, done) <= (top - bottom) * pace
 
-  prove top == unmerged[first].top.units and top > bottom
   prove every i in 0..unmerged.size {
     if reaches_between(unmerged[i], top, bottom) { first <= i < done }
   }

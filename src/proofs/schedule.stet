@@ -51,8 +51,6 @@ proof fn safe_rival_could_replace(
 
   claim merging.could_replace(rival.ramps, unmerged)
 
-  ramps.targets_are_a_step_apart(kiln, rival.hold_temperature, start)
-  ramps.targets_are_a_step_apart(kiln, end, rival.ramps[rival.ramps.size - 1].bottom)
   prove every other in rival.ramps {
     every i in 0..stages.size {
       if other.passes_through(stages[i]) { other.rate <= stages[i].rate }
@@ -76,8 +74,6 @@ proof fn safe_rate_is_at_most_rounded(
   }
 
   claim ramp.rate <= stages[i].rate
-
-  prove work.is_safe_rate(work.glass.stages[i], ramp.rate.units)
 }
 
 proof fn schedule_shows_it_is_possible(rival: Schedule, work: Piece, kiln: Controller) {
@@ -87,13 +83,9 @@ proof fn schedule_shows_it_is_possible(rival: Schedule, work: Piece, kiln: Contr
 
   prove rival.never_cools_too_fast(work) and rival.holds_enough(work) and rival.fits(kiln)
 
-  prove rival.never_heats_too_fast(work) and rival.keeps_top_and_holds(work)
-
   heating.same_ending(rival.heating, work.heating_stages())
   heating.each_climb_takes_a_segment(rival.heating, work.heating_stages())
   heating.segments_show_stages_fit(rival.heating, work, kiln)
-  prove work.firing is none or is_annealing_step(rival.hold_temperature, work, kiln)
-  prove rival.segment_count() >= needed_segments(work, kiln)
 
   ramps.stages_descend(work.glass.stages)
   prove every stage in work.glass.stages { work.is_safe_rate(stage, kiln.slowest_rate.units) } by {
@@ -149,10 +141,6 @@ proof fn safe_heating_could_replace(
   claim rival.heating.size + rival.ramps.size <= kiln.segments - Int(not arrives)
 
   prove rival.never_heats_too_fast(work) and rival.keeps_top_and_holds(work) and rival.fits(kiln)
-  prove work.firing is none or is_annealing_step(rival.hold_temperature, work, kiln)
-  ramps.targets_are_a_step_apart(kiln, rival.hold_temperature, start)
-  ramps.targets_are_a_step_apart(kiln, start, rival.hold_temperature)
-  heating.rounding_keeps_shape(rounded, work, kiln)
   heating.same_ending(rival.heating, work.heating_stages())
   heating.safe_segments_could_replace(rival.heating, rounded, work, kiln)
 }
@@ -191,7 +179,5 @@ proof fn rival_is_no_quicker(
 
   spec rivals = heating.cut_like(rival.heating, climbs) + [rival.ramps]
   heating.pieces_could_replace(rival.heating, climbs)
-  prove rivals.flat_map(run => run) == rival.timed_ramps()
-  prove sharing.could_replace_all(rivals, runs)
   sharing.no_rival_beats_merged(timed, counts, runs, room, rivals)
 }

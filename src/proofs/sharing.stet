@@ -21,8 +21,6 @@ pub proof fn no_rival_beats_merged(
   spec theirs = ramps.exact_clock(merged + rival)
   spec ours = ramps.exact_clock(runs.flat_map(run => run))
   spec finer = merging.AnyClock { ticks: ours * theirs }
-  prove ramps.is_exact_for(theirs, merged) and ramps.is_exact_for(theirs, rival)
-  ramps.multiple_stays_exact(runs.flat_map(run => run), ours, theirs)
   exact_for_each(finer.ticks, runs)
   sizes_add_up(rivals)
   ticks_add_up(rivals, finer.ticks)
@@ -30,8 +28,6 @@ pub proof fn no_rival_beats_merged(
   prove ramps.ticks(merged, finer.ticks) <= least_total(runs, counts, finer.ticks)
   ramps.ticks_scale(merged, theirs, ours)
   ramps.ticks_scale(rival, theirs, ours)
-  prove ramps.ticks(merged, theirs) * ours <= ramps.ticks(rival, theirs) * ours
-  prove ramps.ticks(merged, theirs) <= ramps.ticks(rival, theirs)
 }
 
 proof fn ticks_add_up(runs: [List<Ramp>], clock: Int) {
@@ -46,17 +42,6 @@ pub proof fn one_more_run(merged: [Ramp], more: [Ramp], runs: [List<Ramp>], coun
   require merging.take_least_time(more, runs[n], counts[n])
 
   claim take_least_total(merged + more, runs, counts)
-
-  prove every clock: merging.AnyClock {
-    if is_exact_for_all(clock.ticks, runs) {
-      ramps.ticks(merged + more, clock.ticks) <= least_total(runs, counts, clock.ticks)
-    }
-  } by {
-    prove is_exact_for_all(clock.ticks, runs[..n]) and ramps.is_exact_for(clock.ticks, runs[n])
-    prove ramps.ticks(merged, clock.ticks) <= least_total(runs[..n], counts[..n], clock.ticks)
-    prove ramps.ticks(more, clock.ticks)
-      <= merging.least_ticks(runs[n], clock.ticks, counts[n], runs[n].size)
-  }
 }
 
 proof fn no_rival_beats_counts(
@@ -73,13 +58,10 @@ proof fn no_rival_beats_counts(
 
   // A rival with fewer ramps than it might have is compared with counts that use all the room.
   spec least = range_list(0, runs.size).map(i => min(rivals[i].size, runs[i].size))
-  counts_are_bounded(least, runs)
-  counts_are_bounded(least, rivals)
   spec other = padded(least, runs, min(room, ramp_count(runs)))
   padded_is_share(least, runs, min(room, ramp_count(runs)))
   spec contest = OtherCounts { counts: other, clock }
   prove is_share(contest.counts, runs, room)
-  prove least_total(runs, counts, contest.clock) <= least_total(runs, contest.counts, contest.clock)
   rivals_take_least_or_more(runs, other, rivals, clock)
 }
 
@@ -107,7 +89,6 @@ proof fn rivals_take_least_or_more(
     spec n = runs.size - 1
     rivals_take_least_or_more(runs[..n], counts[..n], rivals[..n], clock)
     merging.rival_takes_least_or_more(run, clock, max(counts[n], rivals[n].size), rivals[n])
-    prove merging.least_ticks(run, clock, counts[n], run.size) <= ramps.ticks(rivals[n], clock)
   }
 }
 
@@ -131,7 +112,6 @@ proof fn padded_is_share(least: [Int], runs: [List<Ramp>], total: Int) {
 
   if runs.last() is some(run) {
     spec n = runs.size - 1
-    counts_are_bounded(least[..n], runs[..n])
     padded_is_share(least[..n], runs[..n], total - min(run.size, total - least[..n].sum()))
   }
 }
@@ -176,10 +156,6 @@ proof fn lone_run_is_quickest(runs: [List<Ramp>], room: Int) {
   require runs.size == 1, 1 <= room < ramp_count(runs)
 
   claim is_share([room], runs, room) and are_quickest([room], runs, room)
-
-  prove every other: OtherCounts {
-    if is_share(other.counts, runs, room) { other.counts == [room] }
-  }
 }
 
 spec fn are_fewest(fewest: [Int], runs: [List<Ramp>], room: Int) -> Bool {
@@ -211,7 +187,6 @@ proof fn share_is_in_range(counts: [Int], runs: [List<Ramp>], room: Int, fewest:
 
   counts_are_bounded(counts, runs)
   prove every extra in extras { extra >= 0 }
-  prove every extra in extras { extra <= extras.sum() }
 }
 
 spec fn some_share(runs: [List<Ramp>], room: Int) -> List<Int> {
@@ -344,23 +319,15 @@ proof fn extended_is_quickest(
 
   claim share.is_quickest(times, given)
 
-  spec base = before[given - share.extras[share.extras.size - 1]]
-  prove base.is_quickest(times[..n], given - share.extras[share.extras.size - 1])
-  prove share.extras.size == times.size and share.extras[..n] == base.extras
-  prove share.extras.sum() == given and share.time.value() == total_time(times, share.extras)
   prove every other: OtherExtras {
     if are_extras(other.extras, times) and other.extras.sum() == given {
       share.time.value() <= total_time(times, other.extras)
     }
   } by {
     spec rest = given - other.extras[n]
-    extras_are_bounded(other.extras[..n], times[..n])
-    prove rest == other.extras[..n].sum() and 0 <= rest < before.size
     other_extras_are_no_quicker(before[rest].extras, times[..n], OtherExtras {
       extras: other.extras[..n],
     })
-
-    prove share.time.value() <= before[rest].time.value() + times[n][other.extras[n]].value()
   }
 }
 
@@ -413,7 +380,6 @@ proof fn extras_give_quickest_counts(
     spec theirs = extras_of(other.counts, fewest)
     share_is_in_range(other.counts, runs, room, fewest)
     times_add_up(other.counts, theirs, times, runs, fewest, spare, clock)
-    other_extras_are_no_quicker(extras, times, OtherExtras { extras: theirs })
     any_clock_will_do(runs, counts, other.counts, clock, other.clock)
   }
 }
@@ -428,7 +394,6 @@ proof fn any_clock_will_do(runs: [List<Ramp>], quick: [Int], slow: [Int], ours: 
   least_total_scales(runs, slow, ours, theirs)
   least_total_scales(runs, quick, theirs, ours)
   least_total_scales(runs, slow, theirs, ours)
-  prove least_total(runs, quick, ours * theirs) <= least_total(runs, slow, ours * theirs)
 }
 
 proof fn least_total_scales(runs: [List<Ramp>], counts: [Int], clock: Int, factor: Int) {
