@@ -121,34 +121,43 @@ prints
 
 ## What's proved and what's tested
 
-The proofs run from the lines of the glass file to the numbers in the printed table. They take the
-claims of Stet's own libraries as given, and suppose that memory doesn't run out.
+The proofs run from the lines of the glass file and any firing file to the numbers in the printed
+table. They take the claims of Stet's own libraries as given, and suppose that memory doesn't run out.
 
-Proved of reading the file (src/glass.stet):
-- The glass is just what the lines say. Each property has exactly one line, each stage has its own,
-  in order, and every other line is blank or a comment.
+Proved of reading the files (src/glass.stet and src/firing.stet):
+- The glass and the firing are just what the lines say. Each property has exactly one line, each
+  stage has its own, in order, and every other line is blank or a comment. A firing is in the glass's
+  scale, and reaches its annealing temperature.
 - Every such file is accepted, and any other is refused. Reading it always ends, without a crash.
 - A hold with a decimal point is never accepted. The options' holds go through the same reader.
 
 Proved of the planner (src/schedule.stet):
-- The ramps run without a gap from the hold to the end of the last stage, and stop less than a step
-  below it. None is faster than any stage that it passes through allows for this thickness.
-- The hold is long enough for this thickness, and isn't below the annealing temperature.
-- There are no more segments than the controller takes. Every target is on its steps, and the hold
-  and every cooling rate are on its steps and within its limits.
-- The hold couldn't be a step shorter or cooler, and no ramp could be a step faster.
-- No other schedule that keeps those safety rules and fits the controller holds or cools in less
-  time, wherever its ramps end. So no other choice of merges is quicker.
-- If there's a segment for the hold and one for each stage, every boundary that's on a step is a
-  target. Such a boundary is only ever left out when every segment is used.
-- It refuses only if there's no safe schedule, which is exactly when the controller has fewer than
-  two segments, can't hold long enough, or can't go slowly enough for some stage. The refusal holds
-  each of those obstacles once, and no other.
+- The heating runs without a gap from `start` to exactly the firing's top temperature. No segment is
+  faster than any stage that it passes through allows for this thickness, and every target is one of
+  the firing's. The `full` segment after it never heats.
+- Each of the firing's holds is run exactly as written, at its own temperature, and none is added
+  but the annealing hold.
+- The cooling ramps run without a gap from the annealing hold to the end of the last stage, and stop
+  less than a step below it. None is faster than any stage that it passes through allows for this
+  thickness.
+- The annealing hold is long enough for this thickness, and isn't below the annealing temperature.
+- There are no more segments than the controller takes. Every target is on its steps, and every hold
+  and rate is on its steps and within its limits.
+- The annealing hold couldn't be a step shorter or cooler, and no cooling ramp could be a step faster.
+- No other schedule that keeps those safety rules and fits the controller has a shorter annealing
+  hold, or heats and cools in less time, wherever its segments end. So no other choice of merges is
+  quicker. A firing is only compared with those that anneal at the same target.
+- If there are enough segments, each heating stage has its own, and every cooling boundary that's on
+  a step is a target. Those are only ever left out when every segment is used.
+- It refuses exactly when there are too few segments even with every merge, the controller can't
+  hold long enough or go slowly enough for some stage, or a heating target or hold is off its steps.
+  The refusal holds each of those obstacles once, and no other. There's then no safe schedule, unless
+  a heating target is off the steps, which is refused even if a merge could leave it out.
 - It always ends, without a crash. The stack that the big-number library takes isn't covered.
 
 Proved of the command (src/main.stet and src/report.stet):
-- If the options and the file can be read, they go to the planner. Its schedule or its refusal is
-  for that file, that thickness and those options.
+- If the options and the files can be read, they go to the planner. Its schedule or its refusal is
+  for those files, that thickness and those options.
 - If the planner finds a schedule, that one is printed. The command then exits with 0, or with 3 if
   it couldn't be written.
 - The table has one line for each segment, in order. Each rate, target and hold on it reads as
@@ -160,16 +169,18 @@ Proved of the command (src/main.stet and src/report.stet):
 Only tested:
 - Turning the command line into options, and their defaults.
 - Which other spellings of a thickness or a hold are accepted, that a hold loses nothing under a
-  microsecond, and which characters count as a line break inside a comment. The file's proof uses
+  microsecond, and which characters count as a line break inside a comment. The files' proofs use
   the same readers and the same list as the code.
-- The line number and the words for a mistake in the file, and the words and numbers that explain
-  each obstacle in a refusal.
+- The file's name, the line number and the words for a mistake in a file, and the words and numbers
+  that explain each obstacle in a refusal.
 - The title, the headings and their degree sign, the numbers and the other words in the notes under
-  the table, and the times that nobody keys in: `Elapsed`, and what merging adds.
+  the table, such as which segment is the annealing hold, and the times that nobody keys in:
+  `Elapsed`, and what merging adds.
 - Which merges win a tie, and that a boundary between two steps gets a target when there's room.
 - Printing doesn't crash. Its arithmetic is checked as it runs, so it would stop before it printed a
   number that had overflowed.
 
 src/model.tests also runs the whole command on small cases, with fractions and in both units of
 length, and compares the table or the refusal with a search of every schedule that the controller
-could run. It checks the four notes there too.
+could run. It checks the four notes there too. It compares a whole firing with a search of every
+choice of heating merges, including how ties are settled, and checks its `Elapsed` and its notes.
