@@ -427,10 +427,14 @@ fn SmallFiring.obstacles(self, world: World) -> Text {
   for stage in @stages(world) {
     top = world.degrees(stage.top)
     if @limit(world, stage) < world.slowest_rate() {
-      limit = decimal_text(@limit(world, stage, world.rate_grain.ten_thousandths))
+      limit = @limit(world, stage, world.rate_grain.ten_thousandths)
       text += "- Its slowest rate is {world.rate_grain.write(world.slowest_rate())}{per_hour}, but "
       text += "heating from {world.temperature_grain.write(stage.bottom)} to {top} the piece needs "
-      text += "{limit}{per_hour} or slower.\n"
+      text += if limit == 0 {
+        "less than 0.0001{per_hour}.\n"
+      } else {
+        "{decimal_text(limit)}{per_hour} or slower.\n"
+      }
     }
 
     if stage.top % world.temperature_step != 0 {
