@@ -87,12 +87,24 @@ pub proof fn thicker_is_never_rushed(thin: Piece, thick: Piece, stage: Stage) {
   claim thick.safe_rate_units(stage) <= thin.safe_rate_units(stage)
   claim thick.needed_minutes() >= thin.needed_minutes()
 
+  // What's safe for the thick piece is safe for the thin one, and so is within its limits.
+  spec rate = thick.safe_rate_units(stage)
+  spec minutes = thick.needed_minutes()
   prove exact_square(thin.thickness) <= exact_square(thick.thickness)
-  prove thin.is_safe_rate(stage, thick.safe_rate_units(stage))
+  thin_takes_what_thick_does(thin, thick, stage, rate, minutes)
+}
 
-  // The thick piece's hold is long enough for it, and so for the thin one.
-  prove thick.is_long_enough(thick.needed_minutes())
-  prove thin.is_long_enough(thick.needed_minutes())
+proof fn thin_takes_what_thick_does(
+  thin: Piece,
+  thick: Piece,
+  stage: Stage,
+  rate: Int,
+  minutes: Int,
+) {
+  require thin.glass == thick.glass, exact_square(thin.thickness) <= exact_square(thick.thickness)
+  require rate >= 0, thick.is_safe_rate(stage, rate), thick.is_long_enough(minutes)
+
+  claim thin.is_safe_rate(stage, rate) and thin.is_long_enough(minutes)
 }
 
 // However the reference is chosen, cold glass mustn't be rushed for being thick, or for being thin.
