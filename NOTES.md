@@ -1,31 +1,36 @@
 # Notes
 
 ## Open questions about the spec
-- With `--firing`, should a heating target that's off the steps be refused even if a merge would have left it out? The ticket makes no exception, so it's refused.
-- Which stages are "earlier" in a tie between two sets of several merges, where each set has some merge that comes before one of the other's? See the line on ties below for what's done.
+- What should a correction do if it isn't a multiple of `--temperature-step`, such as 3 with steps of 5? Just adding it would print targets that can't be entered (rule 3), and refusing it would keep back a safe schedule (rule 5). So the files' temperatures are corrected first, and then rounded to the steps as usual. Only with such a correction can the rates, the merges and `Elapsed` differ from the uncorrected schedule's.
+- Should a heating target that the correction takes below zero be refused even if a merge would have left it out? It's refused, like one that's off the steps.
 
 ## Rules that must always hold
 1. My glass is never cooled faster than is safe for its thickness, at any temperature from the annealing point to the end of the last stage.
 2. My glass is never held for less time than its thickness needs, or below its annealing temperature.
 3. I can enter the schedule as it's printed: it has no more segments than my controller takes, and every number is on the controller's steps and within its limits.
 4. When stages have to merge, no other choice of merges, in the heating and the cooling together, would have finished sooner.
-5. I'm refused only when my controller can't run a safe schedule, or can't be set to one of my heating targets or holds, and then I'm told why and get no schedule.
+5. I'm refused only when my controller can't run a safe schedule, or can't be set to one of my heating targets or holds, or a corrected target would be below zero, and then I'm told why and get no schedule.
 6. A mistake in my glass file or my firing file is reported, and never guessed at or skipped.
 7. My hold is never read as a different time from the one I meant because of a decimal point. Any hold that's written with one is a mistake, in either file or in an option.
-8. If my schedule anneals or ends somewhere other than my glass file says, ends hot (above 50°C or 122°F), or is for a piece thinner than that file's reference, I'm told so, and otherwise I'm not.
+8. If my schedule anneals or ends somewhere other than my glass file says, ends hot (above 50°C or 122°F), or is for a piece thinner than that file's reference, I'm told so, and otherwise I'm not. That goes by the real temperatures.
 9. My glass is never heated faster than any stage that it's passing through allows for its thickness.
 10. My firing's top temperature and each of its holds are run exactly as written, each hold at its own temperature, or I'm refused.
+11. The correction never goes the wrong way, and no segment is left uncorrected.
+12. If my schedule is corrected, I'm told by how much and which way, and otherwise I'm not.
 
 ## Other rules that a user would notice
 - An annealing temperature that's between two of the controller's steps is rounded up, and the first stage's rate covers the difference. The last target is rounded down.
 - A cooling stage's boundary that's between two steps moves into the faster stage, with no note. A stage that's narrower than a step may get no segment of its own, but its rate is still respected.
+- The controller's steps count from the zero that it shows, so it's the corrected target that has to be on one.
+- A heating target that's off the steps is refused, even if a merge would have left it out. If the correction is off the steps, that reason gives the correction too.
 - Stages merge only when there are too many segments, and then only as often as it takes to fit. Neighbors with the same rate otherwise stay apart.
 - Merges are compared by the rounded rates, since those are what the kiln runs. In a tie, the earlier stages merge: the cooling keeps as many segments as it can, then the heating after the last hold that divides it, and so on backward. Within each of those parts, the last segment covers as few stages as it can, then the one before it, and so on.
 - Whether a heating stage's rate is scaled goes by the glass file's annealing temperature, and not by the rounded one.
 - A last heating stage that ends at the annealing hold's target, and has a hold of its own, is still followed by a `full` segment, with nothing to drop.
 - A firing that ends below the annealing temperature is reported at its last stage's line. If both files have mistakes, only the glass file's is reported.
-- A refusal lists every limit that's in the way, and not just the first. A heating hold that's both off the steps and too long is listed for each.
+- A refusal lists every limit that's in the way, and not just the first. A heating hold that's both off the steps and too long is listed for each. Targets below zero are one reason, which comes last and quotes the lowest of them as its file has it.
 - If an option is given twice, the last one counts. The earlier value isn't read, so a mistake in it, such as a decimal point in a hold, isn't reported.
+- `--reads-high` with `--reads-low` is a mistake even if either is zero.
 - Temperatures can't be negative, and a hold can't be zero.
 - A hold may also be written like `90 min` or `2 days`, but not in a unit that's less than a second.
 - Lines end with LF or CR LF. A comment with any other line break inside it, such as a lone CR, is a mistake, since an editor may show the rest as a line that counts.
