@@ -4,10 +4,15 @@ import ./units { Degrees, Hold, Rate, Temperature }
 pub type SegmentCount = Int where it >= 1
 pub type TemperatureStep = Degrees where 0 < it <= 1_000_000
 
-// A temperature on the controller's steps. Rounding up can take it past a Temperature's range.
-pub type Target = Degrees where 0 <= it <= 2_000_000
+// What the controller shows, less the real temperature. It's negative if the controller reads low.
+pub type Correction = Degrees where -1_000_000 <= it <= 1_000_000
 
-// The steps count from zero. `fastest_rate` and `longest_hold` needn't be on a step.
+// A real temperature whose reading is on the controller's steps. Rounding can take it past either
+// end of a Temperature's range.
+pub type Target = Degrees where -1_000_000 <= it <= 2_000_000
+
+// The steps count from the zero that the controller shows. `correction`, `fastest_rate` and
+// `longest_hold` needn't be on a step.
 pub data Controller {
   segments: SegmentCount,
   temperature_step: TemperatureStep,
@@ -16,10 +21,11 @@ pub data Controller {
   fastest_rate: Rate,
   hold_step: Hold,
   longest_hold: Hold,
+  correction: Correction = 0,
 } where slowest_rate.units % rate_step.units == 0, slowest_rate <= fastest_rate
 
 pub spec fn Controller.takes_target(self, target: Degrees) -> Bool {
-  target.units % @temperature_step.units == 0
+  (target.units + @correction.units) % @temperature_step.units == 0
 }
 
 pub spec fn Controller.takes_rate(self, rate_units: Int) -> Bool {
@@ -30,18 +36,21 @@ pub spec fn Controller.takes_hold(self, minutes: Int) -> Bool {
   minutes % @hold_step.minutes == 0 and 0 < minutes <= @longest_hold.minutes
 }
 
+// What the controller shows when the kiln is really at this temperature.
+pub fn Controller.reading(self, real: Target) -> Degrees { real + @correction }
+
 pub fn Controller.target_at_most(self, temperature: Temperature) -> Target {
   claim @takes_target(result) and result <= temperature < result + @temperature_step
 
   step = @temperature_step.units
-  Degrees.units(temperature.units / step * step)
+  Degrees.units(@reading(temperature).units.floor_div(step) * step) - @correction
 }
 
 pub fn Controller.target_at_least(self, temperature: Temperature) -> Target {
   claim @takes_target(result) and result - @temperature_step < temperature <= result
 
   step = @temperature_step.units
-  Degrees.units(temperature.units.ceil_div(step) * step)
+  Degrees.units(@reading(temperature).units.ceil_div(step) * step) - @correction
 }
 
 // The controller's fastest rate that isn't over the limit, or none if it can't go that slowly.

@@ -34,3 +34,17 @@ test "a temperature rounds either way, and stays if it's on a step" {
   expect (coarse.target_at_most(482.5), coarse.target_at_least(482.5)) == (480, 485)
   expect (coarse.target_at_most(480), coarse.target_at_least(480)) == (480, 480)
 }
+
+test "a correction of whole steps moves no real target" {
+  kiln = Controller { ..coarse, correction: each(10, -10, -1000) }
+  expect (kiln.target_at_most(482.5), kiln.target_at_least(482.5)) == (480, 485)
+}
+
+test "with any other correction, it's the reading that's put on a step" {
+  high = Controller { ..coarse, correction: 3 }
+  expect (high.target_at_most(482), high.target_at_least(482), high.reading(482)) == (482, 482, 485)
+  expect (high.target_at_most(1), high.target_at_least(1)) == (-3, 2)
+
+  low = Controller { ..coarse, correction: -3 }
+  expect (low.target_at_most(482), low.target_at_least(482), low.reading(483)) == (478, 483, 480)
+}

@@ -91,3 +91,15 @@ test "a target that's off the steps is refused, even if it could be merged away"
   work = fired_piece("6mm", "heat to 100.5 at 200\nheat to 600 at 200")
   expect obstacles_to(work, Controller { ..typical, segments: 3 }) == [:heating_target_off_steps(0)]
 }
+
+test "a correction that's off the steps moves the real targets, each the safe way" {
+  expect summary(piece_of("6mm"), Controller { ..typical, temperature_step: 5, correction: 2 })
+    == "1h00m at 483, 80 to 423, 150 to 368, 500 to 18"
+}
+
+test "a heating target has to be on the steps once it's corrected" {
+  kiln = Controller { ..typical, temperature_step: 5, correction: 1 }
+  expect heating_of(fired_piece("6mm", "heat to 804 at 200"), kiln) == "200 to 804"
+  expect obstacles_to(fired_piece("6mm", "heat to 805 at 200"), kiln)
+    == [:heating_target_off_steps(0)]
+}
