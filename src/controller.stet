@@ -28,6 +28,10 @@ pub spec fn Controller.takes_target(self, target: Degrees) -> Bool {
   (target.units + @correction.units) % @temperature_step.units == 0
 }
 
+pub spec fn Controller.reads_below_zero(self, real: Degrees) -> Bool {
+  real.units + @correction.units < 0
+}
+
 pub spec fn Controller.takes_rate(self, rate_units: Int) -> Bool {
   rate_units % @rate_step.units == 0 and @slowest_rate.units <= rate_units <= @fastest_rate.units
 }

@@ -2,7 +2,7 @@
 // shrink by the same factor.
 import ./firing { Firing, HeatingStage }
 import ./glass { Glass, Stage }
-import ./units { Thickness }
+import ./units { Temperature, Thickness }
 
 // Without a firing, the glass is already hot.
 pub data Piece { glass: Glass, thickness: Thickness, firing: Firing? = none }
@@ -10,6 +10,12 @@ pub data Piece { glass: Glass, thickness: Thickness, firing: Firing? = none }
 
 pub fn Piece.heating_stages(self) -> [HeatingStage] {
   if @firing is some(given) { given.stages } else { [] }
+}
+
+// The coolest temperature that a stage ends at. The cold kiln's isn't a target.
+pub fn Piece.lowest_target(self) -> Temperature {
+  final = @glass.final_temperature()
+  if @heating_stages().first() is some(first) { min(first.top, final) } else { final }
 }
 
 // These five state the rule for the claims, with no division and so no rounding. They share no

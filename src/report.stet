@@ -159,7 +159,11 @@ fn explain(obstacle: Obstacle, work: Piece, kiln: Controller) -> Text {
     :heating_target_off_steps(index) => {
       step = "{degrees_text(kiln.temperature_step)}{degrees}"
       target = "{degrees_text(work.heating_stages()[index].top)}{degrees}"
-      "Its targets are multiples of {step}, but the firing heats to {target}."
+
+      // The file's own number may be on a step, and then only the correction explains the refusal.
+      is_whole_steps = kiln.correction.units % kiln.temperature_step.units == 0
+      cause = if is_whole_steps { "" } else { " and it reads {correction_text(kiln, degrees)}" }
+      "Its targets are multiples of {step}{cause}, but the firing heats to {target}."
     }
     :heating_hold_off_steps(index) => {
       hold = heating_hold_text(work.heating_stages()[index], degrees)
@@ -178,6 +182,18 @@ fn explain(obstacle: Obstacle, work: Piece, kiln: Controller) -> Text {
       span = span_text(stage.top, stage.bottom, degrees)
       too_slow_text(span, work.safe_rate_units(stage), kiln, degrees)
     }
+    :target_below_zero => {
+      target = "the target for {degrees_text(work.lowest_target())}{degrees}"
+      "It reads {correction_text(kiln, degrees)}, so {target} would be below zero."
+    }
+  }
+}
+
+fn correction_text(kiln: Controller, degrees: Str) -> Text {
+  if kiln.correction < 0 {
+    "{degrees_text(-kiln.correction)}{degrees} low"
+  } else {
+    "{degrees_text(kiln.correction)}{degrees} high"
   }
 }
 

@@ -141,6 +141,34 @@ test "a firing's refusal gives each value that's in the way, in the order of the
     """
 }
 
+test "a target below zero is listed with the other reasons, which quote the files' temperatures" {
+  work = fired_piece("12mm", "heat to 804 at 90 hold 7m")
+  kiln = Controller {
+    ..typical,
+    temperature_step: 5,
+    slowest_rate: 25,
+    hold_step: Hold { minutes: 5 },
+    correction: -25,
+  }
+
+  expect wording(work, kiln) == """
+    this controller can't safely fire a piece 12mm thick:
+    - Its slowest rate is 25°C/h, but heating from 21 to 804°C the piece needs 22.5°C/h or slower.
+    - Its targets are multiples of 5°C, but the firing heats to 804°C.
+    - Its holds are multiples of 0h05m, but the firing holds for 0h07m at 804°C.
+    - Its slowest rate is 25°C/h, but from 482 to 427°C the piece needs 20°C/h or slower.
+    - It reads 25°C low, so the target for 21°C would be below zero.
+    """
+}
+
+test "a correction that takes a heating target off the steps is named" {
+  expect wording(fired_piece("6mm", "heat to 804 at 90"), Controller { ..typical, correction: 2.5 })
+    == """
+      this controller can't safely fire a piece 6mm thick:
+      - Its targets are multiples of 1°C and it reads 2.5°C high, but the firing heats to 804°C.
+      """
+}
+
 test "the longest hold that's named is one that the controller can be set to" {
   kiln = Controller {
     ..typical,

@@ -42,6 +42,7 @@ pub type Obstacle =
   | heating_hold_too_long(Size)
   | hold_too_long
   | stage_too_slow(Size)
+  | target_below_zero
 
 pub data Refusal { obstacles: List<Obstacle> }
 
@@ -182,7 +183,8 @@ fn find_obstacles(work: Piece, kiln: Controller) -> List<Obstacle> {
   if kiln.hold_at_least(work.needed_minutes()) is none { obstacles.push(:hold_too_long) }
   for index, stage in work.glass.stages {
     invariant every obstacle: Obstacle {
-      is_ahead = obstacle is :stage_too_slow(later) and later >= index
+      is_ahead =
+        obstacle is :target_below_zero or obstacle is :stage_too_slow(later) and later >= index
       obstacles.count_of(obstacle) == Int(obstacle.is_real(work, kiln) and not is_ahead)
     }
 
@@ -191,6 +193,7 @@ fn find_obstacles(work: Piece, kiln: Controller) -> List<Obstacle> {
     }
   }
 
+  if kiln.reading(work.lowest_target()) < 0 { obstacles.push(:target_below_zero) }
   obstacles
 }
 
@@ -305,6 +308,8 @@ spec fn Obstacle.is_real(self, work: Piece, kiln: Controller) -> Bool {
     :hold_too_long => not work.is_long_enough(kiln.longest_minutes())
     :stage_too_slow(index) => index < work.glass.stages.size
       and not work.is_safe_rate(work.glass.stages[index], kiln.slowest_rate.units)
+    :target_below_zero => (any stage in stages { kiln.reads_below_zero(stage.top) })
+      or any stage in work.glass.stages { kiln.reads_below_zero(stage.bottom) }
   }
 }
 

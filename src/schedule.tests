@@ -103,3 +103,19 @@ test "a heating target has to be on the steps once it's corrected" {
   expect obstacles_to(fired_piece("6mm", "heat to 805 at 200"), kiln)
     == [:heating_target_off_steps(0)]
 }
+
+test "a target may be corrected down to zero, but no further" {
+  kiln = Controller { ..typical, temperature_step: each(0.0001, 1, 5) }
+  expect obstacles_to(piece_of("6mm"), Controller { ..kiln, correction: -21 }) == []
+  expect obstacles_to(piece_of("6mm"), Controller { ..kiln, correction: -21.0001 })
+    == [:target_below_zero]
+}
+
+test "a heating target below zero is refused, even if it could be merged away, but a start isn't" {
+  var work = piece_of("6mm")
+  stages = "start 0\nheat to 10 at 200\nheat to 600 at 200"
+  work.firing = firing.parse("scale C\nreference 6mm\n{stages}", work.glass)
+  kiln = Controller { ..typical, segments: each(3, 8) }
+  expect obstacles_to(work, Controller { ..kiln, correction: -10 }) == []
+  expect obstacles_to(work, Controller { ..kiln, correction: -11 }) == [:target_below_zero]
+}

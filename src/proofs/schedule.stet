@@ -108,7 +108,7 @@ spec fn Obstacle.heating_index(self) -> Size? {
       | :heating_target_off_steps(index)
       | :heating_hold_off_steps(index)
       | :heating_hold_too_long(index) => index
-    :too_few_segments | :hold_too_long | :stage_too_slow(_) => none
+    :too_few_segments | :hold_too_long | :stage_too_slow(_) | :target_below_zero => none
   }
 }
 
