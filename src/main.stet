@@ -174,7 +174,7 @@ fn main() -> u8 {
     return exit_refused
   }
 
-  io.write_stdout(report.schedule_text(planned, work)) catch e {
+  io.write_stdout(report.schedule_text(planned, work, kiln)) catch e {
     return io.report(exit_output_lost, "anneal: the schedule is incomplete: {e}")
   }
 

@@ -5,23 +5,31 @@ import ./layout
 import ./piece { Piece }
 import ./ramps { Ramp }
 import ./schedule { Obstacle, Refusal, Schedule }
-import ./units { Degrees, Hold, Rate, degrees_text, minutes_text, rate_text }
+import ./units { Degrees, Hold, Rate, Temperature, degrees_text, minutes_text, rate_text }
 
-pub fn schedule_text(planned: Schedule, work: Piece) -> Text {
+// The plan is in real temperatures, and each is printed as the controller reads it.
+pub fn schedule_text(planned: Schedule, work: Piece, kiln: Controller) -> Text {
   claim shows(result.bytes, planned)
   claim warns(result.bytes, planned, work)
 
   degrees = degree_symbol(work)
   kind = if planned.heating.is_empty() { "Annealing" } else { "Firing" }
   title = "{kind} schedule for a piece {work.thickness} thick"
-  rows = segment_rows(planned, degrees)
+  rows = segment_rows(planned, kiln, degrees)
   table = layout.right_aligned(rows)
-  notes = segment_notes(planned, degrees) + warnings(planned, work)
+  notes = correction_notes(kiln, degrees)
+    + segment_notes(planned, kiln, degrees)
+    + warnings(planned, work, kiln)
   lines = [title, ""] + table + [""] + notes
   layout.as_lines(lines)
 }
 
-fn segment_notes(planned: Schedule, degrees: Str) -> List<Text> {
+fn correction_notes(kiln: Controller, degrees: Str) -> List<Text> {
+  if kiln.correction == 0 { return [] }
+  ["Temperatures are as the controller reads them, {correction_text(kiln, degrees)}."]
+}
+
+fn segment_notes(planned: Schedule, kiln: Controller, degrees: Str) -> List<Text> {
   proved require layout.is_one_line(degrees)
 
   claim result.size == usual_note_count(planned)
@@ -29,7 +37,7 @@ fn segment_notes(planned: Schedule, degrees: Str) -> List<Text> {
 
   var notes = List<Text>()
   if planned.heating.is_empty() {
-    start = degrees_text(planned.hold_temperature)
+    start = degrees_text(kiln.reading(planned.hold_temperature))
     notes.push("Segment 1 is for glass that's already at {start}{degrees} or hotter.")
     notes.push("Don't heat cold glass with it.")
   } else {
@@ -53,8 +61,9 @@ fn segment_notes(planned: Schedule, degrees: Str) -> List<Text> {
   notes
 }
 
-// A line for each thing to check before firing that the table doesn't show.
-fn warnings(planned: Schedule, work: Piece) -> List<Text> {
+// A line for each thing to check before firing that the table doesn't show. Whether one applies
+// goes by the real temperatures.
+fn warnings(planned: Schedule, work: Piece, kiln: Controller) -> List<Text> {
   require planned.ramps.size > 0
 
   claim are_due(result, planned, work)
@@ -65,16 +74,16 @@ fn warnings(planned: Schedule, work: Piece) -> List<Text> {
   var notes = List<Text>()
   annealing = work.glass.annealing_temperature()
   if planned.hold_temperature != annealing {
-    notes.push("The hold is at {moved_text(planned.hold_temperature, annealing, degrees)}")
+    notes.push("The hold is at {moved_text(planned.hold_temperature, annealing, kiln, degrees)}")
   }
 
   final = work.glass.final_temperature()
   if last_target != final {
-    notes.push("The last target is {moved_text(last_target, final, degrees)}")
+    notes.push("The last target is {moved_text(last_target, final, kiln, degrees)}")
   }
 
   if last_target > work.glass.scale.hot_above {
-    end = "{degrees_text(last_target)}{degrees}"
+    end = "{degrees_text(kiln.reading(last_target))}{degrees}"
     notes.push("The schedule ends at {end}. Nothing controls the cooling below that.")
   }
 
@@ -86,13 +95,13 @@ fn warnings(planned: Schedule, work: Piece) -> List<Text> {
   notes
 }
 
-fn moved_text(target: Degrees, wanted: Degrees, degrees: Str) -> Text {
-  "{degrees_text(target)}{degrees}, not {degrees_text(wanted)}{degrees}, "
-    + "to fit the controller's steps."
+fn moved_text(target: Target, wanted: Temperature, kiln: Controller, degrees: Str) -> Text {
+  "{degrees_text(kiln.reading(target))}{degrees}, "
+    + "not {degrees_text(kiln.reading(wanted))}{degrees}, to fit the controller's steps."
 }
 
 // The headings, and then the cells of each segment.
-fn segment_rows(planned: Schedule, degrees: Str) -> List<List<Text>> {
+fn segment_rows(planned: Schedule, kiln: Controller, degrees: Str) -> List<List<Text>> {
   proved require layout.is_one_line(degrees)
 
   claim result.size == 1 + planned.segment_count()
@@ -110,24 +119,31 @@ fn segment_rows(planned: Schedule, degrees: Str) -> List<List<Text>> {
   for index, stage in planned.heating {
     hold = if index + 1 == planned.hold_segment() { some(planned.hold) } else { stage.hold }
     elapsed += heating_minutes(stage) + F64(hold?.minutes else 0)
-    rows.push(segment_row(rows.size, stage.rate, stage.top, hold, elapsed))
+    rows.push(segment_row(rows.size, stage.rate, kiln.reading(stage.top), hold, elapsed))
   }
 
   if planned.has_full_segment() {
     elapsed += F64(planned.hold.minutes)
-    rows.push(segment_row(rows.size, none, planned.hold_temperature, planned.hold, elapsed))
+    target = kiln.reading(planned.hold_temperature)
+    rows.push(segment_row(rows.size, none, target, planned.hold, elapsed))
   }
 
   for ramp in planned.ramps {
     elapsed += cooling_minutes(ramp)
-    rows.push(segment_row(rows.size, ramp.rate, ramp.bottom, none, elapsed))
+    rows.push(segment_row(rows.size, ramp.rate, kiln.reading(ramp.bottom), none, elapsed))
   }
 
   rows
 }
 
 // With no rate, the segment goes as fast as the kiln can.
-fn segment_row(number: Size, rate: Rate?, target: Target, hold: Hold?, elapsed: F64) -> List<Text> {
+fn segment_row(
+  number: Size,
+  rate: Rate?,
+  target: Degrees,
+  hold: Hold?,
+  elapsed: F64,
+) -> List<Text> {
   claim shows_segment(result, number, rate, target, hold)
   claim every cell in result { units.is_word(cell) }
 

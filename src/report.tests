@@ -1,12 +1,12 @@
 import ./samples { fired_piece, piece_of, typical }
-import ./controller { SegmentCount, TemperatureStep }
+import ./controller { Correction, SegmentCount, TemperatureStep }
 import ./firing
 import ./glass
 import ./units { Hold, Rate, Temperature, Thickness }
 
 fn wording(work: Piece, kiln: Controller) -> Text {
   planned = schedule.plan(work, kiln) catch refusal { return refusal_text(refusal, work, kiln) }
-  schedule_text(planned, work)
+  schedule_text(planned, work, kiln)
 }
 
 test "a schedule has a row for each segment, and says what merging cost" {
@@ -100,6 +100,20 @@ test "a schedule ends hot only above 50°C or 122°F" {
   above.glass.scale = scale
   expect last_notes(above, kiln)
     == "The schedule ends at {limit}.0001°{scale.symbol}. Nothing controls the cooling below that.\n"
+}
+
+test "whether a corrected schedule ends hot goes by the real temperature" {
+  expect last_notes(piece_of("6mm", "cool to 45 at 80"), Controller { ..typical, correction: 10 })
+    == ""
+  expect last_notes(piece_of("6mm", "cool to 55 at 80"), Controller { ..typical, correction: -10 })
+    == "The schedule ends at 45°C. Nothing controls the cooling below that.\n"
+}
+
+test "the largest correction can be printed" {
+  work = fired_piece("6mm", "heat to 1000000 at 100")
+  text = wording(work, Controller { ..typical, correction: 1_000_000 })
+  expect text.lines()[3].words().get(2) == "2000000"
+  expect text.contains("\n\nTemperatures are as the controller reads them, 1000000°C high.\n")
 }
 
 test "a piece is compared exactly with the reference, in either unit" {
@@ -223,6 +237,7 @@ test "numbers from anywhere in their ranges get a schedule or a refusal" (
   thickness: Thickness?,
   segments: SegmentCount,
   temperature_step: TemperatureStep,
+  correction: Correction,
 ) {
   var stages = "", top: Temperature = 1_000_000
   for (bottom, rate) in reverse boundaries.sorted_by(boundary => boundary.0) {
@@ -241,6 +256,7 @@ test "numbers from anywhere in their ranges get a schedule or a refusal" (
     fastest_rate: 1_000_000,
   }
 
-  text = wording(work, kiln)
-  expect text.starts_with("Annealing schedule") or text.contains("thick:\n- ")
+  for text in [wording(work, kiln), wording(work, Controller { ..kiln, correction })] {
+    expect text.starts_with("Annealing schedule") or text.contains("thick:\n- ")
+  }
 }
