@@ -34,8 +34,8 @@ In a whole firing, they're still about the annealing hold and the glass file.
 | Note | What to do |
 |-|-|
 | `The hold is at 500°C, not 482°C, to fit the controller's steps.` | The annealing temperature was rounded up. Check with your glass's maker that the piece can be held that hot. If your controller takes finer targets, give a smaller `--temperature-step`. |
-| `The last target is 0°C, not 21°C, to fit the controller's steps.` | The end of the last stage was rounded down. A kiln can't cool below the room, so it may never finish. Stop it once it's down to your file's temperature, or give a smaller step if your controller takes one. |
-| `The schedule ends at 427°C. Nothing controls the cooling below that.` | The last target is above 50°C, or 122°F. Check that the file hasn't lost its last lines. Add stages down to room temperature, unless you know that the kiln cools slowly enough by itself. |
+| `The last target is 0°C, not 21°C, to fit the controller's steps.` | The end of the last stage was rounded down. A kiln can't cool below the room, so it may never finish. Stop it once it shows the note's second temperature, or give a smaller step if your controller takes one. |
+| `The schedule ends at 427°C. Nothing controls the cooling below that.` | The last target is really above 50°C, or 122°F. Check that the file hasn't lost its last lines. Add stages down to room temperature, unless you know that the kiln cools slowly enough by itself. |
 | `This piece is thinner than the 6mm reference. Check that the figures scale down.` | The hold is scaled down and the rates up, with no floor, so a hold can be just minutes. Check them against your maker's figures. To get the file's own hold and rates, give the reference as the thickness. |
 
 ## The glass file
@@ -116,8 +116,46 @@ prints
 | `--fastest-rate` | 9999 | A stage that could go faster is held to this. |
 | `--hold-step` | 1m | Holds are multiples of this. |
 | `--longest-hold` | 99h59m | The longest hold in one segment. A longer one is refused, and isn't split. |
+| `--reads-high` | none | It shows this many degrees too many, so every target is raised. |
+| `--reads-low` | none | It shows this many degrees too few, so every target is lowered. |
 
     tmp/anneal 0.75in examples/fusing.glass --segments 8 --rate-step 0.1 --hold-step 5m
+
+### If it reads high or low
+
+If your controller shows 492°C when the kiln is really at 482°C, give `--reads-high 10`. If it shows
+472°C, give `--reads-low 10`. Keep the real temperatures in your files, and key in the targets as
+they're printed.
+
+    tmp/anneal 19mm examples/fusing.glass --segments 3 --reads-high 10
+
+prints
+
+    Annealing schedule for a piece 19mm thick
+
+    Segment  Rate °C/h  Target °C    Hold  Elapsed
+          1       full        492  10h02m   10h02m
+          2          8        381       -   23h55m
+          3         49         31       -   31h03m
+
+    Temperatures are as the controller reads them, 10°C high.
+    Segment 1 is for glass that's already at 492°C or hotter.
+    Don't heat cold glass with it.
+    Stages were merged at the slower rate to fit 3 segments, which adds 3h00m.
+
+- The number is in the glass file's scale, and is written like a temperature there. Zero is the same
+  as no correction. Giving both options is a mistake.
+- Every target is corrected: the heating, the annealing hold and the cooling. If one would fall below
+  zero, you're refused. `start` isn't a target.
+- The temperatures in the notes are corrected too, but whether a note appears goes by the real ones.
+  A schedule that really ends at 45°C doesn't end hot, though it shows 55. A refusal quotes your
+  files' temperatures.
+- If the number is a multiple of `--temperature-step`, the rates, holds, merges and `Elapsed` are the
+  same as without it.
+- If it isn't, each temperature is corrected first and then rounded, so that you can still enter it.
+  With steps of 5, `--reads-high 7` makes 482 into 489, and the hold is at 490. That rounding can
+  change the rates, the merges and `Elapsed`. A heating target is still never rounded, so it has to be
+  on a step once it's corrected.
 
 ## What's proved and what's tested
 

@@ -1,4 +1,4 @@
-// anneal THICKNESS GLASS --segments N [--firing FILE]
+// anneal THICKNESS GLASS --segments N [--firing FILE] [--reads-high N | --reads-low N]
 //
 // Reads the command line, the glass file and any firing file, and prints a schedule or the reasons
 // that there's none.
@@ -12,7 +12,7 @@ import ./piece { Piece }
 import ./reading { FileError }
 import ./report
 import ./schedule
-import ./units { Hold, Rate, Thickness }
+import ./units { Hold, Rate, Temperature, Thickness }
 
 const exit_refused: u8 = 1
 const exit_bad_input: u8 = 2
@@ -20,6 +20,8 @@ const exit_output_lost: u8 = 3
 
 // Prints a kiln schedule that anneals a piece of glass without ever cooling it too fast.
 // The options describe the kiln's controller, in the same degrees as the glass file.
+// If it shows 492 when the kiln is really at 482, give --reads-high 10.
+// If it shows 472, give --reads-low 10. Keep the real temperatures in your files.
 data Options {
   thickness: Thickness,  // the piece's thickness, such as 19mm or 0.75in
   glass: cli.File,  // the file of the glass's properties
@@ -31,10 +33,13 @@ data Options {
   fastest_rate: Rate = 9999,  // the fastest rate that can be entered
   hold_step: Hold = Hold { minutes: 1 },  // holds are multiples of this
   longest_hold: Hold = Hold { minutes: 99 * 60 + 59 },  // the longest hold in one segment
+  reads_high: Temperature?,  // it shows this many degrees too many, so raise every target
+  reads_low: Temperature?,  // it shows this many degrees too few, so lower every target
 }
   where (slowest_rate else rate_step).units % rate_step.units == 0,
     "--slowest-rate has to be a multiple of --rate-step",
-    (slowest_rate else rate_step) <= fastest_rate, "--fastest-rate is below the slowest rate"
+    (slowest_rate else rate_step) <= fastest_rate, "--fastest-rate is below the slowest rate",
+    reads_high is none or reads_low is none, "--reads-high and --reads-low can't be given together"
 
 Options is cli.Cli {
   thickness as "THICKNESS",
@@ -52,6 +57,9 @@ spec fn Options.describes(self, kiln: Controller) -> Bool {
     and kiln.fastest_rate == @fastest_rate
     and kiln.hold_step == @hold_step
     and kiln.longest_hold == @longest_hold
+    and (if @reads_high is some(degrees) { kiln.correction.units == degrees.units })
+    and (if @reads_low is some(degrees) { kiln.correction.units == -degrees.units })
+    and (if @reads_high is none and @reads_low is none { kiln.correction == 0 })
 }
 
 fn Options.kiln(self) -> Controller {
@@ -65,6 +73,7 @@ fn Options.kiln(self) -> Controller {
     fastest_rate: @fastest_rate,
     hold_step: @hold_step,
     longest_hold: @longest_hold,
+    correction: (@reads_high else 0) - (@reads_low else 0),
   }
 }
 

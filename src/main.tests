@@ -532,3 +532,202 @@ test "a bad firing file is named, with the line if there is one" with scenarios 
     )
   })
 }
+
+test "a controller that reads high has every target raised" with scenarios {
+  with_tool(() => {
+    expect run_command("19mm fusing.glass --segments 3 --reads-high 10") == CommandResult {
+      stdout: """
+        Annealing schedule for a piece 19mm thick
+
+        Segment  Rate °C/h  Target °C    Hold  Elapsed
+              1       full        492  10h02m   10h02m
+              2          8        381       -   23h55m
+              3         49         31       -   31h03m
+
+        Temperatures are as the controller reads them, 10°C high.
+        Segment 1 is for glass that's already at 492°C or hotter.
+        Don't heat cold glass with it.
+        Stages were merged at the slower rate to fit 3 segments, which adds 3h00m.
+
+        """,
+    }
+  })
+}
+
+test "one that reads low has a whole firing's targets lowered" with scenarios {
+  with_tool(() => {
+    expect run_command("12mm fusing.glass --segments 6 --firing full-fuse.firing --reads-low 8")
+      == CommandResult {
+        stdout: """
+          Firing schedule for a piece 12mm thick
+
+          Segment  Rate °C/h  Target °C   Hold  Elapsed
+                1         41        142      -    3h09m
+                2         55        669  0h30m   13h14m
+                3        333        796  0h10m   13h47m
+                4       full        474  4h00m   17h47m
+                5         20        363      -   23h20m
+                6        125         13      -   26h08m
+
+          Temperatures are as the controller reads them, 8°C low.
+          Segment 4 is the annealing hold.
+          Elapsed leaves out the drop to it.
+          Stages were merged at the slower rate to fit 6 segments, which adds 3h24m.
+
+          """,
+      }
+  })
+}
+
+test "the notes match the corrected table, and a real 45°C isn't hot" with scenarios {
+  with_tool(() => {
+    write_file(
+      "g.glass",
+      """
+        scale C
+        reference 6mm
+        anneal 482
+        hold 60m
+        cool to 427 at 83
+        cool to 371 at 150
+        cool to 46 at 500
+        """,
+    )
+    expect run_command("12mm g.glass --segments 4 --temperature-step 5 --reads-high 10")
+      == CommandResult {
+        stdout: """
+          Annealing schedule for a piece 12mm thick
+
+          Segment  Rate °C/h  Target °C   Hold  Elapsed
+                1       full        495  4h00m    4h00m
+                2         20        435      -    7h00m
+                3         37        380      -    8h29m
+                4        125         55      -   11h05m
+
+          Temperatures are as the controller reads them, 10°C high.
+          Segment 1 is for glass that's already at 495°C or hotter.
+          Don't heat cold glass with it.
+          The hold is at 495°C, not 492°C, to fit the controller's steps.
+          The last target is 55°C, not 56°C, to fit the controller's steps.
+
+          """,
+      }
+  })
+}
+
+test "a real 130°F is hot, and the start may read below zero" with scenarios {
+  with_tool(() => {
+    write_file(
+      "g.glass",
+      """
+        scale F
+        reference 6mm
+        anneal 900
+        hold 60m
+        cool to 700 at 100
+        cool to 130 at 900
+        """,
+    )
+    write_file(
+      "f.firing",
+      """
+        scale F
+        reference 6mm
+        start 10
+        heat to 900 at 420
+        """,
+    )
+    expect run_command("6mm g.glass --segments 3 --firing f.firing --reads-low 15")
+      == CommandResult {
+        stdout: """
+          Firing schedule for a piece 6mm thick
+
+          Segment  Rate °F/h  Target °F   Hold  Elapsed
+                1        420        885  1h00m    3h07m
+                2        100        685      -    5h07m
+                3        900        115      -    5h45m
+
+          Temperatures are as the controller reads them, 15°F low.
+          Segment 1 is the annealing hold.
+          The schedule ends at 115°F. Nothing controls the cooling below that.
+
+          """,
+      }
+  })
+}
+
+test "a correction that's off the steps still gives targets that can be entered" with scenarios {
+  with_tool(() => {
+    expect run_command("12mm fusing.glass --segments 4 --temperature-step 5 --reads-high 7")
+      == CommandResult {
+        stdout: """
+          Annealing schedule for a piece 12mm thick
+
+          Segment  Rate °C/h  Target °C   Hold  Elapsed
+                1       full        490  4h00m    4h00m
+                2         20        430      -    7h00m
+                3         37        375      -    8h29m
+                4        125         25      -   11h17m
+
+          Temperatures are as the controller reads them, 7°C high.
+          Segment 1 is for glass that's already at 490°C or hotter.
+          Don't heat cold glass with it.
+          The hold is at 490°C, not 489°C, to fit the controller's steps.
+          The last target is 25°C, not 28°C, to fit the controller's steps.
+
+          """,
+      }
+  })
+}
+
+test "zero is the same as no correction" with scenarios {
+  option = each("--reads-high 0", "--reads-low 0.0")
+  with_tool(() => {
+    plain = run_command("12mm fusing.glass --segments 4")
+    expect run_command("12mm fusing.glass --segments 4 {option}")
+      == CommandResult { stdout: plain.stdout }
+  })
+}
+
+test "a target that would fall below zero is refused" with scenarios {
+  with_tool(() => {
+    expect run_command("12mm fusing.glass --segments 4 --reads-low 22") == CommandResult {
+      exit_code: 1,
+      stderr: """
+        anneal: this controller can't safely anneal a piece 12mm thick:
+        - It reads 22°C low, so the target for 21°C would be below zero.
+
+        """,
+    }
+  })
+}
+
+test "a controller can't read both high and low" with scenarios {
+  options = "--reads-high {each(0, 10)} --reads-low {each(0, 10)}"
+  with_tool(() => {
+    expect run_command("12mm fusing.glass --segments 4 {options}")
+      == bad_option("--reads-high and --reads-low can't be given together")
+  })
+}
+
+test "a correction is written like a temperature in a file, or its option is named" with scenarios {
+  option = each("--reads-high", "--reads-low")
+  with_tool(() => {
+    command = "12mm fusing.glass --segments 4 {option}"
+    for degrees in ["10.0000", "010", "+10", "1e1"] {
+      expect units.read_temperature(degrees) == 10
+      expect run_command("{command} {degrees}") == run_command("{command} 10")
+    }
+
+    for degrees in ["-1", "1000000.0001"] {
+      expect units.read_temperature(degrees) is none
+      expect run_command("{command} {degrees}") == bad_option("{option} must be 0 to 1000000")
+    }
+
+    for degrees in ["ten", "10C", "1,5", "0.00001", ""] {
+      expect units.read_temperature(degrees) is none
+      expect run_command("{command}={degrees}")
+        == bad_option("{option} has to be a number with at most 4 decimal places")
+    }
+  })
+}
