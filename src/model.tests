@@ -10,6 +10,7 @@ type TwentiethsOfAnInch = Int where 4 <= it <= 7
 type SmallTemperature = Int where 40 <= it <= 42
 type SmallRate = Int where 3 <= it <= 22
 type SmallHold = Int where 1 <= it <= 90
+type SmallCorrection = Int where -40 <= it <= 40
 
 // The search counts in whole numbers. A grain is what 1 stands for in the file, the options and the
 // schedule, so that those have fractions of every length.
@@ -39,6 +40,7 @@ data World {
   rate_step: OneToThree,
   steps_in_slowest_rate: OneToThree,
   hold_step: OneToFive,
+  correction: SmallCorrection = 0,
 }
 
 const reference = 6
@@ -56,6 +58,18 @@ fn World.scale(self) -> Str {
 
 fn World.final_temperature(self) -> Int { @anneal - @stages.sum(stage => stage.drop) }
 
+// The search is in real temperatures, and the controller's steps are in those that it shows.
+fn World.shown(self, real: Int) -> Int { real + @correction }
+fn World.is_on_a_step(self, real: Int) -> Bool { @shown(real) % @temperature_step == 0 }
+fn World.target_cell(self, real: Int) -> Text { @temperature_grain.write(@shown(real)) }
+fn World.real_target(self, cell: Str) -> Int { @temperature_grain.read(cell) - @correction }
+
+fn World.hold_target(self) -> Int {
+  var real: Int = @anneal
+  while not @is_on_a_step(real) { real += 1 }
+  real
+}
+
 // Whether it's safe to cool from `degree` to one below it at this rate.
 fn World.is_safe_at(self, degree: Int, rate: Int) -> Bool {
   var top = @anneal
@@ -71,7 +85,7 @@ fn World.is_safe_at(self, degree: Int, rate: Int) -> Bool {
 }
 
 fn World.allows_ramp(self, top: Int, bottom: Int, rate: Int) -> Bool {
-  if bottom >= top or bottom % @temperature_step != 0 { return false }
+  if bottom >= top or not @is_on_a_step(bottom) or @shown(bottom) < 0 { return false }
   if rate % @rate_step != 0 or rate < @slowest_rate() or rate > fastest_rate { return false }
   for degree in bottom + 1..=top {
     if not @is_safe_at(degree, rate) { return false }
@@ -147,7 +161,7 @@ fn World.run(self, segments: Int, more_options: [Text] = []) -> CommandResult {
   }
 
   write_file("glass", file)
-  options: List<Text> = [
+  var options: List<Text> = [
     "{@thickness_text()} glass --segments {segments}",
     "--temperature-step {@temperature_grain.write(@temperature_step)}",
     "--rate-step {@rate_grain.write(@rate_step)}",
@@ -155,6 +169,10 @@ fn World.run(self, segments: Int, more_options: [Text] = []) -> CommandResult {
     "--fastest-rate {@rate_grain.write(fastest_rate)}",
     "--hold-step {@hold_step}m --longest-hold {longest_hold}m",
   ]
+
+  if @correction != 0 {
+    options.push("--reads-{@direction()} {@temperature_grain.write(@correction.abs())}")
+  }
 
   run_command((options + more_options).join(" "))
 }
@@ -166,7 +184,12 @@ fn World.refusal(self) -> Text {
     text += "- It takes only 1 segment, but the piece needs one to hold and one to cool.\n"
   }
 
-  text + @annealing_obstacles()
+  text + @annealing_obstacles() + @below_zero([@final_temperature()])
+}
+
+fn World.below_zero(self, targets: [Int]) -> Text {
+  lowest = targets.filter(real => @shown(real) < 0).min() else return ""
+  "- It reads {@correction_text()}, so the target for {@degrees(lowest)} would be below zero.\n"
 }
 
 fn World.annealing_obstacles(self) -> Text {
@@ -194,22 +217,35 @@ fn World.annealing_obstacles(self) -> Text {
 
 fn World.degrees(self, count: Int) -> Text { "{@temperature_grain.write(count)}°{@scale()}" }
 
+fn World.reading(self, real: Int) -> Text { @degrees(@shown(real)) }
+
+fn World.direction(self) -> Str {
+  if @correction > 0 { "high" } else { "low" }
+}
+
+fn World.correction_text(self) -> Text { "{@degrees(@correction.abs())} {@direction()}" }
+
+fn World.first_notes(self) -> List<Text> {
+  if @correction == 0 { return [] }
+  ["Temperatures are as the controller reads them, {@correction_text()}."]
+}
+
 // The last notes of a schedule with these first and last targets.
 fn World.warnings(self, first: Int, last: Int) -> List<Text> {
   reason = "to fit the controller's steps."
   var lines = List<Text>()
   if first != @anneal {
-    lines.push("The hold is at {@degrees(first)}, not {@degrees(@anneal)}, {reason}")
+    lines.push("The hold is at {@reading(first)}, not {@reading(@anneal)}, {reason}")
   }
 
   if last != @final_temperature() {
     lines.push(
-      "The last target is {@degrees(last)}, not {@degrees(@final_temperature())}, {reason}"
+      "The last target is {@reading(last)}, not {@reading(@final_temperature())}, {reason}"
     )
   }
 
   if last * @temperature_grain.ten_thousandths > if @is_fahrenheit { 122_0000 } else { 50_0000 } {
-    lines.push("The schedule ends at {@degrees(last)}. Nothing controls the cooling below that.")
+    lines.push("The schedule ends at {@reading(last)}. Nothing controls the cooling below that.")
   }
 
   if @thickness < reference {
@@ -231,7 +267,7 @@ fn World.is_nearest_minute(self, cell: Str, hold: Int, ticks: Int) -> Bool {
 }
 
 fn compare(world: World) {
-  start = world.anneal.round_up(world.temperature_step)
+  start = world.hold_target()
   printed = world.run(world.segments)
   (some(hold), some(least)) = (
     world.shortest_hold(),
@@ -246,10 +282,10 @@ fn compare(world: World) {
     printed.stdout.lines().filter(line => line.starts_with(" ")).map(line => line.words().list())
   expect rows.size <= world.segments
   expect rows[0].join(" ")
-    == "1 full {world.temperature_grain.write(start)} {time_text(hold)} {time_text(hold)}"
+    == "1 full {world.target_cell(start)} {time_text(hold)} {time_text(hold)}"
   var top = start, ticks = 0
   for index, row in rows[1..] {
-    (rate, bottom) = (world.rate_grain.read(row[1]), world.temperature_grain.read(row[2]))
+    (rate, bottom) = (world.rate_grain.read(row[1]), world.real_target(row[2]))
     expect row.size == 5 and row[0] == "{index + 2}" and row[3] == "-"
     expect world.allows_ramp(top, bottom, rate)
     ticks += (top - bottom) * ticks_per_hour / rate
@@ -260,15 +296,22 @@ fn compare(world: World) {
   expect top <= world.final_temperature()
   expect ticks == least
 
-  notes = printed.stdout.lines()[rows.size + 6..].map(line => "{line}")
+  notes = printed.stdout.lines()[rows.size + 4..].map(line => "{line}")
+  var opening = world.first_notes()
+  opening.push("Segment 1 is for glass that's already at {world.reading(start)} or hotter.")
+  opening.push("Don't heat cold glass with it.")
+  expect notes[..opening.size] == opening
   merge_notes = Int(printed.stdout.contains("\nStages were merged"))
-  expect notes[merge_notes..] == world.warnings(start, top)
+  expect notes[opening.size + merge_notes..] == world.warnings(start, top)
 }
 
 test "the printed schedule is the quickest safe one, and a refusal means that there's none" (
   world: World,
 ) with scenarios {
-  scenarios.run(main.main, autostart: false, () => compare(world))
+  scenarios.run(main.main, autostart: false, () => {
+    compare(World { ..world, correction: 0 })
+    compare(world)
+  })
 }
 
 // Generated worlds often need no merge, so these all start with more stages than segments.
@@ -326,8 +369,6 @@ data SmallFiring {
 }
 
 data Heat { bottom: Int, top: Int, rate: Int, hold: Int? }
-
-fn World.hold_target(self) -> Int { @anneal.round_up(@temperature_step) }
 
 // The stages that the file has.
 fn SmallFiring.stages(self, world: World) -> List<Heat> {
@@ -437,9 +478,10 @@ fn SmallFiring.obstacles(self, world: World) -> Text {
       }
     }
 
-    if stage.top % world.temperature_step != 0 {
-      step = world.degrees(world.temperature_step)
-      text += "- Its targets are multiples of {step}, but the firing heats to {top}.\n"
+    if not world.is_on_a_step(stage.top) {
+      text += "- Its targets are multiples of {world.degrees(world.temperature_step)}"
+      if not world.is_on_a_step(0) { text += " and it reads {world.correction_text()}" }
+      text += ", but the firing heats to {top}.\n"
     }
 
     minutes = stage.hold else continue
@@ -451,7 +493,8 @@ fn SmallFiring.obstacles(self, world: World) -> Text {
     if minutes > longest { text += "- Its longest hold is {time_text(longest)}, {but}" }
   }
 
-  text + world.annealing_obstacles()
+  targets = @stages(world).map(stage => stage.top) + [world.final_temperature()]
+  text + world.annealing_obstacles() + world.below_zero(targets)
 }
 
 fn heating_ticks(segments: [Heat]) -> Int {
@@ -513,11 +556,7 @@ fn compare_firing(world: World, firing: SmallFiring) {
         segment.hold.map(time => time_text(time)) else "-"
       }
 
-      cells = [
-        world.rate_grain.write(segment.rate),
-        world.temperature_grain.write(segment.top),
-        hold,
-      ]
+      cells = [world.rate_grain.write(segment.rate), world.target_cell(segment.top), hold]
     } else {
       cells = annealing[index + 1 - held][1..4]
     }
@@ -527,7 +566,7 @@ fn compare_firing(world: World, firing: SmallFiring) {
     }
 
     if index >= held {
-      bottom = world.temperature_grain.read(cells[1])
+      bottom = world.real_target(cells[1])
       ticks += (top - bottom) * ticks_per_hour / world.rate_grain.read(cells[0])
       top = bottom
     }
@@ -539,7 +578,8 @@ fn compare_firing(world: World, firing: SmallFiring) {
   expect ticks == world.rank(best, size - held)[0]
 
   lines = printed.stdout.lines().map(line => "{line}")
-  var notes: List<Text> = ["Segment {held} is the annealing hold."]
+  var notes = world.first_notes()
+  notes.push("Segment {held} is the annealing hold.")
   if full == 1 { notes.push("Elapsed leaves out the drop to it.") }
   if size < unmerged_size {
     added = lines[size + 4 + notes.size].cut_last(' ').1 else panic("the note has words")
@@ -561,7 +601,40 @@ test "a whole firing has the quickest merges, and is refused only for the listed
 ) with scenarios {
   // The search of the cooling is too slow for many stages that all have a segment.
   shorter = World { ..world, stages: world.stages.first_items(3) }
-  scenarios.run(main.main, autostart: false, () => compare_firing(shorter, firing))
+  scenarios.run(main.main, autostart: false, () => {
+    compare_firing(World { ..shorter, correction: 0 }, firing)
+    compare_firing(shorter, firing)
+  })
+}
+
+fn compare_with_uncorrected(world: World, corrected: CommandResult, plain: CommandResult) {
+  if corrected.stderr.contains("below zero") {
+    expect corrected.stderr.starts_with(plain.stderr)
+    return
+  }
+
+  var rows = rows_of(plain)
+  for edit row in rows {
+    row[2] = world.target_cell(world.temperature_grain.read(row[2]))
+  }
+
+  expect (rows_of(corrected), corrected.stderr) == (rows, plain.stderr)
+}
+
+test "a correction of whole steps changes no rate, hold, merge, time or old reason to refuse" (
+  drawn: World,
+  firing: SmallFiring,
+) with scenarios {
+  world = World {
+    ..drawn,
+    correction: drawn.correction - drawn.correction % drawn.temperature_step,
+  }
+
+  plain = World { ..drawn, correction: 0 }
+  scenarios.run(main.main, autostart: false, () => {
+    compare_with_uncorrected(world, world.run(world.segments), plain.run(world.segments))
+    compare_with_uncorrected(world, firing.run(world), firing.run(plain))
+  })
 }
 
 // Equal spans and just two rates make many ties.

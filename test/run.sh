@@ -61,3 +61,5 @@ expect_exit 0 "$PROGRAM" 6mm long --segments 12 --rate-step 0.0001 --firing firi
 expect_text out 'to fit 12 segments'
 expect_exit 0 "$PROGRAM" 6mm long --segments 1990 --rate-step 0.0001 --firing firing
 expect_text out 'to fit 1990 segments'
+expect_exit 0 "$PROGRAM" 6mm long --segments 1990 --rate-step 0.0001 --firing firing --reads-low 20
+expect_text out 'as the controller reads them, 20°C low.'
