@@ -169,7 +169,7 @@ Proved of reading the files (src/glass.stet and src/firing.stet):
 - Every such file is accepted, and any other is refused. Reading it always ends, without a crash.
 - A hold with a decimal point is never accepted. The options' holds go through the same reader.
 
-Proved of the planner (src/schedule.stet):
+Proved of the planner (src/schedule.stet), in real temperatures and with any correction:
 - The heating runs without a gap from `start` to exactly the firing's top temperature. No segment is
   faster than any stage that it passes through allows for this thickness, and every target is one of
   the firing's. The `full` segment after it never heats.
@@ -179,8 +179,8 @@ Proved of the planner (src/schedule.stet):
   less than a step below it. None is faster than any stage that it passes through allows for this
   thickness.
 - The annealing hold is long enough for this thickness, and isn't below the annealing temperature.
-- There are no more segments than the controller takes. Every target is on its steps, and every hold
-  and rate is on its steps and within its limits.
+- There are no more segments than the controller takes. Every target, once it's corrected, is on its
+  steps and isn't below zero. Every hold and rate is on its steps and within its limits.
 - The annealing hold couldn't be a step shorter or cooler, and no cooling ramp could be a step faster.
 - No other schedule that keeps those safety rules and fits the controller has a shorter annealing
   hold, or heats and cools in less time, wherever its segments end. So no other choice of merges is
@@ -188,9 +188,10 @@ Proved of the planner (src/schedule.stet):
 - If there are enough segments, each heating stage has its own, and every cooling boundary that's on
   a step is a target. Those are only ever left out when every segment is used.
 - It refuses exactly when there are too few segments even with every merge, the controller can't
-  hold long enough or go slowly enough for some stage, or a heating target or hold is off its steps.
-  The refusal holds each of those obstacles once, and no other. There's then no safe schedule, unless
-  a heating target is off the steps, which is refused even if a merge could leave it out.
+  hold long enough or go slowly enough for some stage, a heating target or hold is off its steps, or
+  a corrected target is below zero. The refusal holds each of those obstacles once, and no other.
+  There's then no safe schedule, unless a heating target is off the steps or below zero, which is
+  refused even if a merge could leave it out.
 - It always ends, without a crash. The stack that the big-number library takes isn't covered.
 
 Proved of the command (src/main.stet and src/report.stet):
@@ -198,8 +199,10 @@ Proved of the command (src/main.stet and src/report.stet):
   for those files, that thickness and those options.
 - If the planner finds a schedule, that one is printed. The command then exits with 0, or with 3 if
   it couldn't be written.
-- The table has one line for each segment, in order. Each rate, target and hold on it reads as
-  exactly the planned number.
+- The table has one line for each segment, in order. Each rate and hold on it reads as exactly the
+  planned number. Each target reads as the planned one plus `--reads-high`, or minus `--reads-low`.
+- With a correction, the first note gives its exact size, its scale and its direction. Without one,
+  or with zero, there's no such note.
 - Each of the four notes to read before firing is printed exactly when it applies, on one line and
   in order, and nothing follows them. The proof knows each note by its opening words.
 - A refusal exits with 1 and prints no schedule. A file that's unreadable or wrong exits with 2.
@@ -211,9 +214,11 @@ Only tested:
   the same readers and the same list as the code.
 - The file's name, the line number and the words for a mistake in a file, and the words and numbers
   that explain each obstacle in a refusal.
-- The title, the headings and their degree sign, the numbers and the other words in the notes under
-  the table, such as which segment is the annealing hold, and the times that nobody keys in:
-  `Elapsed`, and what merging adds.
+- The title, the headings and their degree sign, the numbers and the other words in every note
+  but the correction's, such as which segment is the annealing hold, and the times that nobody keys
+  in: `Elapsed`, and what merging adds.
+- That a correction of whole steps leaves the rates, holds, merges and `Elapsed` as they were, and
+  that the temperatures in the other notes are corrected.
 - Which merges win a tie, and that a boundary between two steps gets a target when there's room.
 - Printing doesn't crash. Its arithmetic is checked as it runs, so it would stop before it printed a
   number that had overflowed.
@@ -222,3 +227,4 @@ src/model.tests also runs the whole command on small cases, with fractions and i
 length, and compares the table or the refusal with a search of every schedule that the controller
 could run. It checks the four notes there too. It compares a whole firing with a search of every
 choice of heating merges, including how ties are settled, and checks its `Elapsed` and its notes.
+It does both with and without a correction, which may be off the steps.

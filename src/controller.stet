@@ -95,3 +95,15 @@ pub fn Controller.hold_at_least(self, minutes: i128) -> Hold? {
   step = @hold_step.minutes
   Hold { minutes: Int(minutes).ceil_div(step) * step }
 }
+
+// Whatever the steps are, a controller that reads higher is never given a lower number to key in.
+pub proof fn rounding_never_reverses_a_correction(
+  lower: Controller,
+  higher: Controller,
+  real: Temperature,
+) {
+  require lower.temperature_step == higher.temperature_step, lower.correction <= higher.correction
+
+  claim lower.reading(lower.target_at_most(real)) <= higher.reading(higher.target_at_most(real))
+  claim lower.reading(lower.target_at_least(real)) <= higher.reading(higher.target_at_least(real))
+}

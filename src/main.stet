@@ -138,15 +138,16 @@ fn main() -> u8 {
 
   claim after schedule.plan(_, _) returned _ { io.write_stdout called }
 
-  // All that's printed, besides the help, is the best schedule, with the warnings that it calls
-  // for.
+  // All that's printed, besides the help, is the best schedule as the controller reads it, with the
+  // notes that it calls for.
   claim never uses Stdout except [io.write_stdout, cli.read, cli.report]
   claim io.write_stdout.calls.size <= 1
   claim before io.write_stdout(output) {
     any schedule.plan(planned_for, controller) returned best {
       best.is_best(planned_for, controller)
-        and report.shows(output, best)
-        and report.warns(output, best, planned_for)
+        and report.shows(output, best, controller)
+        and report.tells_of_correction(output, best, planned_for, controller)
+        and report.warns(output, best, planned_for, controller)
     }
   }
 

@@ -9,31 +9,37 @@ import ./units { Degrees, Hold, Rate, Temperature, degrees_text, minutes_text, r
 
 // The plan is in real temperatures, and each is printed as the controller reads it.
 pub fn schedule_text(planned: Schedule, work: Piece, kiln: Controller) -> Text {
-  claim shows(result.bytes, planned)
-  claim warns(result.bytes, planned, work)
+  claim shows(result.bytes, planned, kiln)
+  claim tells_of_correction(result.bytes, planned, work, kiln)
+  claim warns(result.bytes, planned, work, kiln)
 
   degrees = degree_symbol(work)
   kind = if planned.heating.is_empty() { "Annealing" } else { "Firing" }
   title = "{kind} schedule for a piece {work.thickness} thick"
   rows = segment_rows(planned, kiln, degrees)
   table = layout.right_aligned(rows)
-  notes = correction_notes(kiln, degrees)
+  notes = correction_notes(work, kiln)
     + segment_notes(planned, kiln, degrees)
     + warnings(planned, work, kiln)
   lines = [title, ""] + table + [""] + notes
   layout.as_lines(lines)
 }
 
-fn correction_notes(kiln: Controller, degrees: Str) -> List<Text> {
+fn correction_notes(work: Piece, kiln: Controller) -> List<Text> {
+  claim result.size == Int(kiln.correction != 0)
+  claim every note in result {
+    layout.is_one_line(note) and states_correction(note, work, kiln)
+  }
+
   if kiln.correction == 0 { return [] }
-  ["Temperatures are as the controller reads them, {correction_text(kiln, degrees)}."]
+  ["Temperatures are as the controller reads them, {correction_text(kiln, degree_symbol(work))}."]
 }
 
 fn segment_notes(planned: Schedule, kiln: Controller, degrees: Str) -> List<Text> {
   proved require layout.is_one_line(degrees)
 
   claim result.size == usual_note_count(planned)
-  claim every note in result { layout.is_one_line(note) }
+  claim every note in result { layout.is_one_line(note) and not is_about_correction(note) }
 
   var notes = List<Text>()
   if planned.heating.is_empty() {
@@ -67,7 +73,7 @@ fn warnings(planned: Schedule, work: Piece, kiln: Controller) -> List<Text> {
   require planned.ramps.size > 0
 
   claim are_due(result, planned, work)
-  claim every note in result { layout.is_one_line(note) }
+  claim every note in result { layout.is_one_line(note) and not is_about_correction(note) }
 
   degrees = degree_symbol(work)
   last_target = planned.ramps[planned.ramps.size - 1].bottom
@@ -110,7 +116,7 @@ fn segment_rows(planned: Schedule, kiln: Controller, degrees: Str) -> List<List<
     every cell in row { units.is_word(cell) }
   }
 
-  claim shows_segments(result[1..], planned)
+  claim shows_segments(result[1..], planned, kiln)
 
   var rows: List<List<Text>> = [
     ["Segment", "Rate {degrees}/h", "Target {degrees}", "Hold", "Elapsed"],
@@ -144,7 +150,7 @@ fn segment_row(
   hold: Hold?,
   elapsed: F64,
 ) -> List<Text> {
-  claim shows_segment(result, number, rate, target, hold)
+  claim shows_segment(result, number, rate, target.units, hold)
   claim every cell in result { units.is_word(cell) }
 
   rate_cell = if rate is some(per_hour) { rate_text(per_hour) } else { "full" }
@@ -250,28 +256,29 @@ fn estimate_text(minutes: F64) -> Text {
 
 // After the title, a blank line and the headings, each segment has a line, in order. A blank line
 // ends the table.
-pub spec fn shows(text: [u8], planned: Schedule) -> Bool {
+pub spec fn shows(text: [u8], planned: Schedule, kiln: Controller) -> Bool {
   lines = text.line_list()
   end = 3 + planned.segment_count()
   lines.size > end
-    and shows_segments(lines[3..end].map(line => line.word_list()), planned)
+    and shows_segments(lines[3..end].map(line => line.word_list()), planned, kiln)
     and lines[end] == ""
 }
 
-// The heating, then the annealing hold, and then the cooling.
-spec fn shows_segments(rows: [List<List<u8>>], planned: Schedule) -> Bool {
+// The heating, then the annealing hold, and then the cooling. Each target has the correction added.
+spec fn shows_segments(rows: [List<List<u8>>], planned: Schedule, kiln: Controller) -> Bool {
+  added = kiln.correction.units
   heated = planned.heating.size
   held = heated + Int(not planned.anneals_on_arrival())
   rows.size == planned.segment_count()
     and (every i, stage in planned.heating {
       hold = if i + 1 == held { some(planned.hold) } else { stage.hold }
-      shows_segment(rows[i], i + 1, stage.rate, stage.top, hold)
+      shows_segment(rows[i], i + 1, stage.rate, stage.top.units + added, hold)
     })
     and (if held > heated {
-      shows_segment(rows[heated], held, none, planned.hold_temperature, planned.hold)
+      shows_segment(rows[heated], held, none, planned.hold_temperature.units + added, planned.hold)
     })
     and every i, ramp in planned.ramps {
-      shows_segment(rows[held + i], held + i + 1, ramp.rate, ramp.bottom, none)
+      shows_segment(rows[held + i], held + i + 1, ramp.rate, ramp.bottom.units + added, none)
     }
 }
 
@@ -279,7 +286,7 @@ spec fn shows_segment(
   cells: [List<u8>],
   number: Int,
   rate: Rate?,
-  target: Target,
+  target_units: Int,
   hold: Hold?,
 ) -> Bool {
   cells.size == 5
@@ -289,7 +296,7 @@ spec fn shows_segment(
     } else {
       cells[1] == "full"
     })
-    and units.number_shown(cells[2]) == target.units
+    and units.number_shown(cells[2]) == target_units
     and if hold is some(time) {
       units.minutes_shown(cells[3]) == time.minutes
     } else {
@@ -297,11 +304,36 @@ spec fn shows_segment(
     }
 }
 
-// The table's blank line is followed by one or two notes on the annealing hold, and one on any
-// merging. The lines after those are the warnings that are due.
-pub spec fn warns(text: [u8], planned: Schedule, work: Piece) -> Bool {
+// With a correction, the first note says how much it is and which way. No other note is about one.
+pub spec fn tells_of_correction(
+  text: [u8],
+  planned: Schedule,
+  work: Piece,
+  kiln: Controller,
+) -> Bool {
   lines = text.line_list()
-  first = 4 + planned.segment_count() + usual_note_count(planned)
+  first = 4 + planned.segment_count()
+  lines.size > first
+    and (if kiln.correction != 0 { states_correction(lines[first], work, kiln) })
+    and every line in lines[first + Int(kiln.correction != 0)..] { not is_about_correction(line) }
+}
+
+spec fn is_about_correction(line: [u8]) -> Bool { line.starts_with("Temperatures ") }
+
+spec fn states_correction(line: [u8], work: Piece, kiln: Controller) -> Bool {
+  opaque
+  rest = line.strip_prefix("Temperatures are as the controller reads them, ") else return false
+  amount = rest.strip_suffix(if kiln.correction > 0 { " high." } else { " low." }) else return false
+  number =
+    amount.strip_suffix(if work.glass.scale is :celsius { "°C" } else { "°F" }) else return false
+  units.number_shown(number) == kiln.correction.units.abs()
+}
+
+// The table's blank line is followed by a note on any correction, one or two on the annealing hold,
+// and one on any merging. The lines after those are the warnings that are due.
+pub spec fn warns(text: [u8], planned: Schedule, work: Piece, kiln: Controller) -> Bool {
+  lines = text.line_list()
+  first = 4 + planned.segment_count() + Int(kiln.correction != 0) + usual_note_count(planned)
   lines.size >= first and are_due(lines[first..], planned, work)
 }
 

@@ -62,7 +62,11 @@ pub fn plan(work: Piece, kiln: Controller) -> Schedule {
   claim if succeeds { result.merges_only_to_fit(work, kiln) }
   claim if succeeds { result.is_best(work, kiln) }
   claim every rival: Schedule {
-    if rival.anneals(work, kiln) and takes_heating_targets(work, kiln) { succeeds }
+    if rival.anneals(work, kiln)
+        and takes_heating_targets(work, kiln)
+        and not heats_to_below_zero(work, kiln) {
+      succeeds
+    }
   } by {
     schedule_shows_it_is_possible(rival, work, kiln)
   }
@@ -77,6 +81,7 @@ pub fn plan(work: Piece, kiln: Controller) -> Schedule {
   unmerged_heating = heating.rounded_stages(work, kiln)
 
   proof heating.rounding_keeps_shape(unmerged_heating, work, kiln)
+  proof needed_segments_from(start, work, kiln)
   room = kiln.segments - Int(needs_full_segment(unmerged_heating, start))
   (merged_heating, merged) = merged_together(unmerged_heating, unmerged, room, stages)
   proof heating.merges_are_safe(merged_heating, unmerged_heating, work, kiln)
@@ -253,11 +258,13 @@ fn rounded_stages(work: Piece, kiln: Controller) -> List<Stage> {
 
 // The rest of this file states the rules that `plan` claims.
 
-// There are enough segments, the heating can be entered, the longest hold is long enough, and the
-// slowest rate is slow enough.
+// There are enough segments, the heating can be entered, the longest hold is long enough, the
+// slowest rate is slow enough, and no target reads below zero.
 spec fn is_possible(work: Piece, kiln: Controller) -> Bool {
   kiln.segments >= needed_segments(work, kiln)
     and can_enter_heating(work, kiln)
+    and not heats_to_below_zero(work, kiln)
+    and not cools_to_below_zero(work, kiln)
     and work.is_long_enough(kiln.longest_minutes())
     and every stage in work.glass.stages { work.is_safe_rate(stage, kiln.slowest_rate.units) }
 }
@@ -272,6 +279,15 @@ spec fn can_enter_heating(work: Piece, kiln: Controller) -> Bool {
 // This includes the targets that merges might leave out.
 spec fn takes_heating_targets(work: Piece, kiln: Controller) -> Bool {
   every stage in work.heating_stages() { kiln.takes_target(stage.top) }
+}
+
+// So does this.
+spec fn heats_to_below_zero(work: Piece, kiln: Controller) -> Bool {
+  any stage in work.heating_stages() { kiln.reads_below_zero(stage.top) }
+}
+
+spec fn cools_to_below_zero(work: Piece, kiln: Controller) -> Bool {
+  kiln.reads_below_zero(work.glass.stages[work.glass.stages.size - 1].bottom)
 }
 
 // Each of the firing's holds takes a segment, and so do the annealing hold and the cooling. So does
@@ -308,8 +324,7 @@ spec fn Obstacle.is_real(self, work: Piece, kiln: Controller) -> Bool {
     :hold_too_long => not work.is_long_enough(kiln.longest_minutes())
     :stage_too_slow(index) => index < work.glass.stages.size
       and not work.is_safe_rate(work.glass.stages[index], kiln.slowest_rate.units)
-    :target_below_zero => (any stage in stages { kiln.reads_below_zero(stage.top) })
-      or any stage in work.glass.stages { kiln.reads_below_zero(stage.bottom) }
+    :target_below_zero => heats_to_below_zero(work, kiln) or cools_to_below_zero(work, kiln)
   }
 }
 
@@ -364,12 +379,19 @@ spec fn Schedule.holds_enough(self, work: Piece) -> Bool {
 
 spec fn Schedule.fits(self, kiln: Controller) -> Bool {
   @segment_count() <= kiln.segments
+    and @never_reads_below_zero(kiln)
     and heating.can_be_entered(@heating, kiln)
     and kiln.takes_target(@hold_temperature)
     and kiln.takes_hold(@hold.minutes)
     and every ramp in @ramps {
       kiln.takes_target(ramp.bottom) and kiln.takes_rate(ramp.rate.units)
     }
+}
+
+spec fn Schedule.never_reads_below_zero(self, kiln: Controller) -> Bool {
+  (every segment in @heating { not kiln.reads_below_zero(segment.top) })
+    and not kiln.reads_below_zero(@hold_temperature)
+    and every ramp in @ramps { not kiln.reads_below_zero(ramp.bottom) }
 }
 
 // The controller can run it, and it's safe for the piece, however it was made. A firing may not

@@ -78,6 +78,7 @@ proof fn safe_rate_is_at_most_rounded(
 
 proof fn schedule_shows_it_is_possible(rival: Schedule, work: Piece, kiln: Controller) {
   require rival.anneals(work, kiln), takes_heating_targets(work, kiln)
+  require not heats_to_below_zero(work, kiln)
 
   claim is_possible(work, kiln)
 
@@ -90,6 +91,22 @@ proof fn schedule_shows_it_is_possible(rival: Schedule, work: Piece, kiln: Contr
   ramps.stages_descend(work.glass.stages)
   prove every stage in work.glass.stages { work.is_safe_rate(stage, kiln.slowest_rate.units) } by {
     ramps.some_ramp_covers(rival.hold_temperature, rival.ramps, stage.top, stage.bottom)
+  }
+}
+
+// Only one target is the annealing step, so the segments that are needed can be counted from it.
+proof fn needed_segments_from(start: Target, work: Piece, kiln: Controller) {
+  require is_annealing_step(start, work, kiln)
+
+  spec stages = work.heating_stages()
+  claim needed_segments(work, kiln)
+    == stages.count(stage => stage.hold is not none)
+      + 2
+      + Int(stages.last() is some(last) and last.hold is none and last.top != start)
+
+  if stages.last() is some(last) and kiln.takes_target(last.top) {
+    ramps.targets_are_a_step_apart(kiln, last.top, start)
+    ramps.targets_are_a_step_apart(kiln, start, last.top)
   }
 }
 
