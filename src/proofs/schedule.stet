@@ -103,11 +103,6 @@ proof fn needed_segments_from(start: Target, work: Piece, kiln: Controller) {
     == stages.count(stage => stage.hold is not none)
       + 2
       + Int(stages.last() is some(last) and last.hold is none and last.top != start)
-
-  if stages.last() is some(last) and kiln.takes_target(last.top) {
-    ramps.targets_are_a_step_apart(kiln, last.top, start)
-    ramps.targets_are_a_step_apart(kiln, start, last.top)
-  }
 }
 
 proof fn no_safe_hold_is_shorter(hold: Hold, rival: Schedule, work: Piece, kiln: Controller) {
