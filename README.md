@@ -166,8 +166,9 @@ Proved of reading the files (src/glass.stet and src/firing.stet):
 - The glass and the firing are just what the lines say. Each property has exactly one line, each
   stage has its own, in order, and every other line is blank or a comment. A firing is in the glass's
   scale, and reaches its annealing temperature.
-- Every such file is accepted, and any other is refused. Reading it always ends, without a crash.
-- A hold with a decimal point is never accepted. The options' holds go through the same reader.
+- Every such file is accepted if it's UTF-8 text and its values can be read, and any other is
+  refused. Reading it always ends, without a crash.
+- A hold with a decimal point is never accepted in a file. In an option, that's only tested.
 
 Proved of the planner (src/schedule.stet), in real temperatures and with any correction:
 - The heating runs without a gap from `start` to exactly the firing's top temperature. No segment is
@@ -186,12 +187,12 @@ Proved of the planner (src/schedule.stet), in real temperatures and with any cor
   hold, or heats and cools in less time, wherever its segments end. So no other choice of merges is
   quicker. A firing is only compared with those that anneal at the same target.
 - If there are enough segments, each heating stage has its own, and every cooling boundary that's on
-  a step is a target. Those are only ever left out when every segment is used.
+  a step once it's corrected is a target. Those are only ever left out when every segment is used.
 - It refuses exactly when there are too few segments even with every merge, the controller can't
   hold long enough or go slowly enough for some stage, a heating target or hold is off its steps, or
-  a corrected target is below zero. The refusal holds each of those obstacles once, and no other.
-  There's then no safe schedule, unless a heating target is off the steps or below zero, which is
-  refused even if a merge could leave it out.
+  a corrected target is below zero. It finds each of those reasons once, and no other.
+- If it refuses, there's no safe schedule. The exception is a heating target that's off the steps or
+  below zero, which is refused even if a merge could leave it out.
 - It always ends, without a crash. The stack that the big-number library takes isn't covered.
 
 Proved of the command (src/main.stet and src/report.stet):
@@ -200,25 +201,27 @@ Proved of the command (src/main.stet and src/report.stet):
 - If the planner finds a schedule, that one is printed. The command then exits with 0, or with 3 if
   it couldn't be written.
 - The table has one line for each segment, in order. Each rate and hold on it reads as exactly the
-  planned number. Each target reads as the planned one plus `--reads-high`, or minus `--reads-low`.
+  planned number. Each target is the real temperature that was planned, plus `--reads-high` or minus
+  `--reads-low`.
 - With a correction, the first note gives its exact size, its scale and its direction. Without one,
   or with zero, there's no such note.
 - Each of the four notes to read before firing is printed exactly when it applies, on one line and
-  in order, and nothing follows them. The proof knows each note by its opening words.
+  in order, and nothing follows them. Only their opening words are proved.
 - A refusal exits with 1 and prints no schedule. A file that's unreadable or wrong exits with 2.
 
 Only tested:
 - Turning the command line into options, and their defaults.
-- Which other spellings of a thickness or a hold are accepted, that a hold loses nothing under a
-  microsecond, and which characters count as a line break inside a comment. The files' proofs use
-  the same readers and the same list as the code.
-- The file's name, the line number and the words for a mistake in a file, and the words and numbers
-  that explain each obstacle in a refusal.
-- The title, the headings and their degree sign, the numbers and the other words in every note
-  but the correction's, such as which segment is the annealing hold, and the times that nobody keys
-  in: `Elapsed`, and what merging adds.
-- That a correction of whole steps leaves the rates, holds, merges and `Elapsed` as they were, and
-  that the temperatures in the other notes are corrected.
+- That a well-written thickness or hold, such as `6mm` or `1h30m`, can be read, and that a hold
+  loses nothing under a microsecond.
+- Which characters count as a line break inside a comment.
+- The file's name, the line number and the words for a mistake in a file.
+- That a refusal prints every reason that the planner found, with the right words and numbers.
+- The title, the headings and their degree sign, and the times that nobody keys in: `Elapsed`, and
+  what merging adds.
+- What the notes say, other than the correction's. That includes which segment is the annealing
+  hold, and that their temperatures are corrected.
+- That a correction of whole steps changes nothing in the table but the targets, each by just that
+  much.
 - Which merges win a tie, and that a boundary between two steps gets a target when there's room.
 - Printing doesn't crash. Its arithmetic is checked as it runs, so it would stop before it printed a
   number that had overflowed.
