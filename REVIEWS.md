@@ -41,3 +41,42 @@ These follow README.md and NOTES.md, but could hurt a user. The runs use the fil
 6. **Should a heating target below zero be refused if a merge would leave it out?** NOTES.md asks this
    too. `start 5`, `heat to 10 at 222` and `heat to 804 at 222` are refused with
    `--segments 3 --reads-low 15`, though that schedule would have no target for 10°C.
+
+## 2027-01-06, at 570d72b
+
+No bug found. This review looked where the one above didn't: at the exact words, ties and the
+command line. It didn't check README.md's list of what's proved again.
+
+### What was tried
+- 20,000 runs, with everything that's printed compared byte for byte with a separate model in exact
+  fractions. Rates and spans came from small sets, so that merges often tie. The 12,306 refusals had
+  the right reasons, words, numbers and order. The 7,694 schedules had the right table and notes,
+  and all 1,273 ties were settled as NOTES.md says. Two runs differed, and neither is wrong: merging
+  added a time that ended in exactly half a minute, and the note rounded it down.
+- 1,500 spellings of a number, both as `--reads-high` and as a temperature in a file. The two accept
+  the same ones. Each accepted correction was applied exactly, and each other exited with 2 and named
+  the option.
+- About 50 odd command lines, with empty, missing or negative values, misspelt or shortened options,
+  and swapped arguments or files. Also 40 holds, such as `1M`, `1:30`, `1 30m` and `2h-30m`. None was
+  misread.
+- Both sample files cut at every byte, which found nothing beyond question 3 above. A glass file
+  through a slow pipe, one pipe for both files, the program's own output as its input, and 6 MB of
+  comments and blank lines.
+- Output to a terminal, and in other locales, is the same. A write that fails partway exits with 3.
+  A refusal with 303 reasons is printed to its end.
+- A firing with a stage for every 10°F, 232 in all, with no holds, some, or one at every stage, into
+  8 to 200 segments. Each run took under 0.1 s.
+
+### For the owner to decide
+The six questions above are still open. These two also follow README.md, but could hurt a user.
+
+7. **Should a merge that keeps the glass hot for hours longer get a note of its own?** With the
+   sample files, `25mm --segments 5` heats from 538°C to 677°C at 9°C/h in place of 333°C/h, which
+   takes over 15 hours in place of 25 minutes. Without the hold at 677°C, `--segments 4` takes nearly
+   30 hours from 538°C to 804°C, in place of 48 minutes. Nothing cracks, but time at those
+   temperatures shapes the piece as a hold does. The note on merging gives only the total time added.
+8. **Should a firing's schedule say where it starts?** `start` is never printed, and may be at or
+   above the annealing temperature. With the sample glass, `start 482` and
+   `heat to 804 at 333 hold 10m` give a 50mm piece 333°C/h in segment 1, while `start 481` gives
+   4°C/h. The first is only safe for glass that's already hot, but it looks like any firing from a
+   cold kiln. Without `--firing`, such a schedule says "Don't heat cold glass with it."
