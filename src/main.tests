@@ -731,3 +731,42 @@ test "a correction is written like a temperature in a file, or its option is nam
     }
   })
 }
+
+fn too_large(option: Str, limit: Str) -> CommandResult {
+  advice = "Give the difference from the real temperature, not the reading."
+  bad_input("{option} can't be more than {limit}. {advice}")
+}
+
+test "a reading that's given in place of the difference is a mistake" with scenarios {
+  with_tool(() => {
+    expect run_command("6mm fusing.glass --segments 8 --firing full-fuse.firing --reads-high 492")
+      == too_large("--reads-high", "50°C")
+  })
+}
+
+test "a correction may be exactly 50°C or 90°F either way, and no more" with scenarios {
+  option = each("--reads-high", "--reads-low")
+  (scale, limit) = each(("C", 50), ("F", 90))
+  with_tool(() => {
+    write_file("g.glass", "scale {scale}\nreference 6mm\nanneal 482\nhold 1h\ncool to 100 at 83")
+    command = "6mm g.glass --segments 4 {option}"
+    expect run_command("{command} {limit}").exit_code == 0
+    for degrees in ["{limit}.0001", "1000000", "1000000.0001"] {
+      expect run_command("{command} {degrees}") == too_large(option, "{limit}°{scale}")
+    }
+  })
+}
+
+test "too large a correction comes in place of a refusal, but after a mistake in a file"
+    with scenarios {
+  with_tool(() => {
+    expect run_command("12mm fusing.glass --segments {each(1, 4)} --reads-low 50.5")
+      == too_large("--reads-low", "50°C")
+
+    write_file("x", "\nscale K")
+    for files in ["x", "fusing.glass --firing x"] {
+      expect run_command("12mm {files} --segments 8 --reads-high 492")
+        == bad_input("x:2: the scale must be C or F")
+    }
+  })
+}
