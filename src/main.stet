@@ -7,12 +7,12 @@ import io
 import system
 import ./controller { Controller, SegmentCount, TemperatureStep }
 import ./firing { Firing }
-import ./glass
+import ./glass { Scale }
 import ./piece { Piece }
 import ./reading { FileError }
 import ./report
 import ./schedule
-import ./units { Hold, Rate, Temperature, Thickness }
+import ./units { Degrees, Hold, Rate, Temperature, Thickness }
 
 const exit_refused: u8 = 1
 const exit_bad_input: u8 = 2
@@ -60,6 +60,10 @@ spec fn Options.describes(self, kiln: Controller) -> Bool {
     and (if @reads_high is some(degrees) { kiln.correction.units == degrees.units })
     and (if @reads_low is some(degrees) { kiln.correction.units == -degrees.units })
     and (if @reads_high is none and @reads_low is none { kiln.correction == 0 })
+}
+
+spec fn is_small_enough(correction: Degrees, scale: Scale) -> Bool {
+  correction.units.abs() <= if scale is :celsius { 50_0000 } else { 90_0000 }
 }
 
 fn Options.kiln(self) -> Controller {
@@ -127,6 +131,11 @@ fn main() -> u8 {
         }
       }
     }
+  }
+
+  // Neither a schedule nor a refusal is ever worked out for too large a correction.
+  claim before schedule.plan(planned_for, controller) {
+    is_small_enough(controller.correction, planned_for.glass.scale)
   }
 
   // Input is only turned away if reading it failed, and a schedule is never kept back.
