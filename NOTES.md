@@ -17,6 +17,7 @@
 10. My firing's top temperature and each of its holds are run exactly as written, each hold at its own temperature, or I'm refused.
 11. The correction never goes the wrong way, and no segment is left uncorrected.
 12. If my schedule is corrected, I'm told by how much and which way, and otherwise I'm not.
+13. I never get a schedule that's corrected by more than 50°C or 90°F.
 
 ## Other rules that a user would notice
 - An annealing temperature that's between two of the controller's steps is rounded up, and the first stage's rate covers the difference. The last target is rounded down.

@@ -145,6 +145,8 @@ prints
 
 - The number is in the glass file's scale, and is written like a temperature there. Zero is the same
   as no correction. Giving both options is a mistake.
+- Give the difference, not the reading. More than 50°C or 90°F, either way, is a mistake. It's
+  reported in place of any refusal, but a mistake in a file comes first.
 - Every target is corrected: the heating, the annealing hold and the cooling. If one would fall below
   zero, you're refused. `start` isn't a target.
 - The temperatures in the notes are corrected too, but whether a note appears goes by the real ones.
@@ -196,8 +198,9 @@ Proved of the planner (src/schedule.stet), in real temperatures and with any cor
 - It always ends, without a crash. The stack that the big-number library takes isn't covered.
 
 Proved of the command (src/main.stet and src/report.stet):
-- If the options and the files can be read, they go to the planner. Its schedule or its refusal is
-  for those files, that thickness and those options.
+- If the options and the files can be read, and any correction is at most 50°C or 90°F, they go to
+  the planner. Its schedule or its refusal is for those files, that thickness and those options.
+- A larger correction exits with 2, and gets neither a schedule nor a refusal.
 - If the planner finds a schedule, that one is printed. The command then exits with 0, or with 3 if
   it couldn't be written.
 - The table has one line for each segment, in order. Each rate and hold on it reads as exactly the
@@ -215,6 +218,7 @@ Only tested:
   loses nothing under a microsecond.
 - Which characters count as a line break inside a comment.
 - The file's name, the line number and the words for a mistake in a file.
+- The words for too large a correction, and that a mistake in a file is reported before it.
 - That a refusal prints every reason that the planner found, with the right words and numbers.
 - The title, the headings and their degree sign, and the times that nobody keys in: `Elapsed`, and
   what merging adds.

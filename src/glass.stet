@@ -4,10 +4,11 @@ part proofs/glass
 import ./reading { FileError, LineError, as_text, missing, parse_temperature, set_once }
 import ./units { Hold, Rate, Temperature, Thickness }
 
-// A schedule that ends above `hot_above` leaves the glass hot.
-pub table Scale | symbol: Str | hot_above: Temperature {
-  celsius       | "C"         | 50
-  fahrenheit    | "F"         | 122
+// A schedule that ends above `hot_above` leaves the glass hot. A correction of more than
+// `largest_correction` is a mistake, such as the controller's reading in place of the difference.
+pub table Scale | symbol: Str | hot_above: Temperature | largest_correction: Temperature {
+  celsius       | "C"         | 50                     | 50
+  fahrenheit    | "F"         | 122                    | 90
 }
 
 // `rate` is the fastest safe cooling between these temperatures, at the reference thickness.

@@ -12,16 +12,20 @@ import ./piece { Piece }
 import ./reading { FileError }
 import ./report
 import ./schedule
-import ./units { Degrees, Hold, Rate, Temperature, Thickness }
+import ./units { Degrees, Hold, Rate, Thickness, degrees_text }
 
 const exit_refused: u8 = 1
 const exit_bad_input: u8 = 2
 const exit_output_lost: u8 = 3
 
+// Its limit depends on the scale, which isn't known until the glass file has been read.
+type Difference = Degrees where it >= 0
+
 // Prints a kiln schedule that anneals a piece of glass without ever cooling it too fast.
 // The options describe the kiln's controller, in the same degrees as the glass file.
 // If it shows 492 when the kiln is really at 482, give --reads-high 10.
 // If it shows 472, give --reads-low 10. Keep the real temperatures in your files.
+// Give the difference, not the reading. It can't be more than 50°C or 90°F.
 data Options {
   thickness: Thickness,  // the piece's thickness, such as 19mm or 0.75in
   glass: cli.File,  // the file of the glass's properties
@@ -33,8 +37,8 @@ data Options {
   fastest_rate: Rate = 9999,  // the fastest rate that can be entered
   hold_step: Hold = Hold { minutes: 1 },  // holds are multiples of this
   longest_hold: Hold = Hold { minutes: 99 * 60 + 59 },  // the longest hold in one segment
-  reads_high: Temperature?,  // it shows this many degrees too many, so raise every target
-  reads_low: Temperature?,  // it shows this many degrees too few, so lower every target
+  reads_high: Difference?,  // it shows this many degrees too many, so raise every target
+  reads_low: Difference?,  // it shows this many degrees too few, so lower every target
 }
   where (slowest_rate else rate_step).units % rate_step.units == 0,
     "--slowest-rate has to be a multiple of --rate-step",
@@ -66,6 +70,13 @@ spec fn is_small_enough(correction: Degrees, scale: Scale) -> Bool {
   correction.units.abs() <= if scale is :celsius { 50_0000 } else { 90_0000 }
 }
 
+spec fn Options.corrects_too_much(self, scale: Scale) -> Bool {
+  @reads_high is some(high) and not is_small_enough(high, scale)
+    or @reads_low is some(low) and not is_small_enough(low, scale)
+}
+
+fn Options.correction(self) -> Degrees { (@reads_high else 0) - (@reads_low else 0) }
+
 fn Options.kiln(self) -> Controller {
   claim @describes(result)
 
@@ -77,13 +88,21 @@ fn Options.kiln(self) -> Controller {
     fastest_rate: @fastest_rate,
     hold_step: @hold_step,
     longest_hold: @longest_hold,
-    correction: (@reads_high else 0) - (@reads_low else 0),
+    correction: @correction(),
   }
 }
 
 fn report_mistake(file: cli.File, mistake: FileError) -> u8 {
   line = if mistake.line_number is some(number) { ":{number}" } else { "" }
   message = system.unquoted_line("{file.text()}{line}: {mistake.message}")
+  io.report(exit_bad_input, "anneal: {message}")
+}
+
+fn report_large_correction(correction: Degrees, scale: Scale) -> u8 {
+  option = if correction > 0 { "--reads-high" } else { "--reads-low" }
+  limit = "{degrees_text(scale.largest_correction)}°{scale.symbol}"
+  advice = "Give the difference from the real temperature, not the reading."
+  message = system.unquoted_line("{option} can't be more than {limit}. {advice}")
   io.report(exit_bad_input, "anneal: {message}")
 }
 
@@ -138,12 +157,16 @@ fn main() -> u8 {
     is_small_enough(controller.correction, planned_for.glass.scale)
   }
 
-  // Input is only turned away if reading it failed, and a schedule is never kept back.
+  // Input is only turned away if reading it failed or its correction is too large, and a schedule
+  // is never kept back.
   claim schedule.plan called
     or cli.read<Options> failed _
     or io.read_text failed _
     or glass.parse failed _
     or firing.parse failed _
+    or any cli.read<Options>(_, _, _, _, _) returned given {
+      any glass.parse(_) returned properties { given.corrects_too_much(properties.scale) }
+    }
 
   claim after schedule.plan(_, _) returned _ { io.write_stdout called }
 
@@ -169,6 +192,7 @@ fn main() -> u8 {
     result == exit_bad_input
   }
 
+  claim if cli.read<Options> returned _ and schedule.plan never called { result == exit_bad_input }
   claim (result == exit_output_lost) == (io.write_stdout failed _)
 
   options = cli.read<Options>("anneal") catch e { return cli.report(e) }
@@ -184,6 +208,10 @@ fn main() -> u8 {
     }
 
     heating = firing.parse(firing_text, properties) catch e { return report_mistake(file, e) }
+  }
+
+  if options.correction().abs() > properties.scale.largest_correction {
+    return report_large_correction(options.correction(), properties.scale)
   }
 
   work = Piece { glass: properties, thickness: options.thickness, firing: heating }

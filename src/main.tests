@@ -719,10 +719,8 @@ test "a correction is written like a temperature in a file, or its option is nam
       expect run_command("{command} {degrees}") == run_command("{command} 10")
     }
 
-    for degrees in ["-1", "1000000.0001"] {
-      expect units.read_temperature(degrees) is none
-      expect run_command("{command} {degrees}") == bad_option("{option} must be 0 to 1000000")
-    }
+    expect units.read_temperature("-1") is none
+    expect run_command("{command} -1") == bad_option("{option} must be at least 0")
 
     for degrees in ["ten", "10C", "1,5", "0.00001", ""] {
       expect units.read_temperature(degrees) is none
@@ -754,6 +752,12 @@ test "a correction may be exactly 50°C or 90°F either way, and no more" with s
     for degrees in ["{limit}.0001", "1000000", "1000000.0001"] {
       expect run_command("{command} {degrees}") == too_large(option, "{limit}°{scale}")
     }
+  })
+}
+
+test "the help gives the correction's limit" with scenarios {
+  with_tool(() => {
+    expect run_command("--help").stdout.contains("It can't be more than 50°C or 90°F.")
   })
 }
 

@@ -177,6 +177,17 @@ fn World.run(self, segments: Int, more_options: [Text] = []) -> CommandResult {
   run_command((options + more_options).join(" "))
 }
 
+// What's printed in place of any schedule or refusal, if the correction is too large.
+fn World.mistake(self) -> CommandResult? {
+  limit = if @is_fahrenheit { 90 } else { 50 }
+  if @correction.abs() * @temperature_grain.ten_thousandths <= limit * 1_0000 { return none }
+  CommandResult {
+    exit_code: 2,
+    stderr: "anneal: --reads-{@direction()} can't be more than {limit}°{@scale()}. "
+      + "Give the difference from the real temperature, not the reading.\n",
+  }
+}
+
 // The message that names every limit that's in the way.
 fn World.refusal(self) -> Text {
   var text = "anneal: this controller can't safely anneal a piece {@thickness_text()} thick:\n"
@@ -269,6 +280,11 @@ fn World.is_nearest_minute(self, cell: Str, hold: Int, ticks: Int) -> Bool {
 fn compare(world: World) {
   start = world.hold_target()
   printed = world.run(world.segments)
+  if world.mistake() is some(mistake) {
+    expect printed == mistake
+    return
+  }
+
   (some(hold), some(least)) = (
     world.shortest_hold(),
     world.least_ticks(start, world.segments - 1),
@@ -522,6 +538,11 @@ fn World.rank(self, segments: [Heat], ramps: Int) -> List<Int> {
 
 fn compare_firing(world: World, firing: SmallFiring) {
   printed = firing.run(world)
+  if world.mistake() is some(mistake) {
+    expect printed == mistake
+    return
+  }
+
   obstacles = firing.obstacles(world)
   if not obstacles.is_empty() {
     heading = "anneal: this controller can't safely fire a piece {world.thickness_text()} thick:"
@@ -608,6 +629,11 @@ test "a whole firing has the quickest merges, and is refused only for the listed
 }
 
 fn compare_with_uncorrected(world: World, corrected: CommandResult, plain: CommandResult) {
+  if world.mistake() is some(mistake) {
+    expect corrected == mistake
+    return
+  }
+
   if corrected.stderr.contains("below zero") {
     expect corrected.stderr.starts_with(plain.stderr)
     return
