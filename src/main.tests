@@ -774,3 +774,27 @@ test "too large a correction comes in place of a refusal, but after a mistake in
     }
   })
 }
+
+test "a firing that starts hot says so" with scenarios {
+  with_tool(() => {
+    write_file("f.firing", "scale C\nreference 6mm\nstart 482\nheat to 804 at 333 hold 10m\n")
+    expect run_command("50mm fusing.glass --segments 6 --firing f.firing") == CommandResult {
+      stdout: """
+        Firing schedule for a piece 50mm thick
+
+        Segment  Rate °C/h  Target °C    Hold  Elapsed
+              1        333        804   0h10m    1h08m
+              2       full        482  69h27m   70h35m
+              3          1        427       -  125h35m
+              4          2        371       -  153h35m
+              5          7         21       -  203h35m
+
+        Segment 1 is for glass that's already at 482°C or hotter.
+        Don't heat cold glass with it.
+        Segment 2 is the annealing hold.
+        Elapsed leaves out the drop to it.
+
+        """,
+    }
+  })
+}
