@@ -11,6 +11,7 @@ import ./units { Degrees, Hold, Rate, Temperature, degrees_text, minutes_text, r
 pub fn schedule_text(planned: Schedule, work: Piece, kiln: Controller) -> Text {
   claim shows(result.bytes, planned, kiln)
   claim tells_of_correction(result.bytes, planned, work, kiln)
+  claim tells_of_hot_start(result.bytes, planned, work, kiln)
   claim warns(result.bytes, planned, work, kiln)
 
   degrees = degree_symbol(work)
@@ -324,9 +325,51 @@ spec fn states_correction(line: [u8], work: Piece, kiln: Controller) -> Bool {
   opaque
   rest = line.strip_prefix("Temperatures are as the controller reads them, ") else return false
   amount = rest.strip_suffix(if kiln.correction > 0 { " high." } else { " low." }) else return false
-  number =
-    amount.strip_suffix(if work.glass.scale is :celsius { "°C" } else { "°F" }) else return false
-  units.number_shown(number) == kiln.correction.units.abs()
+  degrees_shown(amount, work) == kiln.correction.units.abs()
+}
+
+// If the glass has to be hot already, the next two notes say how hot, and not to heat cold glass.
+// Otherwise no note says that.
+pub spec fn tells_of_hot_start(
+  text: [u8],
+  planned: Schedule,
+  work: Piece,
+  kiln: Controller,
+) -> Bool {
+  lines = text.line_list()
+  first = 4 + planned.segment_count() + Int(kiln.correction != 0)
+  if hot_start(planned, work) is some(start) {
+    lines.size > first + 1
+      and states_start(lines[first], start.units + kiln.correction.units, work)
+      and is_about_cold_glass(lines[first + 1])
+  } else {
+    every line in lines[4 + planned.segment_count()..] { not is_about_cold_glass(line) }
+  }
+}
+
+// Without heating, the glass is always hot already. `plan` claims that any heating begins at the
+// firing's `start`.
+spec fn hot_start(planned: Schedule, work: Piece) -> Target? {
+  first = planned.heating.first() else return planned.hold_temperature
+  if is_hot(first.bottom, work) { first.bottom } else { none }
+}
+
+spec fn is_hot(real: Degrees, work: Piece) -> Bool {
+  real.units > if work.glass.scale is :celsius { 50_0000 } else { 122_0000 }
+}
+
+spec fn is_about_cold_glass(line: [u8]) -> Bool { line == "Don't heat cold glass with it." }
+
+spec fn states_start(line: [u8], reading_units: Int, work: Piece) -> Bool {
+  opaque
+  rest = line.strip_prefix("Segment 1 is for glass that's already at ") else return false
+  amount = rest.strip_suffix(" or hotter.") else return false
+  degrees_shown(amount, work) == reading_units
+}
+
+// The ten-thousandths in a temperature such as 482°C, which has to be in the glass's scale.
+spec fn degrees_shown(text: [u8], work: Piece) -> Int? {
+  units.number_shown(try text.strip_suffix(if work.glass.scale is :celsius { "°C" } else { "°F" }))
 }
 
 // The table's blank line is followed by a note on any correction, one or two on the annealing hold,
@@ -349,7 +392,7 @@ spec fn are_due(lines: [List<u8>], planned: Schedule, work: Piece) -> Bool {
   stages = work.glass.stages
   starts_elsewhere = planned.hold_temperature != stages[0].top
   ends_elsewhere = last_ramp.bottom != stages[stages.size - 1].bottom
-  ends_hot = last_ramp.bottom.units > if work.glass.scale is :celsius { 50_0000 } else { 122_0000 }
+  ends_hot = is_hot(last_ramp.bottom, work)
   is_thin = piece.exact_length(work.thickness) < piece.exact_length(work.glass.reference)
 
   second = Int(starts_elsewhere)
