@@ -18,6 +18,7 @@
 11. The correction never goes the wrong way, and no segment is left uncorrected.
 12. If my schedule is corrected, I'm told by how much and which way, and otherwise I'm not.
 13. I never get a schedule that's corrected by more than 50°C or 90°F.
+14. If my firing starts hot (above 50°C or 122°F), I'm told not to heat cold glass with it, and otherwise I'm not. That goes by the real temperature.
 
 ## Other rules that a user would notice
 - An annealing temperature that's between two of the controller's steps is rounded up, and the first stage's rate covers the difference. The last target is rounded down.

@@ -59,12 +59,12 @@ controllers show an hour and a half as 1.30, and there's no telling which `1.30h
 
 ## A whole firing
 
-`--firing FILE` plans the heating and the cooling as one schedule, from a cold kiln. The file is like
+`--firing FILE` plans the heating and the cooling as one schedule. The file is like
 examples/full-fuse.firing. These are sample numbers too.
 
     scale C                       # the same as the glass file's
     reference 6mm                 # the thickness that these rates are for
-    start 21                      # the cold kiln's temperature
+    start 21                      # the kiln's temperature when the firing starts
     heat to 150 at 167            # a stage: where it ends, and its rate in degrees an hour
     heat to 538 at 222
     heat to 677 at 333 hold 30m   # a stage may hold where it ends
@@ -104,6 +104,17 @@ prints
   and there's no `full` segment. That's how to anneal cold beads.
 - `Elapsed` counts from the start of the heating, with every hold, but with no time for the `full`
   drop.
+
+### If it starts hot
+
+If `start` is really above 50°C, or 122°F, these lines come just before the one on the annealing hold:
+
+    Segment 1 is for glass that's already at 482°C or hotter.
+    Don't heat cold glass with it.
+
+The rates are only safe from that temperature up, and may crack glass that's cooler. Run the schedule
+only if the glass is already that hot. For cold glass, set `start` to the room's temperature, and add
+the stages that heat it from there. The note's temperature is corrected, but never rounded.
 
 ## The controller
 
@@ -208,6 +219,9 @@ Proved of the command (src/main.stet and src/report.stet):
   `--reads-low`.
 - With a correction, the first note gives its exact size, its scale and its direction. Without one,
   or with zero, there's no such note.
+- With no firing, or with one that starts above 50°C or 122°F, the next two notes give the exact
+  corrected temperature that the glass has to be at, and say not to heat cold glass. With any other
+  firing, no note says not to.
 - Each of the four notes to read before firing is printed exactly when it applies, on one line and
   in order, and nothing follows them. Only their opening words are proved.
 - A refusal exits with 1 and prints no schedule. A file that's unreadable or wrong exits with 2.
@@ -222,8 +236,8 @@ Only tested:
 - That a refusal prints every reason that the planner found, with the right words and numbers.
 - The title, the headings and their degree sign, and the times that nobody keys in: `Elapsed`, and
   what merging adds.
-- What the notes say, other than the correction's. That includes which segment is the annealing
-  hold, and that their temperatures are corrected.
+- What the notes say, other than those on the correction and a hot start. That includes which
+  segment is the annealing hold, and that their temperatures are corrected.
 - That a correction of whole steps changes nothing in the table but the targets, each by just that
   much.
 - Which merges win a tie, and that a boundary between two steps gets a target when there's room.

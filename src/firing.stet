@@ -13,7 +13,7 @@ pub spec fn HeatingStage.overlaps(self, other: HeatingStage) -> Bool {
   @bottom < other.top and other.bottom < @top
 }
 
-// The stages run up from the cold kiln's temperature, with no gaps. Their rates are for the
+// The stages run up from the kiln's first temperature, with no gaps. Their rates are for the
 // `reference` thickness.
 pub data Firing { reference: Thickness, stages: List<HeatingStage> }
   where stages.size > 0, every i in 1..stages.size { stages[i].bottom == stages[i - 1].top }

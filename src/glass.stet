@@ -4,8 +4,8 @@ part proofs/glass
 import ./reading { FileError, LineError, as_text, missing, parse_temperature, set_once }
 import ./units { Hold, Rate, Temperature, Thickness }
 
-// A schedule that ends above `hot_above` leaves the glass hot. A correction of more than
-// `largest_correction` is a mistake, such as the controller's reading in place of the difference.
+// Glass is hot if a schedule starts or ends above `hot_above`. A correction of more than
+// `largest_correction` is a mistake, such as a reading that's given in place of the difference.
 pub table Scale | symbol: Str | hot_above: Temperature | largest_correction: Temperature {
   celsius       | "C"         | 50                     | 50
   fahrenheit    | "F"         | 122                    | 90

@@ -241,6 +241,17 @@ fn World.first_notes(self) -> List<Text> {
   ["Temperatures are as the controller reads them, {@correction_text()}."]
 }
 
+fn World.is_hot(self, real: Int) -> Bool {
+  real * @temperature_grain.ten_thousandths > if @is_fahrenheit { 122_0000 } else { 50_0000 }
+}
+
+fn World.start_notes(self, start: Int) -> List<Text> {
+  [
+    "Segment 1 is for glass that's already at {@reading(start)} or hotter.",
+    "Don't heat cold glass with it.",
+  ]
+}
+
 // The last notes of a schedule with these first and last targets.
 fn World.warnings(self, first: Int, last: Int) -> List<Text> {
   reason = "to fit the controller's steps."
@@ -255,7 +266,7 @@ fn World.warnings(self, first: Int, last: Int) -> List<Text> {
     )
   }
 
-  if last * @temperature_grain.ten_thousandths > if @is_fahrenheit { 122_0000 } else { 50_0000 } {
+  if @is_hot(last) {
     lines.push("The schedule ends at {@reading(last)}. Nothing controls the cooling below that.")
   }
 
@@ -313,9 +324,7 @@ fn compare(world: World) {
   expect ticks == least
 
   notes = printed.stdout.lines()[rows.size + 4..].map(line => "{line}")
-  var opening = world.first_notes()
-  opening.push("Segment 1 is for glass that's already at {world.reading(start)} or hotter.")
-  opening.push("Don't heat cold glass with it.")
+  opening = world.first_notes() + world.start_notes(start)
   expect notes[..opening.size] == opening
   merge_notes = Int(printed.stdout.contains("\nStages were merged"))
   expect notes[opening.size + merge_notes..] == world.warnings(start, top)
@@ -600,6 +609,8 @@ fn compare_firing(world: World, firing: SmallFiring) {
 
   lines = printed.stdout.lines().map(line => "{line}")
   var notes = world.first_notes()
+  start = firing.stages(world)[0].bottom
+  if world.is_hot(start) { notes += world.start_notes(start) }
   notes.push("Segment {held} is the annealing hold.")
   if full == 1 { notes.push("Elapsed leaves out the drop to it.") }
   if size < unmerged_size {

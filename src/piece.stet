@@ -12,7 +12,7 @@ pub fn Piece.heating_stages(self) -> [HeatingStage] {
   if @firing is some(given) { given.stages } else { [] }
 }
 
-// The coolest temperature that a stage ends at. The cold kiln's isn't a target.
+// The coolest temperature that a stage ends at. A firing's start isn't a target.
 pub fn Piece.lowest_target(self) -> Temperature {
   final = @glass.final_temperature()
   if @heating_stages().first() is some(first) { min(first.top, final) } else { final }

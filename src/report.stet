@@ -20,7 +20,8 @@ pub fn schedule_text(planned: Schedule, work: Piece, kiln: Controller) -> Text {
   rows = segment_rows(planned, kiln, degrees)
   table = layout.right_aligned(rows)
   notes = correction_notes(work, kiln)
-    + segment_notes(planned, kiln, degrees)
+    + start_notes(planned, work, kiln)
+    + segment_notes(planned)
     + warnings(planned, work, kiln)
   lines = [title, ""] + table + [""] + notes
   layout.as_lines(lines)
@@ -29,25 +30,42 @@ pub fn schedule_text(planned: Schedule, work: Piece, kiln: Controller) -> Text {
 fn correction_notes(work: Piece, kiln: Controller) -> List<Text> {
   claim result.size == Int(kiln.correction != 0)
   claim every note in result {
-    layout.is_one_line(note) and states_correction(note, work, kiln)
+    layout.is_one_line(note)
+      and states_correction(note, work, kiln)
+      and not is_about_cold_glass(note)
   }
 
   if kiln.correction == 0 { return [] }
   ["Temperatures are as the controller reads them, {correction_text(kiln, degree_symbol(work))}."]
 }
 
-fn segment_notes(planned: Schedule, kiln: Controller, degrees: Str) -> List<Text> {
-  proved require layout.is_one_line(degrees)
+// The table doesn't show where segment 1 starts, so these say if the glass has to be hot already.
+fn start_notes(planned: Schedule, work: Piece, kiln: Controller) -> List<Text> {
+  claim if hot_start(planned, work) is some(start) {
+    result.size == 2
+      and states_start(result[0], start.units + kiln.correction.units, work)
+      and is_about_cold_glass(result[1])
+  } else {
+    result.size == 0
+  }
 
-  claim result.size == usual_note_count(planned)
   claim every note in result { layout.is_one_line(note) and not is_about_correction(note) }
 
+  start: Target = planned.heating.first()?.bottom else planned.hold_temperature
+  if not planned.heating.is_empty() and start <= work.glass.scale.hot_above { return [] }
+  reading = "{degrees_text(kiln.reading(start))}{degree_symbol(work)}"
+  [
+    "Segment 1 is for glass that's already at {reading} or hotter.",
+    "Don't heat cold glass with it.",
+  ]
+}
+
+fn segment_notes(planned: Schedule) -> List<Text> {
+  claim result.size == segment_note_count(planned)
+  claim every note in result { is_other_note(note) }
+
   var notes = List<Text>()
-  if planned.heating.is_empty() {
-    start = degrees_text(kiln.reading(planned.hold_temperature))
-    notes.push("Segment 1 is for glass that's already at {start}{degrees} or hotter.")
-    notes.push("Don't heat cold glass with it.")
-  } else {
+  if not planned.heating.is_empty() {
     notes.push("Segment {planned.hold_segment()} is the annealing hold.")
     if planned.has_full_segment() { notes.push("Elapsed leaves out the drop to it.") }
   }
@@ -74,7 +92,7 @@ fn warnings(planned: Schedule, work: Piece, kiln: Controller) -> List<Text> {
   require planned.ramps.size > 0
 
   claim are_due(result, planned, work)
-  claim every note in result { layout.is_one_line(note) and not is_about_correction(note) }
+  claim every note in result { is_other_note(note) }
 
   degrees = degree_symbol(work)
   last_target = planned.ramps[planned.ramps.size - 1].bottom
@@ -372,18 +390,28 @@ spec fn degrees_shown(text: [u8], work: Piece) -> Int? {
   units.number_shown(try text.strip_suffix(if work.glass.scale is :celsius { "°C" } else { "°F" }))
 }
 
-// The table's blank line is followed by a note on any correction, one or two on the annealing hold,
-// and one on any merging. The lines after those are the warnings that are due.
+spec fn is_other_note(note: [u8]) -> Bool {
+  layout.is_one_line(note) and not is_about_correction(note) and not is_about_cold_glass(note)
+}
+
+// The table's blank line is followed by a note on any correction, two on a hot start, one or two on
+// a firing's annealing hold, and one on any merging. The lines after those are the warnings that
+// are due.
 pub spec fn warns(text: [u8], planned: Schedule, work: Piece, kiln: Controller) -> Bool {
   lines = text.line_list()
-  first = 4 + planned.segment_count() + Int(kiln.correction != 0) + usual_note_count(planned)
+  first = 4
+    + planned.segment_count()
+    + Int(kiln.correction != 0)
+    + 2 * Int(hot_start(planned, work) is not none)
+    + segment_note_count(planned)
   lines.size >= first and are_due(lines[first..], planned, work)
 }
 
-spec fn usual_note_count(planned: Schedule) -> Int {
+spec fn segment_note_count(planned: Schedule) -> Int {
   is_merged = planned.heating.size < planned.unmerged_heating.size
     or planned.ramps.size < planned.unmerged.size
-  1 + Int(not planned.anneals_on_arrival()) + Int(is_merged)
+  on_hold = if planned.heating.size == 0 { 0 } else { 1 + Int(not planned.anneals_on_arrival()) }
+  on_hold + Int(is_merged)
 }
 
 // Each warning that applies has one line, in this order, and there's no other line.

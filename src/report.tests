@@ -2,7 +2,7 @@ import ./samples { fired_piece, piece_of, typical }
 import ./controller { Correction, SegmentCount, TemperatureStep }
 import ./firing
 import ./glass
-import ./units { Hold, Rate, Temperature, Thickness }
+import ./units { Degrees, Hold, Rate, Temperature, Thickness }
 
 fn wording(work: Piece, kiln: Controller) -> Text {
   planned = schedule.plan(work, kiln) catch refusal { return refusal_text(refusal, work, kiln) }
@@ -107,6 +107,24 @@ test "whether a corrected schedule ends hot goes by the real temperature" {
     == ""
   expect last_notes(piece_of("6mm", "cool to 55 at 80"), Controller { ..typical, correction: -10 })
     == "The schedule ends at 45°C. Nothing controls the cooling below that.\n"
+}
+
+test "a firing starts hot only above a real 50°C or 122°F, and its start is corrected but not rounded" {
+  (scale, limit) = each((glass.Scale.celsius, 50), (glass.Scale.fahrenheit, 122))
+  correction = each(0, 10, -10)
+  kiln = Controller { ..typical, temperature_step: 5, correction: Degrees(correction) }
+  var work = piece_of("6mm")
+  work.glass.scale = scale
+  heating = "scale {scale.symbol}\nreference 6mm\nstart {limit}"
+  work.firing = firing.parse("{heating}\nheat to 600 at 200", work.glass)
+  expect not wording(work, kiln).contains("glass")
+
+  work.firing = firing.parse("{heating}.0001\nheat to 600 at 200", work.glass)
+  expect wording(work, kiln).contains("""
+    Segment 1 is for glass that's already at {limit + correction}.0001°{scale.symbol} or hotter.
+    Don't heat cold glass with it.
+    Segment 2 is the annealing hold.
+    """)
 }
 
 test "the largest correction can be printed" {
