@@ -358,6 +358,7 @@ test "heating and cooling stages merge together to fit" with scenarios {
           Segment 4 is the annealing hold.
           Elapsed leaves out the drop to it.
           Stages were merged at the slower rate to fit 6 segments, which adds 3h24m.
+          Merging keeps the glass above 482°C for 2h07m longer, which may change its shape.
 
           """,
       }
@@ -573,6 +574,7 @@ test "one that reads low has a whole firing's targets lowered" with scenarios {
           Segment 4 is the annealing hold.
           Elapsed leaves out the drop to it.
           Stages were merged at the slower rate to fit 6 segments, which adds 3h24m.
+          Merging keeps the glass above 474°C for 2h07m longer, which may change its shape.
 
           """,
       }
@@ -796,5 +798,95 @@ test "a firing that starts hot says so" with scenarios {
 
         """,
     }
+  })
+}
+
+test "a merge that keeps the glass hot for hours says so" with scenarios {
+  with_tool(() => {
+    expect run_command("25mm fusing.glass --segments 5 --firing full-fuse.firing")
+      == CommandResult {
+        stdout: """
+          Firing schedule for a piece 25mm thick
+
+          Segment  Rate °C/h  Target °C    Hold  Elapsed
+                1          9        677   0h30m   73h23m
+                2        333        804   0h10m   73h56m
+                3       full        482  17h22m   91h18m
+                4          4        371       -  119h03m
+                5         28         21       -  131h33m
+
+          Segment 3 is the annealing hold.
+          Elapsed leaves out the drop to it.
+          Stages were merged at the slower rate to fit 5 segments, which adds 32h48m.
+          Merging keeps the glass above 482°C for 16h35m longer, which may change its shape.
+
+          """,
+      }
+  })
+}
+
+test "15 minutes longer is noted, and so is a start at 60°C, as the controller reads them"
+    with scenarios {
+  with_tool(() => {
+    write_file(
+      "g.glass",
+      "scale C\nreference 6mm\nanneal 480\nhold 60m\ncool to 360 at 60\ncool to 20 at 400\n",
+    )
+    write_file(
+      "f.firing",
+      "scale C\nreference 6mm\nstart 60\nheat to 540 at 240\nheat to 660 at 480 hold 10m\n",
+    )
+    expect run_command("6mm g.glass --segments 4 --firing f.firing --reads-high 50")
+      == CommandResult {
+        stdout: """
+          Firing schedule for a piece 6mm thick
+
+          Segment  Rate °C/h  Target °C   Hold  Elapsed
+                1        240        710  0h10m    2h40m
+                2       full        530  1h00m    3h40m
+                3         60        410      -    5h40m
+                4        400         70      -    6h31m
+
+          Temperatures are as the controller reads them, 50°C high.
+          Segment 1 is for glass that's already at 110°C or hotter.
+          Don't heat cold glass with it.
+          Segment 2 is the annealing hold.
+          Elapsed leaves out the drop to it.
+          Stages were merged at the slower rate to fit 4 segments, which adds 0h15m.
+          Merging keeps the glass above 530°C for 0h15m longer, which may change its shape.
+
+          """,
+      }
+  })
+}
+
+test "14 minutes longer isn't noted, and nor is a start at 122°F" with scenarios {
+  with_tool(() => {
+    write_file(
+      "g.glass",
+      "scale F\nreference 6mm\nanneal 900\nhold 60m\ncool to 700 at 100\ncool to 100 at 600\n",
+    )
+    write_file(
+      "f.firing",
+      "scale F\nreference 6mm\nstart 122\nheat to 1000 at 300\nheat to 1140 at 600 hold 10m\n",
+    )
+    expect run_command("6mm g.glass --segments 4 --firing f.firing --reads-low 90")
+      == CommandResult {
+        stdout: """
+          Firing schedule for a piece 6mm thick
+
+          Segment  Rate °F/h  Target °F   Hold  Elapsed
+                1        300       1050  0h10m    3h34m
+                2       full        810  1h00m    4h34m
+                3        100        610      -    6h34m
+                4        600         10      -    7h34m
+
+          Temperatures are as the controller reads them, 90°F low.
+          Segment 2 is the annealing hold.
+          Elapsed leaves out the drop to it.
+          Stages were merged at the slower rate to fit 4 segments, which adds 0h14m.
+
+          """,
+      }
   })
 }
