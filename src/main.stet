@@ -180,6 +180,7 @@ fn main() -> u8 {
         and report.shows(output, best, controller)
         and report.tells_of_correction(output, best, planned_for, controller)
         and report.tells_of_hot_start(output, best, planned_for, controller)
+        and report.tells_of_shaping(output, best, planned_for, controller)
         and report.warns(output, best, planned_for, controller)
     }
   }

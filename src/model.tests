@@ -526,6 +526,27 @@ fn heating_ticks(segments: [Heat]) -> Int {
   segments.sum(segment => (segment.top - segment.bottom) * ticks_per_hour / segment.rate)
 }
 
+// The time that the segments take above the annealing temperature, added up a degree at a time.
+fn World.hot_ticks(self, segments: [Heat]) -> Int {
+  var ticks = 0
+  for segment in segments {
+    for degree in segment.bottom..segment.top {
+      if degree >= @anneal { ticks += ticks_per_hour / segment.rate }
+    }
+  }
+
+  ticks
+}
+
+fn World.shaping_notes(self, merged: [Heat], unmerged: [Heat]) -> List<Text> {
+  added = 60 * (@hot_ticks(merged) - @hot_ticks(unmerged)) * @temperature_grain.ten_thousandths
+  minute = ticks_per_hour * @rate_grain.ten_thousandths
+  minutes = added / minute + Int(2 * (added % minute) >= minute)
+  if minutes < 15 { return [] }
+  longer = "above {@reading(@anneal)} for {time_text(minutes)} longer"
+  ["Merging keeps the glass {longer}, which may change its shape."]
+}
+
 // The cells of each segment's line.
 fn rows_of(printed: CommandResult) -> List<List<Text>> {
   lines = printed.stdout.lines().filter(line => line.starts_with(" "))
@@ -621,6 +642,7 @@ fn compare_firing(world: World, firing: SmallFiring) {
       ticks - world.rank(choices[0], all_ramps)[0],
     )
     notes.push("Stages were merged at the slower rate to fit {size} segments, which adds {added}")
+    notes += world.shaping_notes(best, choices[0])
   }
 
   expect lines[0] == "Firing schedule for a piece {world.thickness_text()} thick"
@@ -637,6 +659,31 @@ test "a whole firing has the quickest merges, and is refused only for the listed
     compare_firing(World { ..shorter, correction: 0 }, firing)
     compare_firing(shorter, firing)
   })
+}
+
+// Generated firings are often refused or have segments to spare, so these can all be run, and are
+// tried with each count of segments that could make them merge.
+test "a merged firing says how much longer it keeps the glass hot, from 15 minutes up" (
+  drawn: World,
+  firing: SmallFiring,
+) with scenarios {
+  world = World {
+    ..drawn,
+    rate_grain: drawn.temperature_grain,
+    stages: drawn.stages.first_items(1),
+    hold: 10,
+    rate_step: 1,
+    steps_in_slowest_rate: 1,
+    correction: drawn.correction % 5,
+  }
+
+  scenarios.run(
+    main.main,
+    autostart: false,
+    () => for segments in 2..=firing.heats.size + 1 {
+      compare_firing(world, SmallFiring { ..firing, flaw: none, segments })
+    },
+  )
 }
 
 fn compare_with_uncorrected(world: World, corrected: CommandResult, plain: CommandResult) {

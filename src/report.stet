@@ -5,6 +5,7 @@ import ./layout
 import ./piece { Piece }
 import ./ramps { Ramp }
 import ./schedule { Obstacle, Refusal, Schedule }
+import ./shaping
 import ./units { Degrees, Hold, Rate, Temperature, degrees_text, minutes_text, rate_text }
 
 // The plan is in real temperatures, and each is printed as the controller reads it.
@@ -12,6 +13,7 @@ pub fn schedule_text(planned: Schedule, work: Piece, kiln: Controller) -> Text {
   claim shows(result.bytes, planned, kiln)
   claim tells_of_correction(result.bytes, planned, work, kiln)
   claim tells_of_hot_start(result.bytes, planned, work, kiln)
+  claim tells_of_shaping(result.bytes, planned, work, kiln)
   claim warns(result.bytes, planned, work, kiln)
 
   degrees = degree_symbol(work)
@@ -390,21 +392,55 @@ spec fn degrees_shown(text: [u8], work: Piece) -> Int? {
   units.number_shown(try text.strip_suffix(if work.glass.scale is :celsius { "°C" } else { "°F" }))
 }
 
+// If merging keeps the glass above its annealing temperature for 15 minutes longer or more, the
+// note after the one on merging says how much longer. Otherwise no note is about that.
+pub spec fn tells_of_shaping(text: [u8], planned: Schedule, work: Piece, kiln: Controller) -> Bool {
+  lines = text.line_list()
+  at = usual_line_count(planned, work, kiln)
+  if noted_minutes(planned, work) is some(minutes) {
+    lines.size > at and states_shaping(lines[at], minutes, work, kiln)
+  } else {
+    every line in lines[4 + planned.segment_count()..] { not is_about_shaping(line) }
+  }
+}
+
+spec fn noted_minutes(planned: Schedule, work: Piece) -> Int? {
+  annealing = work.glass.stages[0].top
+  minutes = shaping.exact_added_minutes(planned.heating, planned.unmerged_heating, annealing)
+  if minutes >= 15 { minutes } else { none }
+}
+
+spec fn is_about_shaping(line: [u8]) -> Bool { line.starts_with("Merging ") }
+
+spec fn states_shaping(line: [u8], minutes: Int, work: Piece, kiln: Controller) -> Bool {
+  opaque
+  rest = line.strip_prefix("Merging keeps the glass above ") else return false
+  middle = rest.strip_suffix(" longer, which may change its shape.") else return false
+  (amount, some(after_amount)) = middle.cut(' ') else return false
+  time = after_amount.strip_prefix("for ") else return false
+  degrees_shown(amount, work) == work.glass.stages[0].top.units + kiln.correction.units
+    and units.minutes_shown(time) == minutes
+}
+
 spec fn is_other_note(note: [u8]) -> Bool {
   layout.is_one_line(note) and not is_about_correction(note) and not is_about_cold_glass(note)
 }
 
-// The table's blank line is followed by a note on any correction, two on a hot start, one or two on
-// a firing's annealing hold, and one on any merging. The lines after those are the warnings that
-// are due.
+// The lines after the usual ones, and any on shaping, are the warnings that are due.
 pub spec fn warns(text: [u8], planned: Schedule, work: Piece, kiln: Controller) -> Bool {
   lines = text.line_list()
-  first = 4
+  first = usual_line_count(planned, work, kiln) + Int(noted_minutes(planned, work) is not none)
+  lines.size >= first and are_due(lines[first..], planned, work)
+}
+
+// The table's blank line is followed by a note on any correction, two on a hot start, one or two on
+// a firing's annealing hold, and one on any merging.
+spec fn usual_line_count(planned: Schedule, work: Piece, kiln: Controller) -> Int {
+  4
     + planned.segment_count()
     + Int(kiln.correction != 0)
     + 2 * Int(hot_start(planned, work) is not none)
     + segment_note_count(planned)
-  lines.size >= first and are_due(lines[first..], planned, work)
 }
 
 spec fn segment_note_count(planned: Schedule) -> Int {

@@ -60,6 +60,7 @@ pub fn plan(work: Piece, kiln: Controller) -> Schedule {
   claim if succeeds { result.rounds_no_further_than_needed(work, kiln) }
   claim if succeeds { result.stops_with_last_stage(work, kiln) }
   claim if succeeds { result.merges_only_to_fit(work, kiln) }
+  claim if succeeds { heating.are_rounded(result.unmerged_heating, work, kiln) }
   claim if succeeds { result.is_best(work, kiln) }
   claim every rival: Schedule {
     if rival.anneals(work, kiln)
