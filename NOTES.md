@@ -3,6 +3,7 @@
 ## Open questions about the spec
 - What should a correction do if it isn't a multiple of `--temperature-step`, such as 3 with steps of 5? Just adding it would print targets that can't be entered (rule 3), and refusing it would keep back a safe schedule (rule 5). So the files' temperatures are corrected first, and then rounded to the steps as usual. Only with such a correction can the rates, the merges and `Elapsed` differ from the uncorrected schedule's.
 - Should a heating target that the correction takes below zero be refused even if a merge would have left it out? It's refused, like one that's off the steps.
+- Should the note that merging keeps the glass hot count the cooling too? If a coarse `--temperature-step` rounds the hold up, the first cooling ramp starts above the annealing temperature, and a merge with a slower stage below can slow that part. The ticket says to work it out from the heating, so the cooling isn't counted.
 
 ## Rules that must always hold
 1. My glass is never cooled faster than is safe for its thickness, at any temperature from the annealing point to the end of the last stage.
@@ -19,6 +20,7 @@
 12. If my schedule is corrected, I'm told by how much and which way, and otherwise I'm not.
 13. I never get a schedule that's corrected by more than 50°C or 90°F.
 14. If my firing starts hot (above 50°C or 122°F), I'm told not to heat cold glass with it, and otherwise I'm not. That goes by the real temperature.
+15. If merging keeps my glass above its annealing temperature for 15 minutes or more longer, I'm told how long, and otherwise I'm not. That counts the heating, in real temperatures and to the nearest minute.
 
 ## Other rules that a user would notice
 - An annealing temperature that's between two of the controller's steps is rounded up, and the first stage's rate covers the difference. The last target is rounded down.
@@ -28,6 +30,7 @@
 - Stages merge only when there are too many segments, and then only as often as it takes to fit. Neighbors with the same rate otherwise stay apart.
 - Merges are compared by the rounded rates, since those are what the kiln runs. In a tie, the earlier stages merge: the cooling keeps as many segments as it can, then the heating after the last hold that divides it, and so on backward. Within each of those parts, the last segment covers as few stages as it can, then the one before it, and so on.
 - Whether a heating stage's rate is scaled goes by the glass file's annealing temperature, and not by the rounded one.
+- In the note that merging keeps the glass hot, exactly half a minute rounds up, so 14.5 minutes gets the note. The total in the note on merging is an estimate, which may round such a half down.
 - A last heating stage that ends at the annealing hold's target, and has a hold of its own, is still followed by a `full` segment, with nothing to drop.
 - A firing that ends below the annealing temperature is reported at its last stage's line. If both files have mistakes, only the glass file's is reported.
 - A refusal lists every limit that's in the way, and not just the first. A heating hold that's both off the steps and too long is listed for each. Targets below zero are one reason, which comes last and quotes the lowest of them as its file has it.

@@ -91,6 +91,7 @@ prints
     Segment 4 is the annealing hold.
     Elapsed leaves out the drop to it.
     Stages were merged at the slower rate to fit 6 segments, which adds 3h24m.
+    Merging keeps the glass above 482°C for 2h07m longer, which may change its shape.
 
 - A stage that begins below the annealing temperature has its whole rate shrunk with the thickness
   squared, but never raised for a thinner piece. The other stages keep their rates. All are rounded
@@ -115,6 +116,22 @@ If `start` is really above 50°C, or 122°F, these lines come just before the on
 The rates are only safe from that temperature up, and may crack glass that's cooler. Run the schedule
 only if the glass is already that hot. For cold glass, set `start` to the room's temperature, and add
 the stages that heat it from there. The note's temperature is corrected, but never rounded.
+
+### If merging keeps it hot
+
+A merge can slow the hottest part of the heating, and time there shapes the piece as a hold does. If
+the heating spends 15 minutes or more longer above the glass file's annealing temperature than it
+would on your controller with enough segments, this follows the note on merging:
+
+    Merging keeps the glass above 482°C for 16h35m longer, which may change its shape.
+
+To avoid it, free more segments. Or give the slow stage a short hold, such as
+`heat to 538 at 222 hold 1m`, so that it can't merge with the next. Otherwise watch the piece, which
+may slump or fuse further than usual.
+
+Where a segment crosses the annealing temperature, only the part above it counts. The time is rounded
+to the nearest minute before it's compared with 15, and the temperature is corrected but never
+rounded. The merges are still those that add the least time in all.
 
 ## The controller
 
@@ -222,6 +239,9 @@ Proved of the command (src/main.stet and src/report.stet):
 - With no firing, or with one that starts above 50°C or 122°F, the next two notes give the exact
   corrected temperature that the glass has to be at, and say not to heat cold glass. With any other
   firing, no note says not to.
+- The note that merging keeps the glass hot is printed exactly when the heating is above the
+  annealing temperature for 15 minutes or more longer, to the nearest minute, than with each stage at
+  its own rate on this controller. It gives that time, and the exact corrected temperature.
 - Each of the four notes to read before firing is printed exactly when it applies, on one line and
   in order, and nothing follows them. Only their opening words are proved.
 - A refusal exits with 1 and prints no schedule. A file that's unreadable or wrong exits with 2.
@@ -235,9 +255,9 @@ Only tested:
 - The words for too large a correction, and that a mistake in a file is reported before it.
 - That a refusal prints every reason that the planner found, with the right words and numbers.
 - The title, the headings and their degree sign, and the times that nobody keys in: `Elapsed`, and
-  what merging adds.
-- What the notes say, other than those on the correction and a hot start. That includes which
-  segment is the annealing hold, and that their temperatures are corrected.
+  the total that merging adds.
+- What the notes say, other than those on the correction, a hot start and keeping the glass hot. That
+  includes which segment is the annealing hold, and that their temperatures are corrected.
 - That a correction of whole steps changes nothing in the table but the targets, each by just that
   much.
 - Which merges win a tie, and that a boundary between two steps gets a target when there's room.

@@ -151,7 +151,7 @@ fn missing_factor(number: Nat, divisor: Int) -> Int {
   divisor / common
 }
 
-fn divided(number: Nat, divisor: Int) -> big.NatDivision {
+pub fn divided(number: Nat, divisor: Int) -> big.NatDivision {
   require divisor > 0
 
   claim result.quotient.value() == number.value() / divisor

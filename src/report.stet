@@ -8,6 +8,9 @@ import ./schedule { Obstacle, Refusal, Schedule }
 import ./shaping
 import ./units { Degrees, Hold, Rate, Temperature, degrees_text, minutes_text, rate_text }
 
+// Merging that keeps the glass hot for this much longer gets a note.
+const shaping_minutes = 15
+
 // The plan is in real temperatures, and each is printed as the controller reads it.
 pub fn schedule_text(planned: Schedule, work: Piece, kiln: Controller) -> Text {
   claim shows(result.bytes, planned, kiln)
@@ -24,6 +27,7 @@ pub fn schedule_text(planned: Schedule, work: Piece, kiln: Controller) -> Text {
   notes = correction_notes(work, kiln)
     + start_notes(planned, work, kiln)
     + segment_notes(planned)
+    + shaping_notes(planned, work, kiln)
     + warnings(planned, work, kiln)
   lines = [title, ""] + table + [""] + notes
   layout.as_lines(lines)
@@ -35,6 +39,7 @@ fn correction_notes(work: Piece, kiln: Controller) -> List<Text> {
     layout.is_one_line(note)
       and states_correction(note, work, kiln)
       and not is_about_cold_glass(note)
+      and not is_about_shaping(note)
   }
 
   if kiln.correction == 0 { return [] }
@@ -51,7 +56,9 @@ fn start_notes(planned: Schedule, work: Piece, kiln: Controller) -> List<Text> {
     result.size == 0
   }
 
-  claim every note in result { layout.is_one_line(note) and not is_about_correction(note) }
+  claim every note in result {
+    layout.is_one_line(note) and not is_about_correction(note) and not is_about_shaping(note)
+  }
 
   start: Target = planned.heating.first()?.bottom else planned.hold_temperature
   if not planned.heating.is_empty() and start <= work.glass.scale.hot_above { return [] }
@@ -86,6 +93,25 @@ fn segment_notes(planned: Schedule) -> List<Text> {
   }
 
   notes
+}
+
+fn shaping_notes(planned: Schedule, work: Piece, kiln: Controller) -> List<Text> {
+  claim if noted_minutes(planned, work) is some(minutes) {
+    result.size == 1 and states_shaping(result[0], minutes, work, kiln)
+  } else {
+    result.size == 0
+  }
+
+  claim every note in result {
+    layout.is_one_line(note) and not is_about_correction(note) and not is_about_cold_glass(note)
+  }
+
+  annealing = work.glass.annealing_temperature()
+  added = shaping.added_minutes(planned.heating, planned.unmerged_heating, annealing)
+  if added < shaping_minutes { return [] }
+  reading = "{degrees_text(kiln.reading(annealing))}{degree_symbol(work)}"
+  time = minutes_text(added)
+  ["Merging keeps the glass above {reading} for {time} longer, which may change its shape."]
 }
 
 // A line for each thing to check before firing that the table doesn't show. Whether one applies
@@ -423,7 +449,10 @@ spec fn states_shaping(line: [u8], minutes: Int, work: Piece, kiln: Controller) 
 }
 
 spec fn is_other_note(note: [u8]) -> Bool {
-  layout.is_one_line(note) and not is_about_correction(note) and not is_about_cold_glass(note)
+  layout.is_one_line(note)
+    and not is_about_correction(note)
+    and not is_about_cold_glass(note)
+    and not is_about_shaping(note)
 }
 
 // The lines after the usual ones, and any on shaping, are the warnings that are due.

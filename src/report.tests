@@ -73,6 +73,43 @@ test "the annealing hold never replaces a hold of the firing's at the same tempe
       """
 }
 
+test "exactly 14.5 minutes longer rounds up to a note, though floats put it just under" {
+  kiln = Controller { ..typical, segments: 5, temperature_step: 0.0001 }
+  climb = "heat to 538 at 180\nheat to"
+  expect wording(fired_piece("6mm", "{climb} 625 at 360"), kiln).contains(" for 0h15m longer")
+  just_under = wording(fired_piece("6mm", "{climb} 624.9999 at 360"), kiln)
+  expect just_under.ends_with("to fit 5 segments, which adds 0h14m.\n")
+}
+
+test "only the time above the file's own annealing temperature counts, and warnings follow it" {
+  work = fired_piece("6mm", "heat to 400 at 60\nheat to 600 at 120")
+  kiln = Controller { ..typical, segments: 3, temperature_step: 25, correction: each(0, 25) }
+  annealing = units.degrees_text(482 + kiln.correction)
+  expect wording(work, kiln).contains(
+    "\nMerging keeps the glass above {annealing}°C for 0h59m longer, which may change its shape.\n"
+      + "The hold is at "
+  )
+}
+
+test "a long merge that's all below the annealing temperature gets no note on shaping" {
+  work = fired_piece("6mm", "heat to 100 at 10\nheat to 482 at 400 hold 5m\nheat to 800 at 400")
+  text = wording(work, Controller { ..typical, segments: 4 })
+  expect text.lines()[3].words().get(2) == "482" and not text.contains("Merging")
+}
+
+test "the longest time that merging could add can be printed" {
+  work = fired_piece("6mm", "heat to 482 at 0.0001\nheat to 1000000 at 1000000")
+  kiln = Controller {
+    ..typical,
+    segments: 3,
+    rate_step: 0.0001,
+    slowest_rate: 0.0001,
+    fastest_rate: 1_000_000,
+  }
+
+  expect wording(work, kiln).contains(" for 9995179999h00m longer")
+}
+
 // The lines that follow the two about segment 1.
 fn last_notes(work: Piece, kiln: Controller = typical) -> Text {
   wording(work, kiln).cut_text("Don't heat cold glass with it.\n").1 else panic("it was refused")

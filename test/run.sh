@@ -59,6 +59,13 @@ awk 'BEGIN {
 }' > firing
 expect_exit 0 "$PROGRAM" 6mm long --segments 12 --rate-step 0.0001 --firing firing
 expect_text out 'to fit 12 segments'
+
+# With a lower annealing temperature, those merges have time above it to add up.
+sed 's/^anneal 1020$/anneal 21/; /^cool to/d' long > low
+echo 'cool to 20 at 1' >> low
+expect_exit 0 "$PROGRAM" 6mm low --segments 6 --rate-step 0.0001 --firing firing
+expect_text out 'Merging keeps the glass above 21°C'
+
 expect_exit 0 "$PROGRAM" 6mm long --segments 1990 --rate-step 0.0001 --firing firing
 expect_text out 'to fit 1990 segments'
 expect_exit 0 "$PROGRAM" 6mm long --segments 1990 --rate-step 0.0001 --firing firing --reads-low 20
