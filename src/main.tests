@@ -890,3 +890,40 @@ test "14 minutes longer isn't noted, and nor is a start at 122°F" with scenario
       }
   })
 }
+
+test "an option that's given twice is a mistake, and neither value is ignored" with scenarios {
+  (option, first, second) = each(
+    ("--reads-high", "3", "5"),
+    ("--longest-hold", "1.30h", "5h"),
+    ("--firing", "missing.firing", "full-fuse.firing"),
+  )
+  with_tool(() => {
+    expect run_command("6mm fusing.glass --segments 8 {option} {first} {option} {second}")
+      == bad_option("{option} was given twice")
+  })
+}
+
+// The options come from the help, so that any which is added later is tried too.
+test "no option can be given twice, even with the same value" with scenarios {
+  with_tool(() => {
+    help = run_command("--help").stdout
+    lines = help.lines().filter(line => line.starts_with("  --"))
+    expect lines.size >= 10
+    for line in lines {
+      words = line.words().list()
+      option = words[0]
+      value = match words[1] {
+        "FILE" => "full-fuse.firing"
+        "TIME" => "10m"
+        else => "8"
+      }
+
+      needed = if option == "--segments" { "" } else { " --segments 8" }
+      once = "{option} {value} 6mm fusing.glass{needed}"
+      expect run_command(once).exit_code != 2
+      for again in ["{option} {value}", "{option}={value}"] {
+        expect run_command("{once} {again}") == bad_option("{option} was given twice")
+      }
+    }
+  })
+}
