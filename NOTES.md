@@ -18,7 +18,7 @@
 10. My firing's top temperature and each of its holds are run exactly as written, each hold at its own temperature, or I'm refused.
 11. The correction never goes the wrong way, and no segment is left uncorrected.
 12. If my schedule is corrected, I'm told by how much and which way, and otherwise I'm not.
-13. I never get a schedule that's corrected by more than 50°C or 90°F.
+13. I never get a schedule that's corrected by more than 50°C or 90°F, or one that ignores an option that I gave.
 14. If my firing starts hot (above 50°C or 122°F), I'm told not to heat cold glass with it, and otherwise I'm not. That goes by the real temperature.
 15. If merging keeps my glass above its annealing temperature for 15 minutes or more longer, I'm told how long, and otherwise I'm not. That counts the heating, in real temperatures and to the nearest minute.
 
@@ -34,7 +34,6 @@
 - A last heating stage that ends at the annealing hold's target, and has a hold of its own, is still followed by a `full` segment, with nothing to drop.
 - A firing that ends below the annealing temperature is reported at its last stage's line. If both files have mistakes, only the glass file's is reported.
 - A refusal lists every limit that's in the way, and not just the first. A heating hold that's both off the steps and too long is listed for each. Targets below zero are one reason, which comes last and quotes the lowest of them as its file has it.
-- If an option is given twice, the last one counts. The earlier value isn't read, so a mistake in it, such as a decimal point in a hold, isn't reported.
 - `--reads-high` with `--reads-low` is a mistake even if either is zero.
 - Temperatures can't be negative, and a hold can't be zero.
 - A hold may also be written like `90 min` or `2 days`, but not in a unit that's less than a second.

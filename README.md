@@ -25,6 +25,7 @@ as-fast-as-possible setting. `Elapsed` counts from the start of the hold, to the
 
 It exits with 0 for a schedule, 1 if the controller can't run a safe one (and it says why),
 2 for a mistake in the command line or a file, and 3 if the schedule couldn't be written.
+Giving an option twice is a mistake, even with the same value.
 
 ## Notes to read before firing
 
@@ -247,7 +248,7 @@ Proved of the command (src/main.stet and src/report.stet):
 - A refusal exits with 1 and prints no schedule. A file that's unreadable or wrong exits with 2.
 
 Only tested:
-- Turning the command line into options, and their defaults.
+- Turning the command line into options, their defaults, and that none can be given twice.
 - That a well-written thickness or hold, such as `6mm` or `1h30m`, can be read, and that a hold
   loses nothing under a microsecond.
 - Which characters count as a line break inside a comment.

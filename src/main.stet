@@ -197,7 +197,7 @@ fn main() -> u8 {
   claim if cli.read<Options> returned _ and schedule.plan never called { result == exit_bad_input }
   claim (result == exit_output_lost) == (io.write_stdout failed _)
 
-  options = cli.read<Options>("anneal") catch e { return cli.report(e) }
+  options = cli.read<Options>("anneal", reject_repeats: true) catch e { return cli.report(e) }
   text = io.read_text(options.glass.path()) catch e {
     return io.report(exit_bad_input, "anneal: {e}")
   }
