@@ -1,8 +1,6 @@
 # Notes
 
 ## Open questions about the spec
-- What should a correction do if it isn't a multiple of `--temperature-step`, such as 3 with steps of 5? Just adding it would print targets that can't be entered (rule 3), and refusing it would keep back a safe schedule (rule 5). So the files' temperatures are corrected first, and then rounded to the steps as usual. Only with such a correction can the rates, the merges and `Elapsed` differ from the uncorrected schedule's.
-- Should a heating target that the correction takes below zero be refused even if a merge would have left it out? It's refused, like one that's off the steps.
 - Should the note that merging keeps the glass hot count the cooling too? If a coarse `--temperature-step` rounds the hold up, the first cooling ramp starts above the annealing temperature, and a merge with a slower stage below can slow that part. The ticket says to work it out from the heating, so the cooling isn't counted.
 
 ## Rules that must always hold
@@ -26,7 +24,7 @@
 - An annealing temperature that's between two of the controller's steps is rounded up, and the first stage's rate covers the difference. The last target is rounded down.
 - A cooling stage's boundary that's between two steps moves into the faster stage, with no note. A stage that's narrower than a step may get no segment of its own, but its rate is still respected.
 - The controller's steps count from the zero that it shows, so it's the corrected target that has to be on one.
-- A heating target that's off the steps is refused, even if a merge would have left it out. If the correction is off the steps, that reason gives the correction too.
+- A heating target that's off the steps or below zero is refused, even if a merge would have left it out. If the correction is off the steps, that reason gives the correction too.
 - Stages merge only when there are too many segments, and then only as often as it takes to fit. Neighbors with the same rate otherwise stay apart.
 - Merges are compared by the rounded rates, since those are what the kiln runs. In a tie, the earlier stages merge: the cooling keeps as many segments as it can, then the heating after the last hold that divides it, and so on backward. Within each of those parts, the last segment covers as few stages as it can, then the one before it, and so on.
 - Whether a heating stage's rate is scaled goes by the glass file's annealing temperature, and not by the rounded one.

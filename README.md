@@ -75,6 +75,9 @@ The stages follow the `start` line, each ending hotter than it begins, and the l
 temperature or above. Each of the other lines is needed exactly once. Comments, numbers and holds are
 written as in a glass file.
 
+A firing file doesn't mark its end, so a lost last line can't be noticed. Check the top temperature in
+the table before you fire.
+
     tmp/anneal 12mm examples/fusing.glass --segments 6 --firing examples/full-fuse.firing
 
 prints
@@ -126,9 +129,9 @@ would on your controller with enough segments, this follows the note on merging:
 
     Merging keeps the glass above 482°C for 16h35m longer, which may change its shape.
 
-To avoid it, free more segments. Or give the slow stage a short hold, such as
-`heat to 538 at 222 hold 1m`, so that it can't merge with the next. Otherwise watch the piece, which
-may slump or fuse further than usual.
+To avoid it, free more segments. If you can't, try a short hold on the slow stage, such as
+`heat to 538 at 222 hold 1m`, so that other stages merge in its place. The whole firing may then take
+much longer. Otherwise watch the piece, which may slump or fuse further than usual.
 
 Where a segment crosses the annealing temperature, only the part above it counts. The time is rounded
 to the nearest minute before it's compared with 15, and the temperature is corrected but never

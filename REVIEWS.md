@@ -80,3 +80,8 @@ The six questions above are still open. These two also follow README.md, but cou
    `heat to 804 at 333 hold 10m` give a 50mm piece 333°C/h in segment 1, while `start 481` gives
    4°C/h. The first is only safe for glass that's already hot, but it looks like any firing from a
    cold kiln. Without `--firing`, such a schedule says "Don't heat cold glass with it."
+
+## The owner's answers, 2027-01-06
+
+All eight questions are settled. Questions 1, 4, 7 and 8 changed the program, as README.md describes,
+and the other four stay as the program had them.
