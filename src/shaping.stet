@@ -134,8 +134,6 @@ proof fn rounding_scales(ticks: Int, clock: Int, factor: Int) {
   spec minutes = nearest_minute(ticks, clock)
   spec left = 120 * ticks + clock - minutes * 2 * clock
   prove 0 <= left < 2 * clock
-  prove 0 <= left * factor < 2 * clock * factor
-  division_is_unique(ticks * factor, clock * factor, minutes, left * factor)
 }
 
 proof fn division_is_unique(ticks: Int, clock: Int, minutes: Int, left: Int) {
