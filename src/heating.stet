@@ -76,8 +76,10 @@ pub fn merged(all_climbs: [List<HeatingStage>], counts: [Int]) -> List<HeatingSt
   proof climbs_are_joined(all_climbs)
   var segments = List<HeatingStage>()
   for index, climb in all_climbs {
-    // The segments so far are the quickest merges of the climbs so far.
+    // The segments so far are merges of the climbs so far.
     invariant are_merges_of(segments, all_stages(all_climbs[..index]))
+
+    // They're also the quickest merges with those counts.
     invariant sharing.take_least_total(
       upside_down(segments),
       as_runs(all_climbs[..index]),

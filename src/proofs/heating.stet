@@ -392,6 +392,8 @@ proof fn cut_at_last_climb(
   stages_rise(segments)
   if earlier.last() is some(held) {
     earlier_holds_come_earlier(segments, stages, cut - 1, earlier.size - 1)
+
+    // The earlier stages end in a hold, so the segments before the cut cover only those.
     prove are_nowhere_faster(segments[..cut], earlier)
   }
 

@@ -155,7 +155,6 @@ pub proof fn each_end_has_its_ramp(ramps: [Ramp], start: Target, ends: [Target])
   claim ramps.size == ends.size
   claim every i in 0..ends.size { ramps[i].bottom == ends[i] }
 
-  ends_descend(start, ends)
   ramps_descend(start, ramps)
   first_ends_match(ramps, start, ends, min(ramps.size, ends.size))
 }

@@ -173,6 +173,7 @@ proof fn moving_the_end_saves_time(
         table_tries_every_group(unmerged, clock, count, first, own, pace)
       }
 
+      // This is the claim at the last ramp's own pace, with that ramp's time taken off both sides.
       prove least_ticks(unmerged, clock, count, own)
           + (level(unmerged, own) - last.top.units) * pace
         <= ramps.ticks(before, clock)

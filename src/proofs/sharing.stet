@@ -147,8 +147,6 @@ proof fn whole_runs_are_quickest(runs: [List<Ramp>], room: Int) {
 
   prove every other: OtherCounts {
     if is_share(other.counts, runs, room) { other.counts == sizes }
-  } by {
-    counts_are_bounded(other.counts, runs)
   }
 }
 
