@@ -1,13 +1,14 @@
 // These tests run the real main on a simulated machine.
 import server/scenarios { CommandResult, run_command, start_command, write_file }
+import ./samples { firing_file, glass_file }
 
-const fusing: [u8] = embed "../examples/fusing.glass"
-const full_fuse: [u8] = embed "../examples/full-fuse.firing"
+const example_glass: [u8] = embed "../examples/fusing.glass"
+const example_firing: [u8] = embed "../examples/full-fuse.firing"
 
 fn with_tool(scene: fn()) {
   scenarios.run(main, autostart: false, () => {
-    write_file("fusing.glass", fusing)
-    write_file("full-fuse.firing", full_fuse)
+    write_file("fusing.glass", example_glass)
+    write_file("full-fuse.firing", example_firing)
     scene()
   })
 }
@@ -42,7 +43,12 @@ test "each option reaches the schedule, in the file's own degrees" with scenario
   with_tool(() => {
     write_file(
       "f.glass",
-      "scale F\nreference 0.25in\nanneal 901\nhold 1h\ncool to 803 at 150\ncool to 72 at 900",
+      glass_file(
+        "cool to 803 at 150\ncool to 72 at 900",
+        anneal: "901",
+        scale: "F",
+        reference: "0.25in",
+      ),
     )
     options = "--temperature-step 5 --rate-step 0.1 --fastest-rate 99.95 --hold-step 25m"
     expect run_command("0.75in f.glass --segments 8 {options}").stdout.lines()[2..6].join("\n")
@@ -79,16 +85,7 @@ test "a coarse step that moves the first and last targets is noted" with scenari
 
 test "a file that has lost its last stages is noted as ending hot" with scenarios {
   with_tool(() => {
-    write_file(
-      "g.glass",
-      """
-        scale C
-        reference 6mm
-        anneal 482
-        hold 60m
-        cool to 427 at 83
-        """,
-    )
+    write_file("g.glass", glass_file("cool to 427 at 83"))
     expect run_command("18mm g.glass --segments 8") == CommandResult {
       stdout: """
         Annealing schedule for a piece 18mm thick
@@ -131,15 +128,12 @@ test "6.35mm isn't thinner than 0.25in, and 122°F isn't hot" with scenarios {
   with_tool(() => {
     write_file(
       "g.glass",
-      """
-        scale F
-        reference 0.25in
-        anneal 900
-        hold 60m
-        cool to 800 at 150
-        cool to 700 at 270
-        cool to 122 at 900
-        """,
+      glass_file(
+        "cool to 800 at 150\ncool to 700 at 270\ncool to 122 at 900",
+        anneal: "900",
+        scale: "F",
+        reference: "0.25in",
+      ),
     )
     expect run_command("6.35mm g.glass --segments 4") == CommandResult {
       stdout: """
@@ -164,15 +158,12 @@ test "all four notes follow the one about merging, in order and in the file's un
   with_tool(() => {
     write_file(
       "g.glass",
-      """
-        scale F
-        reference 0.25in
-        anneal 901
-        hold 60m
-        cool to 800 at 150
-        cool to 700 at 270
-        cool to 128 at 900
-        """,
+      glass_file(
+        "cool to 800 at 150\ncool to 700 at 270\ncool to 128 at 900",
+        anneal: "901",
+        scale: "F",
+        reference: "0.25in",
+      ),
     )
     expect run_command("5mm g.glass --segments 3 --temperature-step 5") == CommandResult {
       stdout: """
@@ -228,17 +219,7 @@ test "steps are 1, and the limits are 9999 an hour and 99h59m, unless they're gi
 test "targets are whole degrees unless a step is given, and a last target of 50°C isn't hot"
     with scenarios {
   with_tool(() => {
-    write_file(
-      "g.glass",
-      """
-        scale C
-        reference 6mm
-        anneal 482.3
-        hold 60m
-        cool to 427 at 83
-        cool to 50.6 at 150
-        """,
-    )
+    write_file("g.glass", glass_file("cool to 427 at 83\ncool to 50.6 at 150", anneal: "482.3"))
     expect run_command("6mm g.glass --segments 4") == CommandResult {
       stdout: """
         Annealing schedule for a piece 6mm thick
@@ -298,7 +279,7 @@ test "a hold with a decimal point is a mistake, in the file or in an option" wit
   advice = "must be a whole number of minutes from 1m to 10000h, written like 90m, 2h or 1h30m; "
     + "a hold takes no decimal point"
   with_tool(() => {
-    write_file("x", "scale C\nreference 6mm\nanneal 482\nhold {hold}\ncool to 21 at 83\n")
+    write_file("x", glass_file("cool to 21 at 83", hold: hold))
     expect run_command("6mm x --segments 4") == bad_input("x:4: the hold {advice}")
     for option in ["--hold-step", "--longest-hold"] {
       expect run_command("6mm fusing.glass --segments 4 {option} {hold}")
@@ -370,27 +351,14 @@ test "in a tie, the cooling keeps its segments, and the earlier heating stages m
   with_tool(() => {
     write_file(
       "g.glass",
-      """
-        scale C
-        reference 6mm
-        anneal 480
-        hold 60m
-        cool to 420 at 60
-        cool to 360 at 120
-        cool to 20 at 400
-        """,
+      glass_file("cool to 420 at 60\ncool to 360 at 120\ncool to 20 at 400", anneal: "480"),
     )
     write_file(
       "f.firing",
-      """
-        scale C
-        reference 6mm
-        start 20
-        heat to 140 at 120
-        heat to 260 at 240
-        heat to 500 at 120
-        heat to 800 at 600 hold 10m
-        """,
+      firing_file(
+        "heat to 140 at 120\nheat to 260 at 240\nheat to 500 at 120\nheat to 800 at 600 hold 10m",
+        start: "20",
+      ),
     )
     expect run_command("6mm g.glass --segments 7 --firing f.firing") == CommandResult {
       stdout: """
@@ -418,25 +386,16 @@ test "a thin piece is heated as written, up to the fastest rate" with scenarios 
   with_tool(() => {
     write_file(
       "g.glass",
-      """
-        scale F
-        reference 6mm
-        anneal 900
-        hold 60m
-        cool to 700 at 100
-        cool to 70 at 900
-        """,
+      glass_file("cool to 700 at 100\ncool to 70 at 900", anneal: "900", scale: "F"),
     )
     write_file(
       "f.firing",
-      """
-        scale F
-        reference 0.25in
-        start 68
-        heat to 900 at 400
-        heat to 1225 at 600 hold 45m
-        heat to 1490 at 9999 hold 10m
-        """,
+      firing_file(
+        "heat to 900 at 400\nheat to 1225 at 600 hold 45m\nheat to 1490 at 9999 hold 10m",
+        start: "68",
+        scale: "F",
+        reference: "0.25in",
+      ),
     )
     expect run_command("3mm g.glass --segments 9 --fastest-rate 999 --firing f.firing")
       == CommandResult {
@@ -462,15 +421,7 @@ test "a thin piece is heated as written, up to the fastest rate" with scenarios 
 
 test "cold beads are heated straight to the annealing hold" with scenarios {
   with_tool(() => {
-    write_file(
-      "f.firing",
-      """
-        scale C
-        reference 10mm
-        start 21
-        heat to 485 at 220
-        """,
-    )
+    write_file("f.firing", firing_file("heat to 485 at 220", reference: "10mm"))
     expect run_command("12mm fusing.glass --segments 2 --temperature-step 5 --firing f.firing")
       == CommandResult {
         stdout: """
@@ -509,10 +460,7 @@ test "a firing that doesn't fit is refused, with the segments that it needs" wit
 
 test "a heating target is never rounded" with scenarios {
   with_tool(() => {
-    write_file(
-      "x",
-      "scale C\nreference 6mm\nstart 21\nheat to 540 at 222\nheat to 804 at 333 hold 10m\n",
-    )
+    write_file("x", firing_file("heat to 540 at 222\nheat to 804 at 333 hold 10m"))
     expect run_command("6mm fusing.glass --segments 8 --temperature-step 5 --firing x")
       == refused("6mm", "Its targets are multiples of 5°C, but the firing heats to 804°C.")
   })
@@ -527,7 +475,7 @@ test "a bad firing file is named, with the line if there is one" with scenarios 
     write_file("f.firing", "\nscale F")
     expect run_command(command)
       == bad_input("f.firing:2: the scale must be C, as in the glass file")
-    write_file("f.firing", "scale C\nreference 6mm\nstart 21\nheat to 480 at 222\n")
+    write_file("f.firing", firing_file("heat to 480 at 222"))
     expect run_command(command) == bad_input(
       "f.firing:4: the last stage has to end at or above 482, the annealing temperature"
     )
@@ -583,18 +531,7 @@ test "one that reads low has a whole firing's targets lowered" with scenarios {
 
 test "the notes match the corrected table, and a real 45°C isn't hot" with scenarios {
   with_tool(() => {
-    write_file(
-      "g.glass",
-      """
-        scale C
-        reference 6mm
-        anneal 482
-        hold 60m
-        cool to 427 at 83
-        cool to 371 at 150
-        cool to 46 at 500
-        """,
-    )
+    write_file("g.glass", glass_file("cool to 427 at 83\ncool to 371 at 150\ncool to 46 at 500"))
     expect run_command("12mm g.glass --segments 4 --temperature-step 5 --reads-high 10")
       == CommandResult {
         stdout: """
@@ -621,24 +558,9 @@ test "a real 130°F is hot, and the start may read below zero" with scenarios {
   with_tool(() => {
     write_file(
       "g.glass",
-      """
-        scale F
-        reference 6mm
-        anneal 900
-        hold 60m
-        cool to 700 at 100
-        cool to 130 at 900
-        """,
+      glass_file("cool to 700 at 100\ncool to 130 at 900", anneal: "900", scale: "F"),
     )
-    write_file(
-      "f.firing",
-      """
-        scale F
-        reference 6mm
-        start 10
-        heat to 900 at 420
-        """,
-    )
+    write_file("f.firing", firing_file("heat to 900 at 420", start: "10", scale: "F"))
     expect run_command("6mm g.glass --segments 3 --firing f.firing --reads-low 15")
       == CommandResult {
         stdout: """
@@ -748,7 +670,7 @@ test "a correction may be exactly 50°C or 90°F either way, and no more" with s
   option = each("--reads-high", "--reads-low")
   (scale, limit) = each(("C", 50), ("F", 90))
   with_tool(() => {
-    write_file("g.glass", "scale {scale}\nreference 6mm\nanneal 482\nhold 1h\ncool to 100 at 83")
+    write_file("g.glass", glass_file("cool to 100 at 83", scale: scale))
     command = "6mm g.glass --segments 4 {option}"
     expect run_command("{command} {limit}").exit_code == 0
     for degrees in ["{limit}.0001", "1000000", "1000000.0001"] {
@@ -779,7 +701,7 @@ test "too large a correction comes in place of a refusal, but after a mistake in
 
 test "a firing that starts hot says so" with scenarios {
   with_tool(() => {
-    write_file("f.firing", "scale C\nreference 6mm\nstart 482\nheat to 804 at 333 hold 10m\n")
+    write_file("f.firing", firing_file("heat to 804 at 333 hold 10m", start: "482"))
     expect run_command("50mm fusing.glass --segments 6 --firing f.firing") == CommandResult {
       stdout: """
         Firing schedule for a piece 50mm thick
@@ -828,13 +750,10 @@ test "a merge that keeps the glass hot for hours says so" with scenarios {
 test "15 minutes longer is noted, and so is a start at 60°C, as the controller reads them"
     with scenarios {
   with_tool(() => {
-    write_file(
-      "g.glass",
-      "scale C\nreference 6mm\nanneal 480\nhold 60m\ncool to 360 at 60\ncool to 20 at 400\n",
-    )
+    write_file("g.glass", glass_file("cool to 360 at 60\ncool to 20 at 400", anneal: "480"))
     write_file(
       "f.firing",
-      "scale C\nreference 6mm\nstart 60\nheat to 540 at 240\nheat to 660 at 480 hold 10m\n",
+      firing_file("heat to 540 at 240\nheat to 660 at 480 hold 10m", start: "60"),
     )
     expect run_command("6mm g.glass --segments 4 --firing f.firing --reads-high 50")
       == CommandResult {
@@ -864,11 +783,11 @@ test "14 minutes longer isn't noted, and nor is a start at 122°F" with scenario
   with_tool(() => {
     write_file(
       "g.glass",
-      "scale F\nreference 6mm\nanneal 900\nhold 60m\ncool to 700 at 100\ncool to 100 at 600\n",
+      glass_file("cool to 700 at 100\ncool to 100 at 600", anneal: "900", scale: "F"),
     )
     write_file(
       "f.firing",
-      "scale F\nreference 6mm\nstart 122\nheat to 1000 at 300\nheat to 1140 at 600 hold 10m\n",
+      firing_file("heat to 1000 at 300\nheat to 1140 at 600 hold 10m", start: "122", scale: "F"),
     )
     expect run_command("6mm g.glass --segments 4 --firing f.firing --reads-low 90")
       == CommandResult {

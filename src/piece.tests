@@ -25,7 +25,7 @@ test "the extreme thicknesses don't overflow" {
 // The limit for each stage of a firing that asks for 100 degrees an hour throughout.
 fn heating_limits(thickness: Str, reference: Str = "6mm") -> List<i128> {
   stages = ["481.9999", "482", "800"].map(top => "heat to {top} at 100").join("\n")
-  sample = fired_piece(thickness, stages, reference)
+  sample = fired_piece(thickness, stages, reference: reference)
   sample.heating_stages().map(stage => sample.safe_heating_units(stage))
 }
 

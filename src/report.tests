@@ -1,7 +1,5 @@
 import ./samples { fired_piece, piece_of, typical }
 import ./controller { Correction, SegmentCount, TemperatureStep }
-import ./firing
-import ./glass
 import ./units { Degrees, Hold, Rate, Temperature, Thickness }
 
 fn wording(work: Piece, kiln: Controller) -> Text {
@@ -128,15 +126,13 @@ test "a boundary that moves between two stages gets no note" {
 
 test "a schedule ends hot only above 50°C or 122°F" {
   kiln = Controller { ..typical, temperature_step: 0.0001 }
-  (scale, limit) = each((glass.Scale.celsius, 50), (glass.Scale.fahrenheit, 122))
-  var at_limit = piece_of("6mm", "cool to {limit} at 80")
-  at_limit.glass.scale = scale
+  (scale, limit) = each(("C", 50), ("F", 122))
+  at_limit = piece_of("6mm", "cool to {limit} at 80", scale: scale)
   expect last_notes(at_limit, kiln) == ""
 
-  var above = piece_of("6mm", "cool to {limit}.0001 at 80")
-  above.glass.scale = scale
+  above = piece_of("6mm", "cool to {limit}.0001 at 80", scale: scale)
   expect last_notes(above, kiln)
-    == "The schedule ends at {limit}.0001°{scale.symbol}. Nothing controls the cooling below that.\n"
+    == "The schedule ends at {limit}.0001°{scale}. Nothing controls the cooling below that.\n"
 }
 
 test "whether a corrected schedule ends hot goes by the real temperature" {
@@ -147,18 +143,15 @@ test "whether a corrected schedule ends hot goes by the real temperature" {
 }
 
 test "a firing starts hot only above a real 50°C or 122°F, and its start is corrected but not rounded" {
-  (scale, limit) = each((glass.Scale.celsius, 50), (glass.Scale.fahrenheit, 122))
+  (scale, limit) = each(("C", 50), ("F", 122))
   correction = each(0, 10, -10)
   kiln = Controller { ..typical, temperature_step: 5, correction: Degrees(correction) }
-  var work = piece_of("6mm")
-  work.glass.scale = scale
-  heating = "scale {scale.symbol}\nreference 6mm\nstart {limit}"
-  work.firing = firing.parse("{heating}\nheat to 600 at 200", work.glass)
-  expect not wording(work, kiln).contains("glass")
+  at_limit = fired_piece("6mm", "heat to 600 at 200", start: "{limit}", scale: scale)
+  expect not wording(at_limit, kiln).contains("glass")
 
-  work.firing = firing.parse("{heating}.0001\nheat to 600 at 200", work.glass)
-  expect wording(work, kiln).contains("""
-    Segment 1 is for glass that's already at {limit + correction}.0001°{scale.symbol} or hotter.
+  above = fired_piece("6mm", "heat to 600 at 200", start: "{limit}.0001", scale: scale)
+  expect wording(above, kiln).contains("""
+    Segment 1 is for glass that's already at {limit + correction}.0001°{scale} or hotter.
     Don't heat cold glass with it.
     Segment 2 is the annealing hold.
     """)
@@ -265,8 +258,7 @@ test "the slowest possible schedule can be printed" {
 }
 
 test "a start between the annealing temperature and its target isn't slowed" {
-  var work = piece_of("12mm")
-  work.firing = firing.parse("scale C\nreference 6mm\nstart 483\nheat to 600 at 200", work.glass)
+  work = fired_piece("12mm", "heat to 600 at 200", start: "483")
   expect wording(work, Controller { ..typical, temperature_step: 5 })
       .lines()[3]
       .words()

@@ -8,28 +8,55 @@ import ./units { Hold, Rate, Thickness }
 
 pub const three_stages = "cool to 427 at 80\ncool to 371 at 150\ncool to 21 at 500"
 
-// A piece of a glass that's held for an hour at 6mm.
-pub fn piece_of(thickness: Str, stages: Str = three_stages, anneal: Str = "482") -> Piece {
-  Piece {
-    glass: glass.parse("scale C\nreference 6mm\nhold 1h\nanneal {anneal}\n{stages}"),
-    thickness: Thickness.read(thickness) else panic("a test gave a bad thickness"),
-  }
-}
-
-pub const full_fuse = """
+pub const full_fuse_stages = """
   heat to 150 at 167
   heat to 538 at 222
   heat to 677 at 333 hold 30m
   heat to 804 at 333 hold 10m
   """
 
-// A piece of the same glass that's heated from 21 degrees.
-pub fn fired_piece(thickness: Str, heating: Str = full_fuse, reference: Str = "6mm") -> Piece {
-  work = piece_of(thickness)
+pub fn glass_file(
+  stages: Str = three_stages,
+  anneal: Str = "482",
+  scale: Str = "C",
+  reference: Str = "6mm",
+  hold: Str = "1h",
+) -> Text {
+  "scale {scale}\nreference {reference}\nanneal {anneal}\nhold {hold}\n{stages}"
+}
+
+pub fn firing_file(
+  stages: Str,
+  start: Str = "21",
+  scale: Str = "C",
+  reference: Str = "6mm",
+) -> Text {
+  "scale {scale}\nreference {reference}\nstart {start}\n{stages}"
+}
+
+// A piece of a glass that's held for an hour at 6mm.
+pub fn piece_of(
+  thickness: Str,
+  stages: Str = three_stages,
+  anneal: Str = "482",
+  scale: Str = "C",
+) -> Piece {
   Piece {
-    ..work,
-    firing: firing.parse("scale C\nreference {reference}\nstart 21\n{heating}", work.glass),
+    glass: glass.parse(glass_file(stages, anneal, scale)),
+    thickness: Thickness.read(thickness) else panic("a test gave a bad thickness"),
   }
+}
+
+// A piece of the same glass that's heated first. `reference` is the firing's.
+pub fn fired_piece(
+  thickness: Str,
+  heating: Str = full_fuse_stages,
+  start: Str = "21",
+  scale: Str = "C",
+  reference: Str = "6mm",
+) -> Piece {
+  work = piece_of(thickness, scale: scale)
+  Piece { ..work, firing: firing.parse(firing_file(heating, start, scale, reference), work.glass) }
 }
 
 // Whole degrees, whole degrees an hour and whole minutes, with segments to spare.

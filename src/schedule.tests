@@ -112,9 +112,7 @@ test "a target may be corrected down to zero, but no further" {
 }
 
 test "a heating target below zero is refused, even if it could be merged away, but a start isn't" {
-  var work = piece_of("6mm")
-  stages = "start 0\nheat to 10 at 200\nheat to 600 at 200"
-  work.firing = firing.parse("scale C\nreference 6mm\n{stages}", work.glass)
+  work = fired_piece("6mm", "heat to 10 at 200\nheat to 600 at 200", start: "0")
   kiln = Controller { ..typical, segments: each(3, 8) }
   expect obstacles_to(work, Controller { ..kiln, correction: -10 }) == []
   expect obstacles_to(work, Controller { ..kiln, correction: -11 }) == [:target_below_zero]
