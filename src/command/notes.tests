@@ -114,6 +114,32 @@ test "14 minutes longer isn't noted, and nor is a start at 122°F" with scenario
   })
 }
 
+test "a cooling merge isn't noted as keeping the glass hot, even from a hold that's rounded up"
+    with scenarios {
+  with_tool(() => {
+    write_file("g.glass", glass_file("cool to 450 at 300\ncool to 400 at 30\ncool to 25 at 375"))
+    write_file("f.firing", firing_file("heat to 800 at 310 hold 10m", start: "25"))
+    expect run_command("6mm g.glass --segments 4 --temperature-step 25 --firing f.firing")
+      == CommandResult {
+        stdout: """
+          Firing schedule for a piece 6mm thick
+
+          Segment  Rate °C/h  Target °C   Hold  Elapsed
+                1        310        800  0h10m    2h40m
+                2       full        500  1h00m    3h40m
+                3         30        400      -    7h00m
+                4        375         25      -    8h00m
+
+          Segment 2 is the annealing hold.
+          Elapsed leaves out the drop to it.
+          Stages were merged at the slower rate to fit 4 segments, which adds 1h30m.
+          The hold is at 500°C, not 482°C, to fit the controller's steps.
+
+          """,
+      }
+  })
+}
+
 test "a coarse step that moves the first and last targets is noted" with scenarios {
   with_tool(() => {
     expect run_command("18mm fusing.glass --segments 8 --temperature-step 25") == CommandResult {

@@ -26,6 +26,28 @@ test "each option reaches the schedule, in the file's own degrees" with scenario
   })
 }
 
+test "a piece in inches is scaled from a reference in millimeters, to the given steps"
+    with scenarios {
+  with_tool(() => {
+    expect run_command("0.75in fusing.glass --segments 8 --rate-step 0.1 --hold-step 5m")
+      == CommandResult {
+        stdout: """
+          Annealing schedule for a piece 0.75in thick
+
+          Segment  Rate °C/h  Target °C    Hold  Elapsed
+                1       full        482  10h05m   10h05m
+                2        8.2        427       -   16h47m
+                3       14.8        371       -   20h34m
+                4       49.6         21       -   27h38m
+
+          Segment 1 is for glass that's already at 482°C or hotter.
+          Don't heat cold glass with it.
+
+          """,
+      }
+  })
+}
+
 test "steps are 1, and the limits are 9999 an hour and 99h59m, unless they're given"
     with scenarios {
   with_tool(() => {

@@ -23,6 +23,30 @@ test "prints a schedule" with scenarios {
   })
 }
 
+test "a slow stage that's narrower than a step gets the whole step, and no note" with scenarios {
+  with_tool(() => {
+    write_file(
+      "g.glass",
+      glass_file("cool to 456 at 50\ncool to 454 at 5\ncool to 20 at 60", anneal: "500"),
+    )
+    expect run_command("6mm g.glass --segments 4 --temperature-step 10") == CommandResult {
+      stdout: """
+        Annealing schedule for a piece 6mm thick
+
+        Segment  Rate °C/h  Target °C   Hold  Elapsed
+              1       full        500  1h00m    1h00m
+              2         50        460      -    1h48m
+              3          5        450      -    3h48m
+              4         60         20      -   10h58m
+
+        Segment 1 is for glass that's already at 500°C or hotter.
+        Don't heat cold glass with it.
+
+        """,
+    }
+  })
+}
+
 test "prints a whole firing" with scenarios {
   with_tool(() => {
     expect run_command("12mm fusing.glass --segments 8 --firing full-fuse.firing")
@@ -165,6 +189,29 @@ test "cold beads are heated straight to the annealing hold" with scenarios {
 
           """,
       }
+  })
+}
+
+test "a firing's own hold at the annealing temperature is followed by the annealing hold"
+    with scenarios {
+  with_tool(() => {
+    write_file("f.firing", firing_file("heat to 482 at 230 hold 5m", start: "22"))
+    expect run_command("6mm fusing.glass --segments 5 --firing f.firing") == CommandResult {
+      stdout: """
+        Firing schedule for a piece 6mm thick
+
+        Segment  Rate °C/h  Target °C   Hold  Elapsed
+              1        230        482  0h05m    2h05m
+              2       full        482  1h00m    3h05m
+              3         83        427      -    3h45m
+              4        150        371      -    4h07m
+              5        500         21      -    4h49m
+
+        Segment 2 is the annealing hold.
+        Elapsed leaves out the drop to it.
+
+        """,
+    }
   })
 }
 
