@@ -1,3 +1,4 @@
+import ./edits { check_damaged, mistake_from }
 import ./samples { piece_of }
 
 const sample = """
@@ -14,10 +15,9 @@ const sample = """
 // The glass is in Celsius, and anneals at 482.
 fn parsed(text: Str) -> Firing { parse(text, piece_of("6mm").glass) }
 
-// Parses the sample after one edit, and returns the line and the message of its mistake.
+// The mistake in the sample after one edit.
 fn mistake(original: Str, replacement: Str) -> (Int?, Text)? {
-  _ = parsed(sample.replace(original, replacement)) catch e { return (e.line_number, e.message) }
-  none
+  mistake_from(() => parsed(sample.replace(original, replacement)))
 }
 
 test "each stage starts where the one before it ends, and may hold" {
@@ -97,8 +97,5 @@ test "the last stage has to reach the annealing temperature" {
 }
 
 test "a damaged file is read or refused, without a panic" (position: u16, new_byte: u8?) {
-  var bytes = copy sample.bytes
-  index = Int(position) % bytes.size
-  if new_byte is some(byte) { bytes[index] = byte } else { bytes.truncate(index) }
-  _ = parsed(bytes.utf8_lossy()) catch e { expect not e.message.is_empty() }
+  check_damaged(sample, position, new_byte, parsed)
 }

@@ -1,3 +1,5 @@
+import ./edits { check_damaged, mistake_from }
+
 const sample = """
   # A comment
   scale C
@@ -9,10 +11,9 @@ const sample = """
   cool to 371 at 150.5
   """
 
-// Parses the sample after one edit, and returns the line and the message of its mistake.
+// The mistake in the sample after one edit.
 fn mistake(original: Str, replacement: Str) -> (Int?, Text)? {
-  _ = parse(sample.replace(original, replacement)) catch e { return (e.line_number, e.message) }
-  none
+  mistake_from(() => parse(sample.replace(original, replacement)))
 }
 
 test "each stage starts where the one before it ends" {
@@ -93,8 +94,5 @@ test "stages have to go down from the annealing temperature" {
 }
 
 test "a damaged file is read or refused, without a panic" (position: u16, new_byte: u8?) {
-  var bytes = copy sample.bytes
-  index = Int(position) % bytes.size
-  if new_byte is some(byte) { bytes[index] = byte } else { bytes.truncate(index) }
-  _ = parse(bytes.utf8_lossy()) catch e { expect not e.message.is_empty() }
+  check_damaged(sample, position, new_byte, parse)
 }
