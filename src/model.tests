@@ -236,7 +236,7 @@ fn World.direction(self) -> Str {
 
 fn World.correction_text(self) -> Text { "{@degrees(@correction.abs())} {@direction()}" }
 
-fn World.first_notes(self) -> List<Text> {
+fn World.correction_notes(self) -> List<Text> {
   if @correction == 0 { return [] }
   ["Temperatures are as the controller reads them, {@correction_text()}."]
 }
@@ -288,6 +288,17 @@ fn World.is_nearest_minute(self, cell: Str, hold: Int, ticks: Int) -> Bool {
   2 * ((shown - hold) * minute - 60 * ticks * @temperature_grain.ten_thousandths).abs() <= minute
 }
 
+// The cells of each segment's line.
+fn rows_of(printed: CommandResult) -> List<List<Text>> {
+  lines = printed.stdout.lines().filter(line => line.starts_with(" "))
+  lines.map(line => line.words().map(word => "{word}"))
+}
+
+// The notes follow the title, a blank line, the headings, the rows and another blank line.
+fn notes_of(printed: CommandResult) -> List<Text> {
+  printed.stdout.lines()[rows_of(printed).size + 4..].map(line => "{line}")
+}
+
 fn compare(world: World) {
   start = world.hold_target()
   printed = world.run(world.segments)
@@ -305,8 +316,7 @@ fn compare(world: World) {
   }
 
   expect (printed.exit_code, printed.stderr) == (0, "")
-  rows =
-    printed.stdout.lines().filter(line => line.starts_with(" ")).map(line => line.words().list())
+  rows = rows_of(printed)
   expect rows.size <= world.segments
   expect rows[0].join(" ")
     == "1 full {world.target_cell(start)} {time_text(hold)} {time_text(hold)}"
@@ -323,8 +333,8 @@ fn compare(world: World) {
   expect top <= world.final_temperature()
   expect ticks == least
 
-  notes = printed.stdout.lines()[rows.size + 4..].map(line => "{line}")
-  opening = world.first_notes() + world.start_notes(start)
+  notes = notes_of(printed)
+  opening = world.correction_notes() + world.start_notes(start)
   expect notes[..opening.size] == opening
   merge_notes = Int(printed.stdout.contains("\nStages were merged"))
   expect notes[opening.size + merge_notes..] == world.warnings(start, top)
@@ -547,106 +557,137 @@ fn World.shaping_notes(self, merged: [Heat], unmerged: [Heat]) -> List<Text> {
   ["Merging keeps the glass {longer}, which may change its shape."]
 }
 
-// The cells of each segment's line.
-fn rows_of(printed: CommandResult) -> List<List<Text>> {
-  lines = printed.stdout.lines().filter(line => line.starts_with(" "))
-  lines.map(line => line.words().map(word => "{word}"))
+// How a firing uses its segments. `full` is 1 if the annealing hold has its own, and otherwise 0.
+data Layout { heating: List<Heat>, full: Int, ramps: Int }
+
+fn Layout.hold_segment(self) -> Int { @heating.size + @full }
+fn Layout.segment_count(self) -> Int { @hold_segment() + @ramps }
+
+// The time of the heating and of the quickest cooling, without the holds.
+fn Layout.ticks(self, world: World) -> Int {
+  cooling = world.least_ticks(world.hold_target(), @ramps) else panic("there were no obstacles")
+  heating_ticks(@heating) + cooling
 }
 
 // The least of these is the one to print: the quickest, then the one that leaves the most segments
 // for the cooling, and then for the heating after each hold from the last back, and then the one
 // whose later segments start latest.
-fn World.rank(self, segments: [Heat], ramps: Int) -> List<Int> {
-  cooling = @least_ticks(@hold_target(), ramps) else panic("there were no obstacles")
-  var rank: List<Int> = [heating_ticks(segments) + cooling, segments.size]
-  for index, segment in reverse segments {
+fn Layout.rank(self, world: World) -> List<Int> {
+  var rank: List<Int> = [@ticks(world), @heating.size]
+  for index, segment in reverse @heating {
     if segment.hold is not none { rank.push(index) }
   }
 
-  rank + segments.reversed().map(segment => -segment.bottom)
+  rank + @heating.reversed().map(segment => -segment.bottom)
+}
+
+// The cooling is taken from a run with no firing, which `compare` checks.
+fn SmallFiring.unmerged_layout(self, world: World) -> Layout {
+  ramps = rows_of(world.run(99)).size - 1
+  Layout { heating: @choices(world)[0], full: @full_segments(world), ramps }
+}
+
+fn SmallFiring.best_layout(self, world: World, unmerged: Layout) -> Layout {
+  room = min(@segments, unmerged.segment_count()) - unmerged.full
+  layouts = @choices(world)
+    .map(heating => Layout { heating, full: unmerged.full, ramps: room - heating.size })
+  fitting = layouts.filter(layout => 1 <= layout.ramps <= unmerged.ramps)
+  fitting.min_by(layout => layout.rank(world)) else panic("there were no obstacles")
+}
+
+// Checks every cell but Elapsed. Those from the annealing hold on are as in a run with no firing.
+fn check_segments(rows: [List<Text>], world: World, best: Layout) {
+  var expected = List<List<Text>>()
+  for segment in best.heating {
+    hold = segment.hold.map(time => time_text(time)) else "-"
+    expected.push([world.rate_grain.write(segment.rate), world.target_cell(segment.top), hold])
+  }
+
+  annealing = rows_of(world.run(1 + best.ramps))
+  if best.full == 1 {
+    expected.push(annealing[0][1..4])
+  } else {
+    expected[best.heating.size - 1][2] = annealing[0][3]
+  }
+
+  for row in annealing[1..] { expected.push(row[1..4]) }
+
+  expect rows.size == best.segment_count()
+  for index, row in rows {
+    expect row.size == 5 and row[0] == "{index + 1}" and row[1..4] == expected[index]
+  }
+}
+
+// Checks Elapsed, and that the printed segments take the least time.
+fn check_times(rows: [List<Text>], world: World, best: Layout) {
+  var ticks = 0, minutes = 0, top = world.hold_target()
+  for index, row in rows {
+    if best.heating.get(index) is some(segment) {
+      ticks += heating_ticks([segment])
+      minutes += segment.hold else 0
+    }
+
+    if index + 1 == best.hold_segment() {
+      minutes += world.shortest_hold() else panic("there were no obstacles")
+    }
+
+    if index >= best.hold_segment() {
+      bottom = world.real_target(row[2])
+      ticks += (top - bottom) * ticks_per_hour / world.rate_grain.read(row[1])
+      top = bottom
+    }
+
+    expect world.is_nearest_minute(row[4], minutes, ticks)
+  }
+
+  expect ticks == best.ticks(world)
+}
+
+fn check_notes(printed: CommandResult, world: World, best: Layout, unmerged: Layout) {
+  notes = notes_of(printed)
+  var expected = world.correction_notes()
+  start = unmerged.heating[0].bottom
+  if world.is_hot(start) { expected += world.start_notes(start) }
+  expected.push("Segment {best.hold_segment()} is the annealing hold.")
+  if best.full == 1 { expected.push("Elapsed leaves out the drop to it.") }
+  size = best.segment_count()
+  if size < unmerged.segment_count() {
+    added = notes[expected.size].cut_last(' ').1 else panic("the note has words")
+    added_ticks = best.ticks(world) - unmerged.ticks(world)
+    expect world.is_nearest_minute(added.trim_suffix("."), 0, added_ticks)
+    expected.push(
+      "Stages were merged at the slower rate to fit {size} segments, which adds {added}"
+    )
+    expected += world.shaping_notes(best.heating, unmerged.heating)
+  }
+
+  last_target = world.real_target(rows_of(printed)[size - 1][2])
+  expect notes == expected + world.warnings(world.hold_target(), last_target)
+}
+
+fn SmallFiring.refusal(self, world: World) -> CommandResult? {
+  obstacles = @obstacles(world)
+  if obstacles.is_empty() { return none }
+  heading = "anneal: this controller can't safely fire a piece {world.thickness_text()} thick:"
+  CommandResult { exit_code: 1, stderr: "{heading}\n{obstacles}" }
 }
 
 fn compare_firing(world: World, firing: SmallFiring) {
   printed = firing.run(world)
-  if world.mistake() is some(mistake) {
-    expect printed == mistake
+  if (world.mistake() else firing.refusal(world)) is some(failure) {
+    expect printed == failure
     return
   }
-
-  obstacles = firing.obstacles(world)
-  if not obstacles.is_empty() {
-    heading = "anneal: this controller can't safely fire a piece {world.thickness_text()} thick:"
-    expect printed == CommandResult { exit_code: 1, stderr: "{heading}\n{obstacles}" }
-    return
-  }
-
-  // The cooling by itself is checked by `compare`.
-  all_ramps = rows_of(world.run(99)).size - 1
-  choices = firing.choices(world)
-  full = firing.full_segments(world)
-  unmerged_size = choices[0].size + full + all_ramps
-  size = min(firing.segments, unmerged_size)
-  fitting = choices.filter(segments => 1 <= size - full - segments.size <= all_ramps)
-  best = fitting.min_by(segments => world.rank(segments, size - full - segments.size))
-    else panic("there were no obstacles")
-  held = best.size + full
-  annealing = rows_of(world.run(1 + size - held))
 
   expect (printed.exit_code, printed.stderr) == (0, "")
+  expect printed.stdout.lines()[0] == "Firing schedule for a piece {world.thickness_text()} thick"
+
+  unmerged = firing.unmerged_layout(world)
+  best = firing.best_layout(world, unmerged)
   rows = rows_of(printed)
-  expect rows.size == size
-  var ticks = 0, minutes = 0, top = world.hold_target()
-  for index, row in rows {
-    var cells: List<Text> = []
-    if best.get(index) is some(segment) {
-      ticks += heating_ticks([segment])
-      minutes += segment.hold else 0
-      hold = if index + 1 == held {
-        annealing[0][3]
-      } else {
-        segment.hold.map(time => time_text(time)) else "-"
-      }
-
-      cells = [world.rate_grain.write(segment.rate), world.target_cell(segment.top), hold]
-    } else {
-      cells = annealing[index + 1 - held][1..4]
-    }
-
-    if index + 1 == held {
-      minutes += world.shortest_hold() else panic("there were no obstacles")
-    }
-
-    if index >= held {
-      bottom = world.real_target(cells[1])
-      ticks += (top - bottom) * ticks_per_hour / world.rate_grain.read(cells[0])
-      top = bottom
-    }
-
-    expect row.size == 5 and row[0] == "{index + 1}" and row[1..4] == cells
-    expect world.is_nearest_minute(row[4], minutes, ticks)
-  }
-
-  expect ticks == world.rank(best, size - held)[0]
-
-  lines = printed.stdout.lines().map(line => "{line}")
-  var notes = world.first_notes()
-  start = firing.stages(world)[0].bottom
-  if world.is_hot(start) { notes += world.start_notes(start) }
-  notes.push("Segment {held} is the annealing hold.")
-  if full == 1 { notes.push("Elapsed leaves out the drop to it.") }
-  if size < unmerged_size {
-    added = lines[size + 4 + notes.size].cut_last(' ').1 else panic("the note has words")
-    expect world.is_nearest_minute(
-      added.trim_suffix("."),
-      0,
-      ticks - world.rank(choices[0], all_ramps)[0],
-    )
-    notes.push("Stages were merged at the slower rate to fit {size} segments, which adds {added}")
-    notes += world.shaping_notes(best, choices[0])
-  }
-
-  expect lines[0] == "Firing schedule for a piece {world.thickness_text()} thick"
-  expect lines[size + 4..] == notes + world.warnings(world.hold_target(), top)
+  check_segments(rows, world, best)
+  check_times(rows, world, best)
+  check_notes(printed, world, best, unmerged)
 }
 
 test "a whole firing has the quickest merges, and is refused only for the listed reasons" (
