@@ -1,9 +1,9 @@
 // How the glass is heated before it's annealed, and the file that this is read from.
 part proofs/firing
 
-import ./glass { Glass, Scale }
+import ./glass { Glass }
 import ./reading { FileError, LineError, as_text, missing, parse_temperature, set_once }
-import ./units { Hold, Rate, Temperature, Thickness, degrees_text }
+import ./units { Hold, Rate, Scale, Temperature, Thickness, degrees_text }
 
 // It heats from `bottom` to `top`, and any hold is at the top.
 pub data HeatingStage { bottom: Temperature, top: Temperature, rate: Rate, hold: Hold? }
@@ -30,7 +30,7 @@ pub fn parse(text: Str, fired: Glass) -> Firing {
     if describes(text.lines(), firing, fired) { succeeds }
   }
 
-  var draft = Draft {}, last_stage_line = 0
+  var draft = Draft {}
   lines = text.lines()
   for index, line in lines {
     invariant draft.has_read(lines[..index].map(meaning), fired.scale)
@@ -41,12 +41,10 @@ pub fn parse(text: Str, fired: Glass) -> Firing {
       good_line_is_accepted(draft, lines, index, firing, fired)
     }
 
-    stages_before = draft.stages.size
-    draft.add_line(line, fired.scale) catch e {
-      fail FileError { line_number: index + 1, message: e.message }
+    line_number = index + 1
+    draft.add_line(line, line_number, fired.scale) catch e {
+      fail FileError { line_number, message: e.message }
     }
-
-    if draft.stages.size > stages_before { last_stage_line = index + 1 }
   }
 
   if draft.scale is none { fail missing("scale {fired.scale.symbol}") }
@@ -56,7 +54,7 @@ pub fn parse(text: Str, fired: Glass) -> Firing {
   if last.top < fired.annealing_temperature() {
     annealing = "{degrees_text(fired.annealing_temperature())}, the annealing temperature"
     fail FileError {
-      line_number: last_stage_line,
+      line_number: draft.last_stage_line,
       message: "the last stage has to end at or above {annealing}",
     }
   }
@@ -70,9 +68,12 @@ type Draft {
   reference: Thickness? = none,
   start: Temperature? = none,
   stages: List<HeatingStage> = [],
+
+  // A firing that ends too cool is only found out at the end of the file, and is reported here.
+  last_stage_line: Int? = none,
 }
 
-fn Draft.add_line(edit self, line: Str, glass_scale: Scale) {
+fn Draft.add_line(edit self, line: Str, line_number: Int, glass_scale: Scale) {
   claim succeeds == (old self).accepts(meaning(line), glass_scale)
   claim if succeeds { @follows(old self, meaning(line)) }
 
@@ -81,14 +82,17 @@ fn Draft.add_line(edit self, line: Str, glass_scale: Scale) {
   value = words[1..].join(" ")
   match keyword {
     "scale" => {
-      set_once(edit @scale, keyword, glass.parse_scale(value))
+      set_once(edit @scale, keyword, reading.parse_scale(value))
       if @scale != glass_scale {
         fail reading.invalid("the scale", "{glass_scale.symbol}, as in the glass file")
       }
     }
     "reference" => set_once(edit @reference, keyword, reading.parse_reference(value))
     "start" => set_once(edit @start, keyword, parse_temperature(value))
-    "heat" => @add_stage(words)
+    "heat" => {
+      @add_stage(words)
+      @last_stage_line = line_number
+    }
     else => fail LineError { message: "expected scale, reference, start or heat" }
   }
 }

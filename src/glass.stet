@@ -2,14 +2,7 @@
 part proofs/glass
 
 import ./reading { FileError, LineError, as_text, missing, parse_temperature, set_once }
-import ./units { Hold, Rate, Temperature, Thickness }
-
-// Glass is hot if a schedule starts or ends above `hot_above`. A correction of more than
-// `largest_correction` is a mistake, such as a reading that's given in place of the difference.
-pub table Scale | symbol: Str | hot_above: Temperature | largest_correction: Temperature {
-  celsius       | "C"         | 50                     | 50
-  fahrenheit    | "F"         | 122                    | 90
-}
+import ./units { Hold, Rate, Scale, Temperature, Thickness }
 
 // `rate` is the fastest safe cooling between these temperatures, at the reference thickness.
 pub data Stage { top: Temperature, bottom: Temperature, rate: Rate } where bottom < top
@@ -70,7 +63,7 @@ fn Draft.add_line(edit self, line: Str) {
   [keyword, ..] = words else return
   value = words[1..].join(" ")
   match keyword {
-    "scale" => set_once(edit @scale, keyword, parse_scale(value))
+    "scale" => set_once(edit @scale, keyword, reading.parse_scale(value))
     "reference" => set_once(edit @reference, keyword, reading.parse_reference(value))
     "anneal" => set_once(edit @anneal, keyword, parse_temperature(value))
     "hold" => set_once(edit @hold, keyword, reading.parse_hold(value))
@@ -100,11 +93,6 @@ fn Draft.add_stage(edit self, words: [Str]) {
   }
 
   @stages.push(Stage { top, bottom, rate })
-}
-
-pub fn parse_scale(text: Str) -> Scale {
-  Scale.all.first_where(known => known.symbol == text)
-    else fail reading.invalid("the scale", "C or F")
 }
 
 // The rest of this file states what a file means, for the claims of `parse`.

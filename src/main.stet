@@ -7,12 +7,12 @@ import io
 import system
 import ./controller { Controller, SegmentCount, TemperatureStep }
 import ./firing { Firing }
-import ./glass { Scale }
+import ./glass
 import ./piece { Piece }
 import ./reading { FileError }
 import ./report
 import ./schedule
-import ./units { Degrees, Hold, Rate, Thickness, degrees_text }
+import ./units { Degrees, Hold, Rate, Scale, Thickness, degrees_text }
 
 const exit_refused: u8 = 1
 const exit_bad_input: u8 = 2

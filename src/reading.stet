@@ -1,5 +1,5 @@
 // What the user's files have in common: their comments, their values and their mistakes.
-import ./units { Hold, Rate, Temperature, Thickness }
+import ./units { Hold, Rate, Scale, Temperature, Thickness }
 
 // `line_number` is none if the mistake is that a line is missing.
 pub data FileError { line_number: Int?, message: Text }
@@ -24,6 +24,10 @@ pub fn without_comment(line: Str) -> Str {
   }
 
   content
+}
+
+pub fn parse_scale(text: Str) -> Scale {
+  Scale.all.first_where(known => known.symbol == text) else fail invalid("the scale", "C or F")
 }
 
 pub fn parse_temperature(text: Str) -> Temperature {

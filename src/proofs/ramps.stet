@@ -1,12 +1,6 @@
 // Lemmas about ramps that are laid over stages.
 part of ramps
 
-pub proof fn targets_are_a_step_apart(kiln: Controller, low: Target, high: Target) {
-  require kiln.takes_target(low), kiln.takes_target(high)
-
-  claim if low < high { low + kiln.temperature_step <= high }
-}
-
 pub proof fn stages_descend(stages: [Stage]) {
   require every i in 1..stages.size { stages[i].top == stages[i - 1].bottom }
 
