@@ -1,19 +1,22 @@
 // Chooses the merges that add the least time.
 //
 // Taking the cheapest merge again and again can miss the best set, so this uses dynamic
-// programming. Times are compared exactly, as whole multiples of one tiny unit.
+// programming. Times are compared exactly.
 part proofs/merging, proofs/rivals
 
 import big { Nat }
 import ./controller { Target }
+import ./exact_time { AnyClock, is_exact_for }
 import ./glass { Stage }
 import ./ramps { Ramp }
 
-// The ramps with their paces, which are the times that they take for each unit of temperature.
+// The ramps with their paces on one clock.
 type Paced { unmerged: List<Ramp>, paces: List<Nat>, clock: ProofOnly<Nat> }
-  claim are_in_order(@unmerged) and ramps.is_exact_for(@clock.value(), @unmerged)
+  claim are_in_order(@unmerged) and is_exact_for(@clock.value(), @unmerged)
   claim @paces.size == @unmerged.size
-  claim every i in 0..@paces.size { @paces[i].value() == @unmerged[i].pace(@clock.value()) }
+  claim every i in 0..@paces.size {
+    @paces[i].value() == exact_time.pace(@unmerged[i].rate, @clock.value())
+  }
 
 // One way to merge the first few ramps: where each merged ramp ends, and the time that they take.
 data Route { ends: List<Target>, time: Nat }
@@ -37,16 +40,14 @@ pub spec fn are_nowhere_faster(rival: [Ramp], unmerged: [Ramp]) -> Bool {
   }
 }
 
-// A clock for the claims, whose ticks in an hour have no limit.
-pub spec data AnyClock { ticks: Int }
-
 // `rival_takes_least_or_more` shows that no ramps which could replace the unmerged ones take less
 // time than `least_ticks`.
 pub spec fn take_least_time(merged: [Ramp], unmerged: [Ramp], count: Int) -> Bool {
   opaque
   every clock: AnyClock {
-    if ramps.is_exact_for(clock.ticks, unmerged) {
-      ramps.ticks(merged, clock.ticks) <= least_ticks(unmerged, clock.ticks, count, unmerged.size)
+    if is_exact_for(clock.ticks, unmerged) {
+      exact_time.ticks(merged, clock.ticks)
+        <= least_ticks(unmerged, clock.ticks, count, unmerged.size)
     }
   }
 }
@@ -97,7 +98,7 @@ fn quickest_ends(unmerged: [Ramp], count: Int) -> List<Target> {
   claim result[count - 1] == unmerged[unmerged.size - 1].bottom
   claim are_quickest_ends(result, unmerged, count)
 
-  paced = with_paces(unmerged, common_clock(unmerged))
+  paced = with_paces(unmerged, exact_time.common_clock(unmerged.map(ramp => ramp.rate)))
   routes = paced.quickest_routes(count, count)
   routes[0].ends
 }
@@ -107,7 +108,7 @@ fn quickest_ends(unmerged: [Ramp], count: Int) -> List<Target> {
 pub fn least_times(unmerged: [Ramp], clock: Nat, fewest: Int, most: Int) -> List<Nat> {
   require 1 <= fewest <= most <= unmerged.size
   proved require ramps.are_joined(unmerged[0].top, unmerged)
-  proved require ramps.is_exact_for(clock.value(), unmerged)
+  proved require is_exact_for(clock.value(), unmerged)
 
   claim result.size == most - fewest + 1
   claim every i, time in result {
@@ -117,47 +118,14 @@ pub fn least_times(unmerged: [Ramp], clock: Nat, fewest: Int, most: Int) -> List
   with_paces(unmerged, clock).quickest_routes(fewest, most).map(route => route.time)
 }
 
-// The ticks in an hour, chosen so that every pace is a whole number of them.
-pub fn common_clock(timed: [Ramp]) -> Nat {
-  claim ramps.is_exact_for(result.value(), timed)
-
-  var clock = Nat.from_u64(1)
-  for ramp in timed {
-    factor = missing_factor(clock, ramp.rate.units)
-    clock = clock.mul(Nat.from_u64(u64(factor)))
-  }
-
-  clock
-}
-
 fn with_paces(unmerged: [Ramp], clock: Nat) -> Paced {
   proved require unmerged.size > 0 and ramps.are_joined(unmerged[0].top, unmerged)
-  proved require ramps.is_exact_for(clock.value(), unmerged)
+  proved require is_exact_for(clock.value(), unmerged)
 
   claim result.unmerged == unmerged and result.clock.value() == clock.value()
 
-  paces = unmerged.map(ramp => divided(clock, ramp.rate.units).quotient)
+  paces = unmerged.map(ramp => exact_time.pace_at(ramp.rate, clock))
   Paced { unmerged, paces, clock: proof_only(clock) }
-}
-
-// The least that `number` can be multiplied by to become a multiple of `divisor`.
-fn missing_factor(number: Nat, divisor: Int) -> Int {
-  require divisor > 0
-
-  claim result > 0 and number.value() * result % divisor == 0
-
-  remainder = divided(number, divisor).remainder.to_u64() else panic("it's less than the divisor")
-  common = divisor.gcd(Int(remainder))
-  divisor / common
-}
-
-pub fn divided(number: Nat, divisor: Int) -> big.NatDivision {
-  require divisor > 0
-
-  claim result.quotient.value() == number.value() / divisor
-  claim result.remainder.value() == number.value() % divisor
-
-  number.div_rem(Nat.from_u64(u64(divisor))) else panic("the divisor is above zero")
 }
 
 // The quickest way to merge all of the ramps down to each count from `fewest` to `most`.
@@ -232,5 +200,5 @@ fn Paced.merged_time(self, first: Int, last: Int, slowest: Int) -> Nat {
 
   proof slowest_sets_the_pace(@unmerged, @clock.value(), first, last + 1, slowest)
   drop = @unmerged[first].top - @unmerged[last].bottom
-  @paces[slowest].mul(Nat.from_u64(u64(drop.units)))
+  exact_time.ticks_over(drop, @paces[slowest])
 }

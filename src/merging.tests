@@ -35,7 +35,7 @@ test "a difference that's too small for a float still decides" {
 test "each count has its least time" {
   // The rates are counted in ten-thousandths, so an hour has 200,000 ticks.
   four = ramps_from(500, [(490, 1), (480, 2), (470, 4), (455, 20)])
-  clock = common_clock(four)
+  clock = exact_time.common_clock(four.map(ramp => ramp.rate))
   expect clock == Nat.from_u64(20_0000)
 
   // These are 45, 26.25, 20.75 and 18.25 hours.

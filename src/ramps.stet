@@ -20,41 +20,6 @@ pub spec fn Ramp.has_slowest_rate(self, stages: [Stage]) -> Bool {
     }
 }
 
-// Times are counted in ticks of a clock, which is given as its ticks in an hour. A ramp's pace is
-// the ticks that it takes for each degree, and is exact if its rate divides the clock.
-pub spec fn Ramp.pace(self, clock: Int) -> Int { clock / @rate.units }
-
-pub spec fn is_exact_for(clock: Int, ramps: [Ramp]) -> Bool {
-  clock > 0 and every ramp in ramps { clock % ramp.rate.units == 0 }
-}
-
-pub spec fn ticks(ramps: [Ramp], clock: Int) -> Int {
-  ramps.sum(ramp => (ramp.top.units - ramp.bottom.units) * ramp.pace(clock))
-}
-
-pub spec fn exact_clock(ramps: [Ramp]) -> Int {
-  decreases ramps.size
-  claim is_exact_for(result, ramps) by {
-    if ramps.last() is some(last) {
-      multiple_stays_exact(
-        ramps[..ramps.size - 1],
-        exact_clock(ramps[..ramps.size - 1]),
-        last.rate.units,
-      )
-    }
-  }
-
-  last = ramps.last() else return 1
-  exact_clock(ramps[..ramps.size - 1]) * last.rate.units
-}
-
-// Compares the two times with no rounding.
-pub spec fn take_no_longer(ramps: [Ramp], rival: [Ramp]) -> Bool {
-  opaque
-  clock = exact_clock(ramps + rival)
-  ticks(ramps, clock) <= ticks(rival, clock)
-}
-
 pub spec fn Ramp.overlaps(self, other: Ramp) -> Bool { @bottom < other.top and other.bottom < @top }
 
 // Each ramp starts where the one before it ended, and the first at `start`.

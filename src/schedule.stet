@@ -2,6 +2,7 @@
 part proofs/schedule
 
 import ./controller { Controller, Target }
+import ./exact_time
 import ./firing { HeatingStage }
 import ./glass { Stage }
 import ./heating
@@ -140,7 +141,7 @@ fn merged_together(
   claim every ramp in result.1 { ramp.has_slowest_rate(stages) }
   claim every rival: Schedule {
     if rival.could_replace(heating_stages, unmerged, room) {
-      ramps.take_no_longer(heating.upside_down(result.0) + result.1, rival.timed_ramps())
+      exact_time.take_no_longer(heating.upside_down(result.0) + result.1, rival.timed_ramps())
     }
   }
 
@@ -157,7 +158,7 @@ fn merged_together(
   proof sharing.one_more_run(heating.upside_down(merged_heating), merged, runs, counts)
   prove every rival: Schedule {
     if rival.could_replace(heating_stages, unmerged, room) {
-      ramps.take_no_longer(timed, rival.timed_ramps())
+      exact_time.take_no_longer(timed, rival.timed_ramps())
     }
   } by {
     rival_is_no_quicker(timed, rival, climbs, unmerged, counts, room)
@@ -412,7 +413,7 @@ pub spec fn Schedule.is_best(self, work: Piece, kiln: Controller) -> Bool {
   @anneals(work, kiln) and every rival: Schedule {
     if rival.anneals(work, kiln) {
       @hold.minutes <= rival.hold.minutes
-        and ramps.take_no_longer(@timed_ramps(), rival.timed_ramps())
+        and exact_time.take_no_longer(@timed_ramps(), rival.timed_ramps())
     }
   }
 }

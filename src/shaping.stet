@@ -1,10 +1,8 @@
 // Time above the annealing temperature shapes a piece, and merging the heating can add to it.
 import big { Integer, Nat }
+import ./exact_time { nearest_minute }
 import ./firing { HeatingStage }
-import ./heating
-import ./merging
-import ./ramps
-import ./units { Temperature }
+import ./units { Rate, Temperature }
 
 // How much longer the merged heating is above `annealing`, to the nearest minute, with a half
 // rounded up. Merging changes no hold, so those are left out of both. Floats won't do, since they
@@ -19,26 +17,10 @@ pub fn added_minutes(
   // A common clock is costly for many rates, and planning only needs one if something merges.
   if merged == unmerged { return 0 }
 
-  clock = merging.common_clock(heating.as_cooling(merged + unmerged))
+  clock = exact_time.common_clock((merged + unmerged).map(stage => stage.rate))
   proof any_clock_will_do(merged, unmerged, annealing, clock.value())
   added = ticks_above(merged, annealing, clock).sub(ticks_above(unmerged, annealing, clock))
-  to_minutes(added, clock.to_integer())
-}
-
-fn to_minutes(ticks: Integer, clock: Integer) -> Int {
-  proved require clock.value() > 0
-
-  claim result == nearest_minute(ticks.value(), clock.value())
-
-  division =
-    ticks.mul_int(120).add(clock).div_rem_floor(clock.mul_int(2)) else panic("an hour has ticks")
-  proof division_is_unique(
-    ticks.value(),
-    clock.value(),
-    division.quotient.value(),
-    division.remainder.value(),
-  )
-  division.quotient.to_int() else panic("the slowest heating takes under 2^63 minutes")
+  exact_time.to_minutes(added, clock.to_integer())
 }
 
 fn ticks_above(stages: [HeatingStage], annealing: Temperature, clock: Nat) -> Integer {
@@ -50,8 +32,7 @@ fn ticks_above(stages: [HeatingStage], annealing: Temperature, clock: Nat) -> In
 
     if stage.top <= annealing { continue }
     span = stage.top - max(stage.bottom, annealing)
-    pace = merging.divided(clock, stage.rate.units).quotient
-    ticks = ticks.add(pace.mul(Nat.from_u64(u64(span.units))))
+    ticks = ticks.add(exact_time.ticks_over(span, exact_time.pace_at(stage.rate, clock)))
   }
 
   ticks.to_integer()
@@ -65,23 +46,19 @@ pub spec fn exact_added_minutes(
   annealing: Temperature,
 ) -> Int {
   opaque
-  clock = ramps.exact_clock(heating.upside_down(merged + unmerged))
+  clock = exact_time.exact_clock(rates_of(merged + unmerged))
   added = exact_ticks(merged, annealing, clock) - exact_ticks(unmerged, annealing, clock)
   nearest_minute(added, clock)
 }
+
+spec fn rates_of(stages: [HeatingStage]) -> List<Rate> { stages.map(stage => stage.rate) }
 
 // The time that the stages take over their parts that are above `annealing`.
 spec fn exact_ticks(stages: [HeatingStage], annealing: Temperature, clock: Int) -> Int {
   stages.sum(stage => {
     span = max(stage.top.units, annealing.units) - max(stage.bottom.units, annealing.units)
-    span * (clock / stage.rate.units)
+    span * exact_time.pace(stage.rate, clock)
   })
-}
-
-spec fn nearest_minute(ticks: Int, clock: Int) -> Int {
-  require clock > 0
-
-  (120 * ticks + clock).floor_div(2 * clock)
 }
 
 proof fn any_clock_will_do(
@@ -90,18 +67,18 @@ proof fn any_clock_will_do(
   annealing: Temperature,
   clock: Int,
 ) {
-  require ramps.is_exact_for(clock, heating.upside_down(merged + unmerged))
+  require exact_time.has_exact_paces(clock, rates_of(merged + unmerged))
 
   spec added = exact_ticks(merged, annealing, clock) - exact_ticks(unmerged, annealing, clock)
   claim exact_added_minutes(merged, unmerged, annealing) == nearest_minute(added, clock)
 
-  spec other = ramps.exact_clock(heating.upside_down(merged + unmerged))
+  spec other = exact_time.exact_clock(rates_of(merged + unmerged))
   spec other_added = exact_ticks(merged, annealing, other) - exact_ticks(unmerged, annealing, other)
   ticks_scale(merged, annealing, clock, other)
   ticks_scale(unmerged, annealing, clock, other)
   ticks_scale(merged, annealing, other, clock)
   ticks_scale(unmerged, annealing, other, clock)
-  same_time_rounds_alike(added, clock, other_added, other)
+  exact_time.same_time_rounds_alike(added, clock, other_added, other)
 }
 
 proof fn ticks_scale(stages: [HeatingStage], annealing: Temperature, clock: Int, factor: Int) {
@@ -113,31 +90,6 @@ proof fn ticks_scale(stages: [HeatingStage], annealing: Temperature, clock: Int,
 
   if stages.last() is some(last) {
     ticks_scale(stages[..stages.size - 1], annealing, clock, factor)
-    ramps.pace_scales(heating.upside_down([last])[0], clock, factor)
+    exact_time.pace_scales(last.rate, clock, factor)
   }
-}
-
-proof fn same_time_rounds_alike(ticks: Int, clock: Int, other_ticks: Int, other_clock: Int) {
-  require clock > 0, other_clock > 0, ticks * other_clock == other_ticks * clock
-
-  claim nearest_minute(ticks, clock) == nearest_minute(other_ticks, other_clock)
-
-  rounding_scales(ticks, clock, other_clock)
-  rounding_scales(other_ticks, other_clock, clock)
-}
-
-proof fn rounding_scales(ticks: Int, clock: Int, factor: Int) {
-  require clock > 0, factor > 0
-
-  claim nearest_minute(ticks * factor, clock * factor) == nearest_minute(ticks, clock)
-
-  spec minutes = nearest_minute(ticks, clock)
-  spec left = 120 * ticks + clock - minutes * 2 * clock
-  prove 0 <= left < 2 * clock
-}
-
-proof fn division_is_unique(ticks: Int, clock: Int, minutes: Int, left: Int) {
-  require 0 <= left < 2 * clock, minutes * (2 * clock) + left == 120 * ticks + clock
-
-  claim nearest_minute(ticks, clock) == minutes
 }

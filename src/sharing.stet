@@ -4,6 +4,7 @@
 part proofs/sharing
 
 import big { Nat }
+import ./exact_time { AnyClock, is_exact_for }
 import ./merging
 import ./ramps { Ramp }
 
@@ -37,7 +38,7 @@ pub fn quickest_counts(runs: [List<Ramp>], room: Int) -> List<Int> {
   fewest = runs.map(run => max(run.size - merges, 1))
   proof spare_can_be_shared(runs, room, fewest)
   spare = room - fewest.sum()
-  clock = merging.common_clock(unmerged)
+  clock = exact_time.common_clock(unmerged.map(ramp => ramp.rate))
   proof exact_for_each(clock.value(), runs)
   times = List.filled_by(runs.size, i => {
     merging.least_times(runs[i], clock, fewest[i], min(fewest[i] + spare, runs[i].size))
@@ -126,15 +127,15 @@ pub spec fn least_total(runs: [List<Ramp>], counts: [Int], clock: Int) -> Int {
 }
 
 pub spec fn is_exact_for_all(clock: Int, runs: [List<Ramp>]) -> Bool {
-  clock > 0 and every run in runs { ramps.is_exact_for(clock, run) }
+  clock > 0 and every run in runs { is_exact_for(clock, run) }
 }
 
 // The merged runs, one after another, take no longer than that.
 pub spec fn take_least_total(merged: [Ramp], runs: [List<Ramp>], counts: [Int]) -> Bool {
   opaque
-  every clock: merging.AnyClock {
+  every clock: AnyClock {
     if is_exact_for_all(clock.ticks, runs) {
-      ramps.ticks(merged, clock.ticks) <= least_total(runs, counts, clock.ticks)
+      exact_time.ticks(merged, clock.ticks) <= least_total(runs, counts, clock.ticks)
     }
   }
 }

@@ -28,16 +28,20 @@ spec fn slowest_pace(unmerged: [Ramp], clock: Int, top: Int, bottom: Int) -> Int
   decreases unmerged.size
   claim result >= 0
   claim every ramp in unmerged {
-    if reaches_between(ramp, top, bottom) { ramp.pace(clock) <= result }
+    if reaches_between(ramp, top, bottom) { exact_time.pace(ramp.rate, clock) <= result }
   }
 
   claim result == 0 or any ramp in unmerged {
-    reaches_between(ramp, top, bottom) and ramp.pace(clock) == result
+    reaches_between(ramp, top, bottom) and exact_time.pace(ramp.rate, clock) == result
   }
 
   last = unmerged.last() else return 0
   before = slowest_pace(unmerged[..unmerged.size - 1], clock, top, bottom)
-  if reaches_between(last, top, bottom) { max(before, last.pace(clock)) } else { before }
+  if reaches_between(last, top, bottom) {
+    max(before, exact_time.pace(last.rate, clock))
+  } else {
+    before
+  }
 }
 
 // The time that one merged ramp takes between two temperatures.
@@ -85,7 +89,7 @@ spec fn least_from(unmerged: [Ramp], clock: Int, count: Int, done: Int, first: I
 }
 
 spec fn take_least_ticks(ends: [Target], unmerged: [Ramp], count: Int, clock: Int) -> Bool {
-  ramps.is_exact_for(clock, unmerged)
+  is_exact_for(clock, unmerged)
     and ticks_through(unmerged, clock, ends) == least_ticks(unmerged, clock, count, unmerged.size)
 }
 
@@ -105,7 +109,9 @@ spec fn Paced.is_quickest(self, route: Route, count: Int, done: Int) -> Bool {
 proof fn slower_takes_longer(slow: Ramp, fast: Ramp, clock: Int) {
   require clock > 0
 
-  claim if slow.rate <= fast.rate { slow.pace(clock) >= fast.pace(clock) >= 0 }
+  claim if slow.rate <= fast.rate {
+    exact_time.pace(slow.rate, clock) >= exact_time.pace(fast.rate, clock) >= 0
+  }
 }
 
 proof fn slowest_sets_the_pace(unmerged: [Ramp], clock: Int, first: Int, done: Int, slowest: Int) {
@@ -114,14 +120,15 @@ proof fn slowest_sets_the_pace(unmerged: [Ramp], clock: Int, first: Int, done: I
 
   spec top = unmerged[first].top.units
   spec bottom = unmerged[done - 1].bottom.units
-  claim group_ticks(unmerged, clock, first, done) == (top - bottom) * unmerged[slowest].pace(clock)
+  claim group_ticks(unmerged, clock, first, done)
+    == (top - bottom) * exact_time.pace(unmerged[slowest].rate, clock)
 
   prove every i in 0..unmerged.size {
     reaches_between(unmerged[i], top, bottom) == (first <= i < done)
   }
 
   prove every i in first..done {
-    0 <= unmerged[i].pace(clock) <= unmerged[slowest].pace(clock)
+    0 <= exact_time.pace(unmerged[i].rate, clock) <= exact_time.pace(unmerged[slowest].rate, clock)
   }
 }
 

@@ -182,28 +182,3 @@ pub proof fn ramps_descend(start: Target, ramps: [Ramp]) {
     ramps[j].top <= start and every i in 0..j { ramps[j].top <= ramps[i].bottom }
   }
 }
-
-pub proof fn pace_scales(ramp: Ramp, clock: Int, factor: Int) {
-  require clock > 0, factor > 0, clock % ramp.rate.units == 0
-
-  claim clock * factor % ramp.rate.units == 0
-  claim ramp.pace(clock * factor) == ramp.pace(clock) * factor
-}
-
-pub proof fn multiple_stays_exact(timed: [Ramp], clock: Int, factor: Int) {
-  require is_exact_for(clock, timed), factor > 0
-
-  claim is_exact_for(clock * factor, timed)
-}
-
-pub proof fn ticks_scale(timed: [Ramp], clock: Int, factor: Int) {
-  require is_exact_for(clock, timed), factor > 0
-  decreases timed.size
-
-  claim ticks(timed, clock * factor) == ticks(timed, clock) * factor
-
-  if timed.last() is some(last) {
-    ticks_scale(timed[..timed.size - 1], clock, factor)
-    pace_scales(last, clock, factor)
-  }
-}

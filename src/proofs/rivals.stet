@@ -11,8 +11,9 @@ proof fn unmerged_take_least_time(unmerged: [Ramp], count: Int) {
   claim take_least_time(unmerged, unmerged, count)
 
   prove every clock: AnyClock {
-    if ramps.is_exact_for(clock.ticks, unmerged) {
-      ramps.ticks(unmerged, clock.ticks) <= least_ticks(unmerged, clock.ticks, count, unmerged.size)
+    if is_exact_for(clock.ticks, unmerged) {
+      exact_time.ticks(unmerged, clock.ticks)
+        <= least_ticks(unmerged, clock.ticks, count, unmerged.size)
     }
   } by {
     least_without_merges(unmerged, clock.ticks, count, unmerged.size)
@@ -26,8 +27,8 @@ proof fn merged_take_least_time(merged: [Ramp], ends: [Target], unmerged: [Ramp]
   claim take_least_time(merged, unmerged, ends.size)
 
   prove every clock: AnyClock {
-    if ramps.is_exact_for(clock.ticks, unmerged) {
-      ramps.ticks(merged, clock.ticks)
+    if is_exact_for(clock.ticks, unmerged) {
+      exact_time.ticks(merged, clock.ticks)
         <= least_ticks(unmerged, clock.ticks, ends.size, unmerged.size)
     }
   } by {
@@ -59,15 +60,17 @@ proof fn merged_takes_ticks_through(merged: [Ramp], ends: [Target], unmerged: [R
   require runs_through(merged, ends, unmerged), clock > 0
   decreases merged.size
 
-  claim ramps.ticks(merged, clock) <= ticks_through(unmerged, clock, ends)
+  claim exact_time.ticks(merged, clock) <= ticks_through(unmerged, clock, ends)
 
   if merged.last() is some(last) {
     merged_takes_ticks_through(merged[..merged.size - 1], ends[..ends.size - 1], unmerged, clock)
     prove every ramp in unmerged {
-      if ramp.rate <= last.rate { last.pace(clock) <= ramp.pace(clock) }
+      if ramp.rate <= last.rate {
+        exact_time.pace(last.rate, clock) <= exact_time.pace(ramp.rate, clock)
+      }
     }
 
-    prove (last.top.units - last.bottom.units) * last.pace(clock)
+    prove (last.top.units - last.bottom.units) * exact_time.pace(last.rate, clock)
       <= merged_ticks(unmerged, clock, last.top.units, last.bottom.units)
   }
 }
@@ -76,7 +79,7 @@ pub proof fn rival_takes_least_or_more(unmerged: [Ramp], clock: Int, count: Int,
   require could_replace(rival, unmerged), ramps.are_joined(unmerged[0].top, unmerged)
   require clock > 0, rival.size <= count
 
-  claim least_ticks(unmerged, clock, count, unmerged.size) <= ramps.ticks(rival, clock)
+  claim least_ticks(unmerged, clock, count, unmerged.size) <= exact_time.ticks(rival, clock)
 
   moving_the_end_saves_time(unmerged, clock, count, rival, 0)
 }
@@ -90,7 +93,7 @@ spec fn is_beside(unmerged: [Ramp], done: Int, temperature: Int) -> Bool {
 
 // The level that a ramp's end moves to, if the ramp after it has this pace.
 spec fn side(unmerged: [Ramp], clock: Int, ramp: Ramp, next_pace: Int) -> Int {
-  if next_pace <= ramp.pace(clock) {
+  if next_pace <= exact_time.pace(ramp.rate, clock) {
     unmerged.find_where(other => other.bottom < ramp.bottom) else unmerged.size
   } else {
     unmerged.find_where(other => other.top <= ramp.bottom) else unmerged.size
@@ -109,7 +112,7 @@ spec fn moved_end(unmerged: [Ramp], clock: Int, rival: [Ramp], next_pace: Int) -
   before = rival[..rival.size - 1]
   done = side(unmerged, clock, last, next_pace)
   is_dropped = last.top.units <= level(unmerged, unmerged.size)
-    or moved_end(unmerged, clock, before, last.pace(clock)) > done
+    or moved_end(unmerged, clock, before, exact_time.pace(last.rate, clock)) > done
   if is_dropped { moved_end(unmerged, clock, before, next_pace) } else { done }
 }
 
@@ -133,10 +136,10 @@ proof fn moving_the_end_saves_time(
   claim is_beside(unmerged, done, last.bottom.units)
   claim least_ticks(unmerged, clock, count, done)
       + (level(unmerged, done) - last.bottom.units) * next_pace
-    <= ramps.ticks(rival, clock)
+    <= exact_time.ticks(rival, clock)
 
   spec before = rival[..rival.size - 1]
-  spec pace = last.pace(clock)
+  spec pace = exact_time.pace(last.rate, clock)
   spec first = moved_end(unmerged, clock, before, pace)
   spec own = side(unmerged, clock, last, next_pace)
   side_is_beside(unmerged, clock, last, next_pace)
@@ -166,7 +169,7 @@ proof fn moving_the_end_saves_time(
       prove (level(unmerged, own) - last.bottom.units) * next_pace
         <= (level(unmerged, own) - last.bottom.units) * pace
       if first < own {
-        prove every i in first..own { unmerged[i].pace(clock) <= pace } by {
+        prove every i in first..own { exact_time.pace(unmerged[i].rate, clock) <= pace } by {
           slower_takes_longer(last, unmerged[i], clock)
         }
 
@@ -176,7 +179,7 @@ proof fn moving_the_end_saves_time(
       // This is the claim at the last ramp's own pace, with that ramp's time taken off both sides.
       prove least_ticks(unmerged, clock, count, own)
           + (level(unmerged, own) - last.top.units) * pace
-        <= ramps.ticks(before, clock)
+        <= exact_time.ticks(before, clock)
     }
   }
 }
@@ -186,7 +189,7 @@ proof fn side_is_beside(unmerged: [Ramp], clock: Int, ramp: Ramp, next_pace: Int
 
   spec done = side(unmerged, clock, ramp, next_pace)
   claim is_beside(unmerged, done, ramp.bottom.units)
-  claim if next_pace <= ramp.pace(clock) {
+  claim if next_pace <= exact_time.pace(ramp.rate, clock) {
     done == 0 and ramp.bottom.units > level(unmerged, 0)
       or level(unmerged, done) >= ramp.bottom.units
   } else {
@@ -206,7 +209,7 @@ proof fn table_tries_every_group(
   require are_in_order(unmerged),
     0 <= first < done <= unmerged.size,
     count >= 2 or count == 1 and first == 0
-  require pace >= 0, every i in first..done { unmerged[i].pace(clock) <= pace }
+  require pace >= 0, every i in first..done { exact_time.pace(unmerged[i].rate, clock) <= pace }
   decreases done - first
 
   claim least_ticks(unmerged, clock, count, done)
@@ -229,7 +232,7 @@ proof fn table_tries_every_group(
 
 proof fn group_is_no_slower(unmerged: [Ramp], clock: Int, first: Int, done: Int, pace: Int) {
   require are_in_order(unmerged), 0 <= first < done <= unmerged.size
-  require pace >= 0, every i in first..done { unmerged[i].pace(clock) <= pace }
+  require pace >= 0, every i in first..done { exact_time.pace(unmerged[i].rate, clock) <= pace }
 
   spec top = level(unmerged, first)
   spec bottom = level(unmerged, done)
@@ -270,7 +273,7 @@ proof fn least_without_merges(unmerged: [Ramp], clock: Int, count: Int, done: In
   require are_in_order(unmerged), clock > 0, 0 <= done <= min(count, unmerged.size)
   decreases done
 
-  claim least_ticks(unmerged, clock, count, done) == ramps.ticks(unmerged[..done], clock)
+  claim least_ticks(unmerged, clock, count, done) == exact_time.ticks(unmerged[..done], clock)
 
   if done > 0 {
     least_without_merges(unmerged, clock, count, done - 1)
@@ -282,7 +285,7 @@ proof fn least_without_merges(unmerged: [Ramp], clock: Int, count: Int, done: In
 // The rest of this file shows that a clock with more ticks multiplies every time alike.
 
 proof fn merged_ticks_scale(unmerged: [Ramp], clock: Int, factor: Int, top: Int, bottom: Int) {
-  require ramps.is_exact_for(clock, unmerged), factor > 0
+  require is_exact_for(clock, unmerged), factor > 0
 
   claim merged_ticks(unmerged, clock * factor, top, bottom)
     == merged_ticks(unmerged, clock, top, bottom) * factor
@@ -291,7 +294,7 @@ proof fn merged_ticks_scale(unmerged: [Ramp], clock: Int, factor: Int, top: Int,
 }
 
 proof fn slowest_pace_scales(unmerged: [Ramp], clock: Int, factor: Int, top: Int, bottom: Int) {
-  require ramps.is_exact_for(clock, unmerged), factor > 0
+  require is_exact_for(clock, unmerged), factor > 0
   decreases unmerged.size
 
   claim slowest_pace(unmerged, clock * factor, top, bottom)
@@ -299,12 +302,12 @@ proof fn slowest_pace_scales(unmerged: [Ramp], clock: Int, factor: Int, top: Int
 
   if unmerged.last() is some(last) {
     slowest_pace_scales(unmerged[..unmerged.size - 1], clock, factor, top, bottom)
-    ramps.pace_scales(last, clock, factor)
+    exact_time.pace_scales(last.rate, clock, factor)
   }
 }
 
 proof fn ticks_through_scale(unmerged: [Ramp], clock: Int, factor: Int, ends: [Target]) {
-  require ramps.is_exact_for(clock, unmerged), factor > 0
+  require is_exact_for(clock, unmerged), factor > 0
   decreases ends.size
 
   claim ticks_through(unmerged, clock * factor, ends)
@@ -318,7 +321,7 @@ proof fn ticks_through_scale(unmerged: [Ramp], clock: Int, factor: Int, ends: [T
 }
 
 pub proof fn least_ticks_scale(unmerged: [Ramp], clock: Int, factor: Int, count: Int, done: Int) {
-  require ramps.is_exact_for(clock, unmerged), factor > 0
+  require is_exact_for(clock, unmerged), factor > 0
   decreases (count, 1, 0)
 
   claim least_ticks(unmerged, clock * factor, count, done)
@@ -343,7 +346,7 @@ proof fn least_from_scales(
   done: Int,
   first: Int,
 ) {
-  require ramps.is_exact_for(clock, unmerged), factor > 0, count > 1
+  require is_exact_for(clock, unmerged), factor > 0, count > 1
   decreases (count, 0, done - first)
 
   claim least_from(unmerged, clock * factor, count, done, first)

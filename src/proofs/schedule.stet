@@ -187,7 +187,7 @@ proof fn rival_is_no_quicker(
   require sharing.take_least_total(timed, runs, counts)
   require rival.could_replace(heating.all_stages(climbs), unmerged, room)
 
-  claim ramps.take_no_longer(timed, rival.timed_ramps())
+  claim exact_time.take_no_longer(timed, rival.timed_ramps())
 
   spec rivals = heating.cut_like(rival.heating, climbs) + [rival.ramps]
   heating.pieces_could_replace(rival.heating, climbs)

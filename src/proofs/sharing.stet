@@ -15,23 +15,23 @@ pub proof fn no_rival_beats_merged(
 
   require could_replace_all(rivals, runs), rival.size <= room
 
-  claim ramps.take_no_longer(merged, rival)
+  claim exact_time.take_no_longer(merged, rival)
 
   // Their own clock needn't be exact for the unmerged ramps, so they're compared on a finer one.
-  spec theirs = ramps.exact_clock(merged + rival)
-  spec ours = ramps.exact_clock(runs.flat_map(run => run))
-  spec finer = merging.AnyClock { ticks: ours * theirs }
+  spec theirs = exact_time.exact_clock((merged + rival).map(ramp => ramp.rate))
+  spec ours = exact_time.exact_clock(runs.flat_map(run => run).map(ramp => ramp.rate))
+  spec finer = AnyClock { ticks: ours * theirs }
   exact_for_each(finer.ticks, runs)
   sizes_add_up(rivals)
   ticks_add_up(rivals, finer.ticks)
   no_rival_beats_counts(counts, runs, room, rivals, finer.ticks)
-  prove ramps.ticks(merged, finer.ticks) <= least_total(runs, counts, finer.ticks)
-  ramps.ticks_scale(merged, theirs, ours)
-  ramps.ticks_scale(rival, theirs, ours)
+  prove exact_time.ticks(merged, finer.ticks) <= least_total(runs, counts, finer.ticks)
+  exact_time.ticks_scale(merged, theirs, ours)
+  exact_time.ticks_scale(rival, theirs, ours)
 }
 
 proof fn ticks_add_up(runs: [List<Ramp>], clock: Int) {
-  claim ramps.ticks(runs.flat_map(run => run), clock) == total_ticks(runs, clock)
+  claim exact_time.ticks(runs.flat_map(run => run), clock) == total_ticks(runs, clock)
 }
 
 // `more` is the last of the runs, once it's merged.
@@ -70,7 +70,7 @@ pub spec fn could_replace_all(rivals: [List<Ramp>], runs: [List<Ramp>]) -> Bool 
 }
 
 pub spec fn total_ticks(runs: [List<Ramp>], clock: Int) -> Int {
-  runs.sum(run => ramps.ticks(run, clock))
+  runs.sum(run => exact_time.ticks(run, clock))
 }
 
 proof fn rivals_take_least_or_more(
@@ -134,7 +134,7 @@ proof fn sizes_add_up(runs: [List<Ramp>]) {
 }
 
 pub proof fn exact_for_each(clock: Int, runs: [List<Ramp>]) {
-  require ramps.is_exact_for(clock, runs.flat_map(run => run))
+  require is_exact_for(clock, runs.flat_map(run => run))
 
   claim is_exact_for_all(clock, runs)
 }
