@@ -80,14 +80,15 @@ fn segment_notes(planned: Schedule) -> List<Text> {
   }
 
   if planned.heating.size < planned.unmerged_heating.size
-      or planned.ramps.size < planned.unmerged.size {
+      or planned.cooling.size < planned.unmerged_cooling.size {
     to_heating =
       planned.heating.sum(heating_minutes) - planned.unmerged_heating.sum(heating_minutes)
-    to_cooling = planned.ramps.sum(cooling_minutes) - planned.unmerged.sum(cooling_minutes)
+    to_cooling =
+      planned.cooling.sum(cooling_minutes) - planned.unmerged_cooling.sum(cooling_minutes)
 
     // Merging never saves time, but over many thousands of ramps, rounding could make it seem to.
     added = max(to_heating + to_cooling, 0.0)
-    segments = planned.hold_segment() + planned.ramps.size
+    segments = planned.hold_segment() + planned.cooling.size
     merged = "Stages were merged at the slower rate to fit {segments} segments"
     notes.push("{merged}, which adds {estimate_text(added)}.")
   }
@@ -117,13 +118,13 @@ fn shaping_notes(planned: Schedule, work: Piece, kiln: Controller) -> List<Text>
 // A line for each thing to check before firing that the table doesn't show. Whether one applies
 // goes by the real temperatures.
 fn warnings(planned: Schedule, work: Piece, kiln: Controller) -> List<Text> {
-  require planned.ramps.size > 0
+  require planned.cooling.size > 0
 
   claim are_due(result, planned, work)
   claim every note in result { is_other_note(note) }
 
   degrees = degree_symbol(work)
-  last_target = planned.ramps[planned.ramps.size - 1].bottom
+  last_target = planned.cooling[planned.cooling.size - 1].bottom
   var notes = List<Text>()
   annealing = work.glass.annealing_temperature()
   if planned.hold_temperature != annealing {
@@ -181,7 +182,7 @@ fn segment_rows(planned: Schedule, kiln: Controller, degrees: Str) -> List<List<
     rows.push(segment_row(rows.size, none, target, planned.hold, elapsed))
   }
 
-  for ramp in planned.ramps {
+  for ramp in planned.cooling {
     elapsed += cooling_minutes(ramp)
     rows.push(segment_row(rows.size, ramp.rate, kiln.reading(ramp.bottom), none, elapsed))
   }
@@ -242,11 +243,11 @@ fn explain(obstacle: Obstacle, work: Piece, kiln: Controller) -> Text {
       hold = heating_hold_text(work.heating_stages()[index], degrees)
       "Its longest hold is {minutes_text(kiln.longest_minutes())}, but {hold}."
     }
-    :hold_too_long => {
+    :annealing_hold_too_long => {
       longest = minutes_text(kiln.longest_minutes())
       "Its longest hold is {longest}, but the piece needs {minutes_text(work.needed_minutes())}."
     }
-    :stage_too_slow(index) => {
+    :cooling_too_slow(index) => {
       stage = work.glass.stages[index]
       span = span_text(stage.top, stage.bottom, degrees)
       too_slow_text(span, work.safe_rate_units(stage), kiln, degrees)
@@ -324,7 +325,7 @@ spec fn shows_segments(rows: [List<List<u8>>], planned: Schedule, kiln: Controll
     and (if held > heated {
       shows_segment(rows[heated], held, none, planned.hold_temperature.units + added, planned.hold)
     })
-    and every i, ramp in planned.ramps {
+    and every i, ramp in planned.cooling {
       shows_segment(rows[held + i], held + i + 1, ramp.rate, ramp.bottom.units + added, none)
     }
 }
@@ -474,14 +475,14 @@ spec fn usual_line_count(planned: Schedule, work: Piece, kiln: Controller) -> In
 
 spec fn segment_note_count(planned: Schedule) -> Int {
   is_merged = planned.heating.size < planned.unmerged_heating.size
-    or planned.ramps.size < planned.unmerged.size
+    or planned.cooling.size < planned.unmerged_cooling.size
   on_hold = if planned.heating.size == 0 { 0 } else { 1 + Int(not planned.anneals_on_arrival()) }
   on_hold + Int(is_merged)
 }
 
 // Each warning that applies has one line, in this order, and there's no other line.
 spec fn are_due(lines: [List<u8>], planned: Schedule, work: Piece) -> Bool {
-  last_ramp = planned.ramps.last() else return false
+  last_ramp = planned.cooling.last() else return false
   stages = work.glass.stages
   starts_elsewhere = planned.hold_temperature != stages[0].top
   ends_elsewhere = last_ramp.bottom != stages[stages.size - 1].bottom

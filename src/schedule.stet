@@ -2,6 +2,7 @@
 part proofs/schedule
 
 import ./controller { Controller, Target }
+import ./cooling
 import ./exact_time
 import ./firing { HeatingStage }
 import ./glass { Stage }
@@ -12,15 +13,15 @@ import ./ramps { Ramp }
 import ./sharing
 import ./units { Hold }
 
-// Any heating comes first. Then the glass is held at `hold_temperature`, and each ramp is one more
-// segment. The unmerged lists are what they would be if the controller had segments to spare.
+// Any heating comes first. Then the glass is held at `hold_temperature`, and each cooling ramp is
+// one more segment. The unmerged lists are what they would be with segments to spare.
 pub data Schedule {
   heating: List<HeatingStage>,
   hold_temperature: Target,
   hold: Hold,
-  ramps: List<Ramp>,
+  cooling: List<Ramp>,
   unmerged_heating: List<HeatingStage>,
-  unmerged: List<Ramp>,
+  unmerged_cooling: List<Ramp>,
 }
 
 pub fn Schedule.has_full_segment(self) -> Bool { needs_full_segment(@heating, @hold_temperature) }
@@ -41,8 +42,8 @@ pub type Obstacle =
   | heating_target_off_steps(Size)
   | heating_hold_off_steps(Size)
   | heating_hold_too_long(Size)
-  | hold_too_long
-  | stage_too_slow(Size)
+  | annealing_hold_too_long
+  | cooling_too_slow(Size)
   | target_below_zero
 
 pub data Refusal { obstacles: List<Obstacle> }
@@ -77,25 +78,28 @@ pub fn plan(work: Piece, kiln: Controller) -> Schedule {
   if not obstacles.is_empty() { fail Refusal { obstacles } }
 
   hold = kiln.hold_at_least(work.needed_minutes()) else panic("the hold was checked")
-  stages = rounded_stages(work, kiln)
+  cooling_stages = cooling.rounded_stages(work, kiln)
   start = annealing_target(work, kiln)
-  unmerged = ramps.over_stages(start, stages, kiln)
+  unmerged_cooling = ramps.over_stages(start, cooling_stages, kiln)
   unmerged_heating = heating.rounded_stages(work, kiln)
 
   proof heating.rounding_keeps_shape(unmerged_heating, work, kiln)
   proof needed_segments_from(start, work, kiln)
   room = kiln.segments - Int(needs_full_segment(unmerged_heating, start))
-  (merged_heating, merged) = merged_together(unmerged_heating, unmerged, room, stages)
+  (merged_heating, merged_cooling) =
+    merged_together(unmerged_heating, unmerged_cooling, room, cooling_stages)
   proof heating.merges_are_safe(merged_heating, unmerged_heating, work, kiln)
   proof heating.same_ending(merged_heating, work.heating_stages())
-  prove every ramp in merged { has_fastest_safe_rate(ramp, work, kiln) } by {
-    slowest_is_fastest_safe(ramp, stages, work, kiln)
+  prove every ramp in merged_cooling { cooling.has_fastest_safe_rate(ramp, work, kiln) } by {
+    cooling.slowest_is_fastest_safe(ramp, cooling_stages, work, kiln)
   }
 
   prove every rival: Schedule {
-    if rival.anneals(work, kiln) { rival.could_replace(unmerged_heating, unmerged, room) }
+    if rival.anneals(work, kiln) {
+      rival.could_replace(unmerged_heating, unmerged_cooling, room)
+    }
   } by {
-    safe_rival_could_replace(rival, unmerged, stages, work, kiln)
+    safe_cooling_could_replace(rival, unmerged_cooling, cooling_stages, work, kiln)
     safe_heating_could_replace(rival, unmerged_heating, start, work, kiln)
   }
 
@@ -109,62 +113,68 @@ pub fn plan(work: Piece, kiln: Controller) -> Schedule {
     heating: merged_heating,
     hold_temperature: start,
     hold,
-    ramps: merged,
+    cooling: merged_cooling,
     unmerged_heating,
-    unmerged,
+    unmerged_cooling,
   }
 }
 
 // The heating and the cooling, after the quickest merges that leave them `room` segments at most.
 fn merged_together(
-  heating_stages: [HeatingStage],
-  unmerged: [Ramp],
+  unmerged_heating: [HeatingStage],
+  unmerged_cooling: [Ramp],
   room: Int,
-  stages: [Stage],
+  cooling_stages: [Stage],
 ) -> (List<HeatingStage>, List<Ramp>) {
-  proved require heating.are_joined(heating_stages)
+  proved require heating.are_joined(unmerged_heating)
   proved require room
-    > heating_stages.count(stage => stage.hold is not none)
-      + Int(heating.ends_without_hold(heating_stages))
-  proved require unmerged.size > 0 and ramps.are_joined(unmerged[0].top, unmerged)
-  proved require every ramp in unmerged { ramp.has_slowest_rate(stages) }
+    > unmerged_heating.count(stage => stage.hold is not none)
+      + Int(heating.ends_without_hold(unmerged_heating))
+  proved require unmerged_cooling.size > 0
+    and ramps.are_joined(unmerged_cooling[0].top, unmerged_cooling)
+  proved require every ramp in unmerged_cooling { ramp.has_slowest_rate(cooling_stages) }
 
-  claim heating.are_merges_of(result.0, heating_stages)
-  claim result.0.size + result.1.size == min(room, heating_stages.size + unmerged.size)
-  claim if heating_stages.size + unmerged.size <= room { result.1 == unmerged }
-  claim ramps.are_joined(unmerged[0].top, result.1)
-  claim result.1[result.1.size - 1].bottom == unmerged[unmerged.size - 1].bottom
+  claim heating.are_merges_of(result.0, unmerged_heating)
+  claim result.0.size + result.1.size == min(room, unmerged_heating.size + unmerged_cooling.size)
+  claim if unmerged_heating.size + unmerged_cooling.size <= room { result.1 == unmerged_cooling }
+  claim ramps.are_joined(unmerged_cooling[0].top, result.1)
+  claim result.1[result.1.size - 1].bottom == unmerged_cooling[unmerged_cooling.size - 1].bottom
   claim every ramp in result.1 {
-    any kept in unmerged { kept.bottom == ramp.bottom }
+    any kept in unmerged_cooling { kept.bottom == ramp.bottom }
   }
 
-  claim every ramp in result.1 { ramp.has_slowest_rate(stages) }
+  claim every ramp in result.1 { ramp.has_slowest_rate(cooling_stages) }
   claim every rival: Schedule {
-    if rival.could_replace(heating_stages, unmerged, room) {
+    if rival.could_replace(unmerged_heating, unmerged_cooling, room) {
       exact_time.take_no_longer(heating.upside_down(result.0) + result.1, rival.timed_ramps())
     }
   }
 
   // The cooling is the last run, so in a tie it keeps its segments.
-  climbs = heating.climbs(heating_stages)
-  runs = climbs.map(climb => heating.as_cooling(climb)) + [unmerged]
-  proof climbs_and_cooling_are_runs(runs, climbs, unmerged)
+  climbs = heating.climbs(unmerged_heating)
+  runs = climbs.map(climb => heating.as_cooling(climb)) + [unmerged_cooling]
+  proof climbs_and_cooling_are_runs(runs, climbs, unmerged_cooling)
   counts = sharing.quickest_counts(runs, room)
   proof sharing.counts_are_bounded(counts, runs)
   merged_heating = heating.merged(climbs, counts[..climbs.size])
-  merged = merging.merged_to_fit(unmerged[0].top, unmerged, counts[climbs.size], stages)
+  merged_cooling = merging.merged_to_fit(
+    unmerged_cooling[0].top,
+    unmerged_cooling,
+    counts[climbs.size],
+    cooling_stages,
+  )
 
-  spec timed = heating.upside_down(merged_heating) + merged
-  proof sharing.one_more_run(heating.upside_down(merged_heating), merged, runs, counts)
+  spec timed = heating.upside_down(merged_heating) + merged_cooling
+  proof sharing.one_more_run(heating.upside_down(merged_heating), merged_cooling, runs, counts)
   prove every rival: Schedule {
-    if rival.could_replace(heating_stages, unmerged, room) {
+    if rival.could_replace(unmerged_heating, unmerged_cooling, room) {
       exact_time.take_no_longer(timed, rival.timed_ramps())
     }
   } by {
-    rival_is_no_quicker(timed, rival, climbs, unmerged, counts, room)
+    rival_is_no_quicker(timed, rival, climbs, unmerged_cooling, counts, room)
   }
 
-  (merged_heating, merged)
+  (merged_heating, merged_cooling)
 }
 
 // Rounding down would drop into the first stage at full speed, and relax stress more slowly.
@@ -187,16 +197,16 @@ fn find_obstacles(work: Piece, kiln: Controller) -> List<Obstacle> {
   var obstacles = List<Obstacle>()
   if kiln.segments < fewest_segments(work, kiln) { obstacles.push(:too_few_segments) }
   obstacles += heating_obstacles(work, kiln)
-  if kiln.hold_at_least(work.needed_minutes()) is none { obstacles.push(:hold_too_long) }
+  if kiln.hold_at_least(work.needed_minutes()) is none { obstacles.push(:annealing_hold_too_long) }
   for index, stage in work.glass.stages {
     invariant every obstacle: Obstacle {
       is_ahead =
-        obstacle is :target_below_zero or obstacle is :stage_too_slow(later) and later >= index
+        obstacle is :target_below_zero or obstacle is :cooling_too_slow(later) and later >= index
       obstacles.count_of(obstacle) == Int(obstacle.is_real(work, kiln) and not is_ahead)
     }
 
     if kiln.rate_at_most(work.safe_rate_units(stage)) is none {
-      obstacles.push(:stage_too_slow(index))
+      obstacles.push(:cooling_too_slow(index))
     }
   }
 
@@ -237,25 +247,6 @@ fn heating_obstacles(work: Piece, kiln: Controller) -> List<Obstacle> {
   }
 
   obstacles
-}
-
-// The glass's stages, each with the fastest rate of the controller's that's safe for this piece.
-fn rounded_stages(work: Piece, kiln: Controller) -> List<Stage> {
-  proved require every stage in work.glass.stages {
-    work.is_safe_rate(stage, kiln.slowest_rate.units)
-  }
-
-  claim never panics
-  claim are_rounded(result, work, kiln)
-  claim result.size == work.glass.stages.size
-  claim every i in 0..result.size {
-    result[i].top == work.glass.stages[i].top and result[i].bottom == work.glass.stages[i].bottom
-  }
-
-  work.glass.stages.map(stage => {
-    rate = kiln.rate_at_most(work.safe_rate_units(stage)) else panic("the rates were checked")
-    Stage { ..stage, rate }
-  })
 }
 
 // The rest of this file states the rules that `plan` claims.
@@ -323,8 +314,8 @@ spec fn Obstacle.is_real(self, work: Piece, kiln: Controller) -> Bool {
     :heating_hold_too_long(index) => index < stages.size
       and stages[index].hold is some(hold)
       and hold.minutes > kiln.longest_minutes()
-    :hold_too_long => not work.is_long_enough(kiln.longest_minutes())
-    :stage_too_slow(index) => index < work.glass.stages.size
+    :annealing_hold_too_long => not work.is_long_enough(kiln.longest_minutes())
+    :cooling_too_slow(index) => index < work.glass.stages.size
       and not work.is_safe_rate(work.glass.stages[index], kiln.slowest_rate.units)
     :target_below_zero => heats_to_below_zero(work, kiln) or cools_to_below_zero(work, kiln)
   }
@@ -357,18 +348,18 @@ pub spec fn Schedule.anneals_on_arrival(self) -> Bool {
 }
 
 pub spec fn Schedule.segment_count(self) -> Int {
-  @heating.size + Int(not @anneals_on_arrival()) + @ramps.size
+  @heating.size + Int(not @anneals_on_arrival()) + @cooling.size
 }
 
 // All that takes time, besides the holds.
-spec fn Schedule.timed_ramps(self) -> List<Ramp> { heating.upside_down(@heating) + @ramps }
+spec fn Schedule.timed_ramps(self) -> List<Ramp> { heating.upside_down(@heating) + @cooling }
 
 // The ramps run without a gap from the hold to the end of the last stage, and each is safe for
 // every stage that it passes through.
 spec fn Schedule.never_cools_too_fast(self, work: Piece) -> Bool {
-  ramps.are_joined(@hold_temperature, @ramps)
-    and @ramps[@ramps.size - 1].bottom <= work.glass.stages[work.glass.stages.size - 1].bottom
-    and every ramp in @ramps {
+  ramps.are_joined(@hold_temperature, @cooling)
+    and @cooling[@cooling.size - 1].bottom <= work.glass.stages[work.glass.stages.size - 1].bottom
+    and every ramp in @cooling {
       every stage in work.glass.stages {
         if ramp.passes_through(stage) { work.is_safe_rate(stage, ramp.rate.units) }
       }
@@ -385,7 +376,7 @@ spec fn Schedule.fits(self, kiln: Controller) -> Bool {
     and heating.can_be_entered(@heating, kiln)
     and kiln.takes_target(@hold_temperature)
     and kiln.takes_hold(@hold.minutes)
-    and every ramp in @ramps {
+    and every ramp in @cooling {
       kiln.takes_target(ramp.bottom) and kiln.takes_rate(ramp.rate.units)
     }
 }
@@ -393,7 +384,7 @@ spec fn Schedule.fits(self, kiln: Controller) -> Bool {
 spec fn Schedule.never_reads_below_zero(self, kiln: Controller) -> Bool {
   (every segment in @heating { not kiln.reads_below_zero(segment.top) })
     and not kiln.reads_below_zero(@hold_temperature)
-    and every ramp in @ramps { not kiln.reads_below_zero(ramp.bottom) }
+    and every ramp in @cooling { not kiln.reads_below_zero(ramp.bottom) }
 }
 
 // The controller can run it, and it's safe for the piece, however it was made. A firing may not
@@ -423,7 +414,7 @@ pub spec fn Schedule.is_best(self, work: Piece, kiln: Controller) -> Bool {
 spec fn Schedule.rounds_no_further_than_needed(self, work: Piece, kiln: Controller) -> Bool {
   @hold_temperature - kiln.temperature_step < work.glass.stages[0].top
     and not work.is_long_enough(@hold.minutes - kiln.hold_step.minutes)
-    and every ramp in @ramps {
+    and every ramp in @cooling {
       faster = ramp.rate.units + kiln.rate_step.units
       faster > kiln.fastest_rate.units or any stage in work.glass.stages {
         ramp.passes_through(stage) and not work.is_safe_rate(stage, faster)
@@ -433,7 +424,7 @@ spec fn Schedule.rounds_no_further_than_needed(self, work: Piece, kiln: Controll
 
 // The last target is less than a step below the end of the last stage.
 spec fn Schedule.stops_with_last_stage(self, work: Piece, kiln: Controller) -> Bool {
-  every ramp in @ramps {
+  every ramp in @cooling {
     ramp.bottom + kiln.temperature_step > work.glass.stages[work.glass.stages.size - 1].bottom
   }
 }
@@ -442,19 +433,19 @@ spec fn Schedule.stops_with_last_stage(self, work: Piece, kiln: Controller) -> B
 // on a step. Those ramps and the heating stages are kept if they fit, and otherwise every segment
 // is used. Every heating target is one of the firing's.
 spec fn Schedule.merges_only_to_fit(self, work: Piece, kiln: Controller) -> Bool {
-  @unmerged.size <= work.glass.stages.size
+  @unmerged_cooling.size <= work.glass.stages.size
     and (every stage in work.glass.stages {
       if kiln.takes_target(stage.bottom) {
-        any ramp in @unmerged { ramp.bottom == stage.bottom }
+        any ramp in @unmerged_cooling { ramp.bottom == stage.bottom }
       }
     })
     and @unmerged_heating.size == work.heating_stages().size
     and (every segment in @heating {
       any stage in work.heating_stages() { stage.top == segment.top }
     })
-    and if @unmerged_heating.size + Int(not @anneals_on_arrival()) + @unmerged.size
+    and if @unmerged_heating.size + Int(not @anneals_on_arrival()) + @unmerged_cooling.size
         <= kiln.segments {
-          @ramps == @unmerged and @heating.size == @unmerged_heating.size
+          @cooling == @unmerged_cooling and @heating.size == @unmerged_heating.size
         } else {
           @segment_count() == kiln.segments
         }

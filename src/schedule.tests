@@ -3,7 +3,7 @@ import ./samples { fired_piece, heating_summary, piece_of, typical }
 fn summary(work: Piece, kiln: Controller) -> Text {
   planned = plan(work, kiln)
   var parts: List<Text> = ["{planned.hold} at {units.degrees_text(planned.hold_temperature)}"]
-  for ramp in planned.ramps {
+  for ramp in planned.cooling {
     parts.push("{units.rate_text(ramp.rate)} to {units.degrees_text(ramp.bottom)}")
   }
 
@@ -46,12 +46,13 @@ test "a thin piece cools no faster than the controller can be set" {
 test "a controller that's exactly at its limits is accepted" {
   kiln = Controller { ..typical, slowest_rate: 20, longest_hold: Hold { minutes: 240 } }
   expect obstacles_to(piece_of("12mm"), kiln) == []
-  expect obstacles_to(piece_of("12.0001mm"), kiln) == [:hold_too_long, :stage_too_slow(0)]
+  expect obstacles_to(piece_of("12.0001mm"), kiln)
+    == [:annealing_hold_too_long, :cooling_too_slow(0)]
 }
 
 test "a refusal lists every obstacle" {
   expect obstacles_to(piece_of("100mm"), Controller { ..typical, segments: 1 })
-    == [:too_few_segments, :hold_too_long, :stage_too_slow(0), :stage_too_slow(1)]
+    == [:too_few_segments, :annealing_hold_too_long, :cooling_too_slow(0), :cooling_too_slow(1)]
 }
 
 fn heating_of(work: Piece, kiln: Controller) -> Text { heating_summary(plan(work, kiln).heating) }
