@@ -29,8 +29,7 @@ pub fn rounded_stages(work: Piece, kiln: Controller) -> List<HeatingStage> {
 // Cuts the stages after each hold. Stages may merge within one of these climbs, but not across two.
 pub fn climbs(stages: [HeatingStage]) -> List<List<HeatingStage>> {
   claim all_stages(result) == stages and are_climbs(result)
-  claim result.size
-    == stages.count(stage => stage.hold is not none) + Int(ends_without_hold(stages))
+  claim result.size == climb_count(stages)
 
   var found = List<List<HeatingStage>>(), first = 0
   for at, stage in stages {
@@ -122,8 +121,13 @@ pub spec fn are_joined(stages: [HeatingStage]) -> Bool {
   every i in 1..stages.size { stages[i].bottom == stages[i - 1].top }
 }
 
-pub spec fn ends_without_hold(stages: [HeatingStage]) -> Bool {
+spec fn ends_without_hold(stages: [HeatingStage]) -> Bool {
   stages.last() is some(last) and last.hold is none
+}
+
+// A climb ends at each hold, and at the top. However the stages merge, each climb takes a segment.
+pub spec fn climb_count(stages: [HeatingStage]) -> Int {
+  stages.count(stage => stage.hold is not none) + Int(ends_without_hold(stages))
 }
 
 // The segments rise without a gap from the stages' start to their top. They have each of the

@@ -127,9 +127,7 @@ fn merged_together(
   cooling_stages: [Stage],
 ) -> (List<HeatingStage>, List<Ramp>) {
   proved require heating.are_joined(unmerged_heating)
-  proved require room
-    > unmerged_heating.count(stage => stage.hold is not none)
-      + Int(heating.ends_without_hold(unmerged_heating))
+  proved require room > heating.climb_count(unmerged_heating)
   proved require unmerged_cooling.size > 0
     and ramps.are_joined(unmerged_cooling[0].top, unmerged_cooling)
   proved require every ramp in unmerged_cooling { ramp.has_slowest_rate(cooling_stages) }
@@ -283,17 +281,13 @@ spec fn cools_to_below_zero(work: Piece, kiln: Controller) -> Bool {
   kiln.reads_below_zero(work.glass.stages[work.glass.stages.size - 1].bottom)
 }
 
-// Each of the firing's holds takes a segment, and so do the annealing hold and the cooling. So does
-// a last heating stage with no hold, unless it ends on the step where the glass is annealed.
+// Each climb takes a segment, and so does the cooling. So does the annealing hold, unless the
+// heating arrives at its step with no hold.
 spec fn needed_segments(work: Piece, kiln: Controller) -> Int {
   stages = work.heating_stages()
-  stages.count(stage => stage.hold is not none)
-    + 2
-    + Int(
-      stages.last() is some(last)
-        and last.hold is none
-        and not is_annealing_step(last.top, work, kiln)
-    )
+  arrives =
+    stages.last() is some(last) and last.hold is none and is_annealing_step(last.top, work, kiln)
+  heating.climb_count(stages) + Int(not arrives) + 1
 }
 
 spec fn is_annealing_step(target: Target, work: Piece, kiln: Controller) -> Bool {

@@ -36,8 +36,7 @@ pub proof fn rounding_keeps_shape(rounded: [HeatingStage], work: Piece, kiln: Co
 
   spec stages = work.heating_stages()
   claim are_joined(rounded) and rounded.size == stages.size and end_alike(rounded, stages)
-  claim rounded.count(stage => stage.hold is not none)
-    == stages.count(stage => stage.hold is not none)
+  claim climb_count(rounded) == climb_count(stages)
 }
 
 proof fn shape_ignores_rates(
@@ -149,8 +148,7 @@ proof fn some_segment_covers(segments: [HeatingStage], stage: HeatingStage) {
 pub proof fn each_climb_takes_a_segment(segments: [HeatingStage], stages: [HeatingStage]) {
   require keep_shape(segments, stages), are_joined(stages)
 
-  claim segments.size
-    >= stages.count(stage => stage.hold is not none) + Int(ends_without_hold(stages))
+  claim segments.size >= climb_count(stages)
 
   if stages.size > 0 {
     stages_rise(stages)

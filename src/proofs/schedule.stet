@@ -52,10 +52,8 @@ proof fn needed_segments_from(start: Target, work: Piece, kiln: Controller) {
   require is_annealing_step(start, work, kiln)
 
   spec stages = work.heating_stages()
-  claim needed_segments(work, kiln)
-    == stages.count(stage => stage.hold is not none)
-      + 2
-      + Int(stages.last() is some(last) and last.hold is none and last.top != start)
+  spec arrives = stages.last() is some(last) and last.hold is none and last.top == start
+  claim needed_segments(work, kiln) == heating.climb_count(stages) + Int(not arrives) + 1
 }
 
 proof fn no_safe_hold_is_shorter(hold: Hold, rival: Schedule, work: Piece, kiln: Controller) {
