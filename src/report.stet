@@ -2,9 +2,10 @@
 import ./controller { Controller, Target }
 import ./firing { HeatingStage }
 import ./layout
+import ./obstacles { Obstacle, Refusal }
 import ./piece { Piece }
 import ./ramps { Ramp }
-import ./schedule { Obstacle, Refusal, Schedule }
+import ./schedule { Schedule }
 import ./shaping
 import ./units { Degrees, Hold, Rate, Temperature, degrees_text, minutes_text, rate_text }
 
@@ -218,7 +219,7 @@ fn explain(obstacle: Obstacle, work: Piece, kiln: Controller) -> Text {
     :too_few_segments if work.firing is none =>
       "It takes only 1 segment, but the piece needs one to hold and one to cool."
     :too_few_segments => {
-      needed = "{schedule.fewest_segments(work, kiln)} segments, even with every merge"
+      needed = "{obstacles.fewest_segments(work, kiln)} segments, even with every merge"
       "It takes only {kiln.segments.with_noun("segment", "segments")}, but the firing needs {needed}."
     }
     :heating_too_slow(index) => {

@@ -1,6 +1,7 @@
 // Plans a piece's schedule for a controller, or says why there's none.
 part proofs/schedule
 
+import ./annealing
 import ./controller { Controller, Target }
 import ./cooling
 import ./exact_time
@@ -8,6 +9,7 @@ import ./firing { HeatingStage }
 import ./glass { Stage }
 import ./heating
 import ./merging
+import ./obstacles { Refusal }
 import ./piece { Piece }
 import ./ramps { Ramp }
 import ./sharing
@@ -24,35 +26,18 @@ pub data Schedule {
   unmerged_cooling: List<Ramp>,
 }
 
-pub fn Schedule.has_full_segment(self) -> Bool { needs_full_segment(@heating, @hold_temperature) }
+pub fn Schedule.has_full_segment(self) -> Bool {
+  annealing.needs_full_segment(@heating, @hold_temperature)
+}
 
 // The number of the segment that has the annealing hold.
 pub fn Schedule.hold_segment(self) -> Int { @heating.size + Int(@has_full_segment()) }
 
-// The annealing hold has a segment of its own, unless the heating ends there with no hold.
-fn needs_full_segment(stages: [HeatingStage], hold_temperature: Target) -> Bool {
-  last = stages.last() else return true
-  last.top != hold_temperature or last.hold is not none
-}
-
-// A Size is the index of a cooling stage, or of a heating stage.
-pub type Obstacle =
-  | too_few_segments
-  | heating_too_slow(Size)
-  | heating_target_off_steps(Size)
-  | heating_hold_off_steps(Size)
-  | heating_hold_too_long(Size)
-  | annealing_hold_too_long
-  | cooling_too_slow(Size)
-  | target_below_zero
-
-pub data Refusal { obstacles: List<Obstacle> }
-
 pub fn plan(work: Piece, kiln: Controller) -> Schedule {
   claim never panics except ["deep recursion"]
   claim terminates
-  claim succeeds == is_possible(work, kiln)
-  claim if fails Refusal(refusal) { lists_real_obstacles(refusal.obstacles, work, kiln) }
+  claim succeeds == obstacles.is_possible(work, kiln)
+  claim if fails Refusal(refusal) { obstacles.are_listed_exactly(refusal.obstacles, work, kiln) }
   claim if succeeds { result.never_heats_too_fast(work) }
   claim if succeeds { result.keeps_top_and_holds(work) }
   claim if succeeds { result.never_heats_at_full_speed() }
@@ -66,26 +51,26 @@ pub fn plan(work: Piece, kiln: Controller) -> Schedule {
   claim if succeeds { result.is_best(work, kiln) }
   claim every rival: Schedule {
     if rival.anneals(work, kiln)
-        and takes_heating_targets(work, kiln)
-        and not heats_to_below_zero(work, kiln) {
+        and obstacles.takes_heating_targets(work, kiln)
+        and not obstacles.heats_to_below_zero(work, kiln) {
       succeeds
     }
   } by {
     schedule_shows_it_is_possible(rival, work, kiln)
   }
 
-  obstacles = find_obstacles(work, kiln)
-  if not obstacles.is_empty() { fail Refusal { obstacles } }
+  found = obstacles.find(work, kiln)
+  if not found.is_empty() { fail Refusal { obstacles: found } }
 
   hold = kiln.hold_at_least(work.needed_minutes()) else panic("the hold was checked")
   cooling_stages = cooling.rounded_stages(work, kiln)
-  start = annealing_target(work, kiln)
+  start = annealing.hold_target(work, kiln)
   unmerged_cooling = ramps.over_stages(start, cooling_stages, kiln)
   unmerged_heating = heating.rounded_stages(work, kiln)
 
   proof heating.rounding_keeps_shape(unmerged_heating, work, kiln)
   proof needed_segments_from(start, work, kiln)
-  room = kiln.segments - Int(needs_full_segment(unmerged_heating, start))
+  room = kiln.segments - Int(annealing.needs_full_segment(unmerged_heating, start))
   (merged_heating, merged_cooling) =
     merged_together(unmerged_heating, unmerged_cooling, room, cooling_stages)
   proof heating.merges_are_safe(merged_heating, unmerged_heating, work, kiln)
@@ -175,152 +160,7 @@ fn merged_together(
   (merged_heating, merged_cooling)
 }
 
-// Rounding down would drop into the first stage at full speed, and relax stress more slowly.
-fn annealing_target(work: Piece, kiln: Controller) -> Target {
-  kiln.target_at_least(work.glass.annealing_temperature())
-}
-
-// With every merge, there's a segment for each climb, one to cool, and perhaps one to hold.
-pub fn fewest_segments(work: Piece, kiln: Controller) -> Int {
-  claim result == needed_segments(work, kiln)
-
-  stages = work.heating_stages()
-  heating.climbs(stages).size + Int(needs_full_segment(stages, annealing_target(work, kiln))) + 1
-}
-
-fn find_obstacles(work: Piece, kiln: Controller) -> List<Obstacle> {
-  claim result.is_empty() == is_possible(work, kiln)
-  claim lists_real_obstacles(result, work, kiln)
-
-  var obstacles = List<Obstacle>()
-  if kiln.segments < fewest_segments(work, kiln) { obstacles.push(:too_few_segments) }
-  obstacles += heating_obstacles(work, kiln)
-  if kiln.hold_at_least(work.needed_minutes()) is none { obstacles.push(:annealing_hold_too_long) }
-  for index, stage in work.glass.stages {
-    invariant every obstacle: Obstacle {
-      is_ahead =
-        obstacle is :target_below_zero or obstacle is :cooling_too_slow(later) and later >= index
-      obstacles.count_of(obstacle) == Int(obstacle.is_real(work, kiln) and not is_ahead)
-    }
-
-    if kiln.rate_at_most(work.safe_rate_units(stage)) is none {
-      obstacles.push(:cooling_too_slow(index))
-    }
-  }
-
-  if kiln.reading(work.lowest_target()) < 0 { obstacles.push(:target_below_zero) }
-  obstacles
-}
-
-fn heating_obstacles(work: Piece, kiln: Controller) -> List<Obstacle> {
-  claim every obstacle: Obstacle {
-    result.count_of(obstacle)
-      == Int(obstacle.is_real(work, kiln) and obstacle.heating_index() is not none)
-  }
-
-  claim result.is_empty() == can_enter_heating(work, kiln)
-
-  var obstacles = List<Obstacle>()
-  for index, stage in work.heating_stages() {
-    invariant every obstacle: Obstacle {
-      is_done = obstacle.heating_index() is some(earlier) and earlier < index
-      obstacles.count_of(obstacle) == Int(obstacle.is_real(work, kiln) and is_done)
-    }
-
-    if kiln.rate_at_most(work.safe_heating_units(stage)) is none {
-      obstacles.push(:heating_too_slow(index))
-    }
-
-    if kiln.target_at_most(stage.top) != stage.top {
-      obstacles.push(:heating_target_off_steps(index))
-    }
-
-    if stage.hold is some(hold) {
-      if hold.minutes % kiln.hold_step.minutes != 0 {
-        obstacles.push(:heating_hold_off_steps(index))
-      }
-
-      if hold.minutes > kiln.longest_minutes() { obstacles.push(:heating_hold_too_long(index)) }
-    }
-  }
-
-  obstacles
-}
-
 // The rest of this file states the rules that `plan` claims.
-
-// There are enough segments, the heating can be entered, the longest hold is long enough, the
-// slowest rate is slow enough, and no target reads below zero.
-spec fn is_possible(work: Piece, kiln: Controller) -> Bool {
-  kiln.segments >= needed_segments(work, kiln)
-    and can_enter_heating(work, kiln)
-    and not heats_to_below_zero(work, kiln)
-    and not cools_to_below_zero(work, kiln)
-    and work.is_long_enough(kiln.longest_minutes())
-    and every stage in work.glass.stages { work.is_safe_rate(stage, kiln.slowest_rate.units) }
-}
-
-spec fn can_enter_heating(work: Piece, kiln: Controller) -> Bool {
-  takes_heating_targets(work, kiln) and every stage in work.heating_stages() {
-    work.is_safe_heating(stage, kiln.slowest_rate.units)
-      and if stage.hold is some(hold) { kiln.takes_hold(hold.minutes) }
-  }
-}
-
-// This includes the targets that merges might leave out.
-spec fn takes_heating_targets(work: Piece, kiln: Controller) -> Bool {
-  every stage in work.heating_stages() { kiln.takes_target(stage.top) }
-}
-
-// So does this.
-spec fn heats_to_below_zero(work: Piece, kiln: Controller) -> Bool {
-  any stage in work.heating_stages() { kiln.reads_below_zero(stage.top) }
-}
-
-spec fn cools_to_below_zero(work: Piece, kiln: Controller) -> Bool {
-  kiln.reads_below_zero(work.glass.stages[work.glass.stages.size - 1].bottom)
-}
-
-// Each climb takes a segment, and so does the cooling. So does the annealing hold, unless the
-// heating arrives at its step with no hold.
-spec fn needed_segments(work: Piece, kiln: Controller) -> Int {
-  stages = work.heating_stages()
-  arrives =
-    stages.last() is some(last) and last.hold is none and is_annealing_step(last.top, work, kiln)
-  heating.climb_count(stages) + Int(not arrives) + 1
-}
-
-spec fn is_annealing_step(target: Target, work: Piece, kiln: Controller) -> Bool {
-  kiln.takes_target(target) and target - kiln.temperature_step < work.glass.stages[0].top <= target
-}
-
-spec fn Obstacle.is_real(self, work: Piece, kiln: Controller) -> Bool {
-  stages = work.heating_stages()
-  match self {
-    :too_few_segments => kiln.segments < needed_segments(work, kiln)
-    :heating_too_slow(index) =>
-      index < stages.size and not work.is_safe_heating(stages[index], kiln.slowest_rate.units)
-    :heating_target_off_steps(index) =>
-      index < stages.size and not kiln.takes_target(stages[index].top)
-    :heating_hold_off_steps(index) => index < stages.size
-      and stages[index].hold is some(hold)
-      and hold.minutes % kiln.hold_step.minutes != 0
-    :heating_hold_too_long(index) => index < stages.size
-      and stages[index].hold is some(hold)
-      and hold.minutes > kiln.longest_minutes()
-    :annealing_hold_too_long => not work.is_long_enough(kiln.longest_minutes())
-    :cooling_too_slow(index) => index < work.glass.stages.size
-      and not work.is_safe_rate(work.glass.stages[index], kiln.slowest_rate.units)
-    :target_below_zero => heats_to_below_zero(work, kiln) or cools_to_below_zero(work, kiln)
-  }
-}
-
-// Each real obstacle is listed once, and nothing else is.
-spec fn lists_real_obstacles(listed: [Obstacle], work: Piece, kiln: Controller) -> Bool {
-  every obstacle: Obstacle {
-    listed.count_of(obstacle) == Int(obstacle.is_real(work, kiln))
-  }
-}
 
 // Each heating segment is safe for every stage that it passes through.
 spec fn Schedule.never_heats_too_fast(self, work: Piece) -> Bool {
@@ -390,7 +230,7 @@ pub spec fn Schedule.anneals(self, work: Piece, kiln: Controller) -> Bool {
     and @never_cools_too_fast(work)
     and @holds_enough(work)
     and @fits(kiln)
-    and (work.firing is none or is_annealing_step(@hold_temperature, work, kiln))
+    and (work.firing is none or annealing.is_hold_target(@hold_temperature, work, kiln))
 }
 
 // It's safe, and no schedule that's safe has a shorter hold or heats and cools in less time.

@@ -1,3 +1,4 @@
+import ./obstacles { Obstacle }
 import ./samples { fired_piece, heating_summary, piece_of, typical }
 
 fn summary(work: Piece, kiln: Controller) -> Text {

@@ -30,10 +30,10 @@ proof fn safe_cooling_could_replace(
 }
 
 proof fn schedule_shows_it_is_possible(rival: Schedule, work: Piece, kiln: Controller) {
-  require rival.anneals(work, kiln), takes_heating_targets(work, kiln)
-  require not heats_to_below_zero(work, kiln)
+  require rival.anneals(work, kiln), obstacles.takes_heating_targets(work, kiln)
+  require not obstacles.heats_to_below_zero(work, kiln)
 
-  claim is_possible(work, kiln)
+  claim obstacles.is_possible(work, kiln)
 
   prove rival.never_cools_too_fast(work) and rival.holds_enough(work) and rival.fits(kiln)
 
@@ -49,11 +49,11 @@ proof fn schedule_shows_it_is_possible(rival: Schedule, work: Piece, kiln: Contr
 
 // Only one target is the annealing step, so the segments that are needed can be counted from it.
 proof fn needed_segments_from(start: Target, work: Piece, kiln: Controller) {
-  require is_annealing_step(start, work, kiln)
+  require annealing.is_hold_target(start, work, kiln)
 
   spec stages = work.heating_stages()
   spec arrives = stages.last() is some(last) and last.hold is none and last.top == start
-  claim needed_segments(work, kiln) == heating.climb_count(stages) + Int(not arrives) + 1
+  claim obstacles.needed_segments(work, kiln) == heating.climb_count(stages) + Int(not arrives) + 1
 }
 
 proof fn no_safe_hold_is_shorter(hold: Hold, rival: Schedule, work: Piece, kiln: Controller) {
@@ -63,16 +63,6 @@ proof fn no_safe_hold_is_shorter(hold: Hold, rival: Schedule, work: Piece, kiln:
   claim hold.minutes <= rival.hold.minutes
 
   prove kiln.takes_hold(rival.hold.minutes) and work.is_long_enough(rival.hold.minutes)
-}
-
-spec fn Obstacle.heating_index(self) -> Size? {
-  match self {
-    :heating_too_slow(index)
-      | :heating_target_off_steps(index)
-      | :heating_hold_off_steps(index)
-      | :heating_hold_too_long(index) => index
-    :too_few_segments | :annealing_hold_too_long | :cooling_too_slow(_) | :target_below_zero => none
-  }
 }
 
 // It has the same shape as the unmerged segments, is nowhere faster, and fits in the room.
@@ -97,7 +87,7 @@ proof fn safe_heating_could_replace(
 ) {
   require rival.anneals(work, kiln),
     heating.are_rounded(rounded, work, kiln),
-    is_annealing_step(start, work, kiln)
+    annealing.is_hold_target(start, work, kiln)
 
   spec arrives = rounded.last() is some(last) and last.top == start and last.hold is none
   claim heating.could_replace(rival.heating, rounded)
