@@ -47,7 +47,7 @@ pub fn parse(text: Str, fired: Glass) -> Firing {
     }
   }
 
-  if draft.scale is none { fail missing("scale {fired.scale.symbol}") }
+  if draft.scale is none { fail missing("scale {fired.scale.letter}") }
   reference = draft.reference else fail missing("reference 6mm")
   if draft.start is none { fail missing("start 21") }
   last = draft.stages.last() else fail missing("heat to 538 at 222")
@@ -84,7 +84,7 @@ fn Draft.add_line(edit self, line: Str, line_number: Int, glass_scale: Scale) {
     "scale" => {
       set_once(edit @scale, keyword, reading.parse_scale(value))
       if @scale != glass_scale {
-        fail reading.invalid("the scale", "{glass_scale.symbol}, as in the glass file")
+        fail reading.invalid("the scale", "{glass_scale.letter}, as in the glass file")
       }
     }
     "reference" => set_once(edit @reference, keyword, reading.parse_reference(value))

@@ -12,7 +12,7 @@ import ./piece { Piece }
 import ./reading { FileError }
 import ./report
 import ./schedule
-import ./units { Degrees, Hold, Rate, Scale, Thickness, degrees_text }
+import ./units { Degrees, Hold, Rate, Scale, Thickness }
 
 const exit_refused: u8 = 1
 const exit_bad_input: u8 = 2
@@ -100,7 +100,7 @@ fn report_mistake(file: cli.File, mistake: FileError) -> u8 {
 
 fn report_large_correction(correction: Degrees, scale: Scale) -> u8 {
   option = if correction > 0 { "--reads-high" } else { "--reads-low" }
-  limit = "{degrees_text(scale.largest_correction)}°{scale.symbol}"
+  limit = scale.with_symbol(scale.largest_correction)
   advice = "Give the difference from the real temperature, not the reading."
   message = system.unquoted_line("{option} can't be more than {limit}. {advice}")
   io.report(exit_bad_input, "anneal: {message}")

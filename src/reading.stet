@@ -27,7 +27,7 @@ pub fn without_comment(line: Str) -> Str {
 }
 
 pub fn parse_scale(text: Str) -> Scale {
-  Scale.all.first_where(known => known.symbol == text) else fail invalid("the scale", "C or F")
+  Scale.all.first_where(known => known.letter == text) else fail invalid("the scale", "C or F")
 }
 
 pub fn parse_temperature(text: Str) -> Temperature {

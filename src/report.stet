@@ -7,7 +7,8 @@ import ./piece { Piece }
 import ./ramps { Ramp }
 import ./schedule { Schedule }
 import ./shaping
-import ./units { Degrees, Hold, Rate, Temperature, degrees_text, minutes_text, rate_text }
+import ./units { Degrees, Hold, Rate, Scale, Temperature, degrees_text, minutes_text, rate_text }
+import ./wording
 
 // Merging that keeps the glass hot for this much longer gets a note.
 const shaping_minutes = 15
@@ -20,10 +21,10 @@ pub fn schedule_text(planned: Schedule, work: Piece, kiln: Controller) -> Text {
   claim tells_of_shaping(result.bytes, planned, work, kiln)
   claim warns(result.bytes, planned, work, kiln)
 
-  degrees = degree_symbol(work)
+  scale = work.glass.scale
   kind = if planned.heating.is_empty() { "Annealing" } else { "Firing" }
   title = "{kind} schedule for a piece {work.thickness} thick"
-  rows = segment_rows(planned, kiln, degrees)
+  rows = segment_rows(planned, kiln, scale)
   table = layout.right_aligned(rows)
   notes = correction_notes(work, kiln)
     + start_notes(planned, work, kiln)
@@ -44,7 +45,7 @@ fn correction_notes(work: Piece, kiln: Controller) -> List<Text> {
   }
 
   if kiln.correction == 0 { return [] }
-  ["Temperatures are as the controller reads them, {correction_text(kiln, degree_symbol(work))}."]
+  ["Temperatures are as the controller reads them, {wording.correction(kiln, work.glass.scale)}."]
 }
 
 // The table doesn't show where segment 1 starts, so these say if the glass has to be hot already.
@@ -63,7 +64,7 @@ fn start_notes(planned: Schedule, work: Piece, kiln: Controller) -> List<Text> {
 
   start: Target = planned.heating.first()?.bottom else planned.hold_temperature
   if not planned.heating.is_empty() and start <= work.glass.scale.hot_above { return [] }
-  reading = "{degrees_text(kiln.reading(start))}{degree_symbol(work)}"
+  reading = wording.corrected(start, kiln, work.glass.scale)
   [
     "Segment 1 is for glass that's already at {reading} or hotter.",
     "Don't heat cold glass with it.",
@@ -111,7 +112,7 @@ fn shaping_notes(planned: Schedule, work: Piece, kiln: Controller) -> List<Text>
   annealing = work.glass.annealing_temperature()
   added = shaping.added_minutes(planned.heating, planned.unmerged_heating, annealing)
   if added < shaping_minutes { return [] }
-  reading = "{degrees_text(kiln.reading(annealing))}{degree_symbol(work)}"
+  reading = wording.corrected(annealing, kiln, work.glass.scale)
   time = minutes_text(added)
   ["Merging keeps the glass above {reading} for {time} longer, which may change its shape."]
 }
@@ -124,21 +125,21 @@ fn warnings(planned: Schedule, work: Piece, kiln: Controller) -> List<Text> {
   claim are_due(result, planned, work)
   claim every note in result { is_other_note(note) }
 
-  degrees = degree_symbol(work)
+  scale = work.glass.scale
   last_target = planned.cooling[planned.cooling.size - 1].bottom
   var notes = List<Text>()
   annealing = work.glass.annealing_temperature()
   if planned.hold_temperature != annealing {
-    notes.push("The hold is at {moved_text(planned.hold_temperature, annealing, kiln, degrees)}")
+    notes.push("The hold is at {moved_text(planned.hold_temperature, annealing, kiln, scale)}")
   }
 
   final = work.glass.final_temperature()
   if last_target != final {
-    notes.push("The last target is {moved_text(last_target, final, kiln, degrees)}")
+    notes.push("The last target is {moved_text(last_target, final, kiln, scale)}")
   }
 
   if last_target > work.glass.scale.hot_above {
-    end = "{degrees_text(kiln.reading(last_target))}{degrees}"
+    end = wording.corrected(last_target, kiln, scale)
     notes.push("The schedule ends at {end}. Nothing controls the cooling below that.")
   }
 
@@ -150,15 +151,13 @@ fn warnings(planned: Schedule, work: Piece, kiln: Controller) -> List<Text> {
   notes
 }
 
-fn moved_text(target: Target, wanted: Temperature, kiln: Controller, degrees: Str) -> Text {
-  "{degrees_text(kiln.reading(target))}{degrees}, "
-    + "not {degrees_text(kiln.reading(wanted))}{degrees}, to fit the controller's steps."
+fn moved_text(target: Target, wanted: Temperature, kiln: Controller, scale: Scale) -> Text {
+  "{wording.corrected(target, kiln, scale)}, "
+    + "not {wording.corrected(wanted, kiln, scale)}, to fit the controller's steps."
 }
 
 // The headings, and then the cells of each segment.
-fn segment_rows(planned: Schedule, kiln: Controller, degrees: Str) -> List<List<Text>> {
-  proved require layout.is_one_line(degrees)
-
+fn segment_rows(planned: Schedule, kiln: Controller, scale: Scale) -> List<List<Text>> {
   claim result.size == 1 + planned.segment_count()
   claim every cell in result[0] { layout.is_one_line(cell) }
   claim every row in result[1..] {
@@ -168,7 +167,7 @@ fn segment_rows(planned: Schedule, kiln: Controller, degrees: Str) -> List<List<
   claim shows_segments(result[1..], planned, kiln)
 
   var rows: List<List<Text>> = [
-    ["Segment", "Rate {degrees}/h", "Target {degrees}", "Hold", "Elapsed"],
+    ["Segment", "Rate {scale.symbol}/h", "Target {scale.symbol}", "Hold", "Elapsed"],
   ]
   var elapsed = 0.0
   for index, stage in planned.heating {
@@ -214,7 +213,7 @@ pub fn refusal_text(refusal: Refusal, work: Piece, kiln: Controller) -> Text {
 }
 
 fn explain(obstacle: Obstacle, work: Piece, kiln: Controller) -> Text {
-  degrees = degree_symbol(work)
+  scale = work.glass.scale
   match obstacle {
     :too_few_segments if work.firing is none =>
       "It takes only 1 segment, but the piece needs one to hold and one to cool."
@@ -224,24 +223,24 @@ fn explain(obstacle: Obstacle, work: Piece, kiln: Controller) -> Text {
     }
     :heating_too_slow(index) => {
       stage = work.heating_stages()[index]
-      span = "heating {span_text(stage.bottom, stage.top, degrees)}"
-      too_slow_text(span, work.safe_heating_units(stage), kiln, degrees)
+      span = "heating {wording.real_span(stage.bottom, stage.top, scale)}"
+      too_slow_text(span, work.safe_heating_units(stage), kiln, scale)
     }
     :heating_target_off_steps(index) => {
-      step = "{degrees_text(kiln.temperature_step)}{degrees}"
-      target = "{degrees_text(work.heating_stages()[index].top)}{degrees}"
+      step = scale.with_symbol(kiln.temperature_step)
+      target = wording.real(work.heating_stages()[index].top, scale)
 
       // The file's own number may be on a step, and then only the correction explains the refusal.
       is_whole_steps = kiln.correction.units % kiln.temperature_step.units == 0
-      cause = if is_whole_steps { "" } else { " and it reads {correction_text(kiln, degrees)}" }
+      cause = if is_whole_steps { "" } else { " and it reads {wording.correction(kiln, scale)}" }
       "Its targets are multiples of {step}{cause}, but the firing heats to {target}."
     }
     :heating_hold_off_steps(index) => {
-      hold = heating_hold_text(work.heating_stages()[index], degrees)
+      hold = heating_hold_text(work.heating_stages()[index], scale)
       "Its holds are multiples of {kiln.hold_step}, but {hold}."
     }
     :heating_hold_too_long(index) => {
-      hold = heating_hold_text(work.heating_stages()[index], degrees)
+      hold = heating_hold_text(work.heating_stages()[index], scale)
       "Its longest hold is {minutes_text(kiln.longest_minutes())}, but {hold}."
     }
     :annealing_hold_too_long => {
@@ -250,44 +249,30 @@ fn explain(obstacle: Obstacle, work: Piece, kiln: Controller) -> Text {
     }
     :cooling_too_slow(index) => {
       stage = work.glass.stages[index]
-      span = span_text(stage.top, stage.bottom, degrees)
-      too_slow_text(span, work.safe_rate_units(stage), kiln, degrees)
+      span = wording.real_span(stage.top, stage.bottom, scale)
+      too_slow_text(span, work.safe_rate_units(stage), kiln, scale)
     }
     :target_below_zero => {
-      target = "the target for {degrees_text(work.lowest_target())}{degrees}"
-      "It reads {correction_text(kiln, degrees)}, so {target} would be below zero."
+      target = "the target for {wording.real(work.lowest_target(), scale)}"
+      "It reads {wording.correction(kiln, scale)}, so {target} would be below zero."
     }
   }
 }
 
-fn correction_text(kiln: Controller, degrees: Str) -> Text {
-  if kiln.correction < 0 {
-    "{degrees_text(-kiln.correction)}{degrees} low"
-  } else {
-    "{degrees_text(kiln.correction)}{degrees} high"
-  }
+fn too_slow_text(span: Str, rate_units: i128, kiln: Controller, scale: Scale) -> Text {
+  slowest = wording.rate(kiln.slowest_rate, scale)
+  "Its slowest rate is {slowest}, but {span} the piece needs {rate_limit_text(rate_units, scale)}."
 }
 
-fn span_text(start: Degrees, end: Degrees, degrees: Str) -> Text {
-  "from {degrees_text(start)} to {degrees_text(end)}{degrees}"
-}
-
-fn too_slow_text(span: Str, rate_units: i128, kiln: Controller, degrees: Str) -> Text {
-  slowest = "{rate_text(kiln.slowest_rate)}{degrees}/h"
-  "Its slowest rate is {slowest}, but {span} the piece needs {rate_limit_text(rate_units, degrees)}."
-}
-
-fn heating_hold_text(stage: HeatingStage, degrees: Str) -> Text {
+fn heating_hold_text(stage: HeatingStage, scale: Scale) -> Text {
   hold = stage.hold else panic("only a stage with a hold is refused for it")
-  "the firing holds for {hold} at {degrees_text(stage.top)}{degrees}"
+  "the firing holds for {hold} at {wording.real(stage.top, scale)}"
 }
 
-fn rate_limit_text(rate_units: i128, degrees: Str) -> Text {
-  if rate_units == 0 { return "less than 0.0001{degrees}/h" }
-  "{rate_text(units.DegreesPerHour.units(Int(rate_units)))}{degrees}/h or slower"
+fn rate_limit_text(rate_units: i128, scale: Scale) -> Text {
+  if rate_units == 0 { return "less than {wording.rate(0.0001, scale)}" }
+  "{wording.rate(units.DegreesPerHour.units(Int(rate_units)), scale)} or slower"
 }
-
-fn degree_symbol(work: Piece) -> Text { "°{work.glass.scale.symbol}" }
 
 // A float will do, since these times are only shown, and nobody enters them.
 fn minutes_taken(span: Degrees, rate: Rate) -> F64 { 60.0 * F64(span) / F64(rate) }

@@ -8,12 +8,15 @@ import time
 pub type Degrees = Decimal(4)
 pub type Temperature = Degrees where 0 <= it <= 1_000_000
 
-// Glass is hot if a schedule starts or ends above `hot_above`. A correction of more than
-// `largest_correction` is a mistake, such as a reading that's given in place of the difference.
-pub table Scale | symbol: Str | hot_above: Temperature | largest_correction: Temperature {
-  celsius       | "C"         | 50                     | 50
-  fahrenheit    | "F"         | 122                    | 90
+// A file names its scale by the letter. Glass is hot if a schedule starts or ends above
+// `hot_above`. A correction of more than `largest_correction` is a mistake.
+pub table Scale | letter: Str | symbol: Str | hot_above: Temperature
+    | largest_correction: Temperature {
+  celsius    | "C" | "°C" | 50  | 50
+  fahrenheit | "F" | "°F" | 122 | 90
 }
+
+pub fn Scale.with_symbol(self, degrees: Degrees) -> Text { "{degrees_text(degrees)}{@symbol}" }
 
 pub type DegreesPerHour = Decimal(4)
 pub type Rate = DegreesPerHour where 0 < it <= 1_000_000
