@@ -1,11 +1,9 @@
 // What a kiln controller accepts, and rounding to its steps.
+import ./corrections { Correction }
 import ./units { Degrees, Hold, Rate, Temperature }
 
 pub type SegmentCount = Int where it >= 1
 pub type TemperatureStep = Degrees where 0 < it <= 1_000_000
-
-// What the controller shows, less the real temperature. It's negative if the controller reads low.
-pub type Correction = Degrees where -1_000_000 <= it <= 1_000_000
 
 // A real temperature whose reading is on the controller's steps. Rounding can take it past either
 // end of a Temperature's range.

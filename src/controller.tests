@@ -36,7 +36,8 @@ test "a temperature rounds either way, and stays if it's on a step" {
 }
 
 test "a correction of whole steps moves no real target" {
-  kiln = Controller { ..coarse, correction: each(10, -10, -1000) }
+  kiln = Controller { ..coarse, correction: each(10, -10, -90) }
+  expect (kiln.target_at_most(2.5), kiln.target_at_least(2.5)) == (0, 5)
   expect (kiln.target_at_most(482.5), kiln.target_at_least(482.5)) == (480, 485)
 }
 

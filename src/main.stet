@@ -6,20 +6,18 @@ import cli
 import io
 import system
 import ./controller { Controller, SegmentCount, TemperatureStep }
+import ./corrections { Difference }
 import ./firing { Firing }
 import ./glass
 import ./piece { Piece }
 import ./reading { FileError }
 import ./report
 import ./schedule
-import ./units { Degrees, Hold, Rate, Scale, Thickness }
+import ./units { Hold, Rate, Scale, Thickness }
 
 const exit_refused: u8 = 1
 const exit_bad_input: u8 = 2
 const exit_output_lost: u8 = 3
-
-// Its limit depends on the scale, which isn't known until the glass file has been read.
-type Difference = Degrees where it >= 0
 
 // Prints a kiln schedule that anneals a piece of glass without ever cooling it too fast.
 // The options describe the kiln's controller, in the same degrees as the glass file.
@@ -61,24 +59,11 @@ spec fn Options.describes(self, kiln: Controller) -> Bool {
     and kiln.fastest_rate == @fastest_rate
     and kiln.hold_step == @hold_step
     and kiln.longest_hold == @longest_hold
-    and (if @reads_high is some(degrees) { kiln.correction.units == degrees.units })
-    and (if @reads_low is some(degrees) { kiln.correction.units == -degrees.units })
-    and (if @reads_high is none and @reads_low is none { kiln.correction == 0 })
+    and corrections.is_given_by(kiln.correction, @reads_high, @reads_low)
 }
 
-spec fn is_small_enough(correction: Degrees, scale: Scale) -> Bool {
-  correction.units.abs() <= if scale is :celsius { 50_0000 } else { 90_0000 }
-}
-
-spec fn Options.corrects_too_much(self, scale: Scale) -> Bool {
-  @reads_high is some(high) and not is_small_enough(high, scale)
-    or @reads_low is some(low) and not is_small_enough(low, scale)
-}
-
-fn Options.correction(self) -> Degrees { (@reads_high else 0) - (@reads_low else 0) }
-
-fn Options.kiln(self) -> Controller {
-  claim @describes(result)
+fn Options.kiln(self, scale: Scale) -> Controller {
+  claim if succeeds { @describes(result) }
 
   Controller {
     segments: @segments,
@@ -88,21 +73,13 @@ fn Options.kiln(self) -> Controller {
     fastest_rate: @fastest_rate,
     hold_step: @hold_step,
     longest_hold: @longest_hold,
-    correction: @correction(),
+    correction: corrections.from_options(@reads_high, @reads_low, scale),
   }
 }
 
 fn report_mistake(file: cli.File, mistake: FileError) -> u8 {
   line = if mistake.line_number is some(number) { ":{number}" } else { "" }
   message = system.unquoted_line("{file.text()}{line}: {mistake.message}")
-  io.report(exit_bad_input, "anneal: {message}")
-}
-
-fn report_large_correction(correction: Degrees, scale: Scale) -> u8 {
-  option = if correction > 0 { "--reads-high" } else { "--reads-low" }
-  limit = scale.with_symbol(scale.largest_correction)
-  advice = "Give the difference from the real temperature, not the reading."
-  message = system.unquoted_line("{option} can't be more than {limit}. {advice}")
   io.report(exit_bad_input, "anneal: {message}")
 }
 
@@ -154,7 +131,7 @@ fn main() -> u8 {
 
   // Neither a schedule nor a refusal is ever worked out for too large a correction.
   claim before schedule.plan(planned_for, controller) {
-    is_small_enough(controller.correction, planned_for.glass.scale)
+    corrections.is_small_enough(controller.correction, planned_for.glass.scale)
   }
 
   // Input is only turned away if reading it failed or its correction is too large, and a schedule
@@ -165,7 +142,9 @@ fn main() -> u8 {
     or glass.parse failed _
     or firing.parse failed _
     or any cli.read<Options>(_, _, _, _, _) returned given {
-      any glass.parse(_) returned properties { given.corrects_too_much(properties.scale) }
+      any glass.parse(_) returned properties {
+        corrections.is_too_much(given.reads_high, given.reads_low, properties.scale)
+      }
     }
 
   claim after schedule.plan(_, _) returned _ { io.write_stdout called }
@@ -212,12 +191,11 @@ fn main() -> u8 {
     heating = firing.parse(firing_text, properties) catch e { return report_mistake(file, e) }
   }
 
-  if options.correction().abs() > properties.scale.largest_correction {
-    return report_large_correction(options.correction(), properties.scale)
+  kiln = options.kiln(properties.scale) catch e {
+    return io.report(exit_bad_input, "anneal: {system.unquoted_line(e.message())}")
   }
 
   work = Piece { glass: properties, thickness: options.thickness, firing: heating }
-  kiln = options.kiln()
   planned = schedule.plan(work, kiln) catch refusal {
     io.print_error("anneal: {report.refusal_text(refusal, work, kiln)}")
     return exit_refused

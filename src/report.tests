@@ -1,5 +1,6 @@
 import ./samples { fired_piece, piece_of, typical }
-import ./controller { Correction, SegmentCount, TemperatureStep }
+import ./controller { SegmentCount, TemperatureStep }
+import ./corrections { Correction }
 import ./units { Degrees, Hold, Rate, Temperature, Thickness }
 
 fn wording(work: Piece, kiln: Controller) -> Text {
@@ -158,10 +159,10 @@ test "a firing starts hot only above a real 50°C or 122°F, and its start is co
 }
 
 test "the largest correction can be printed" {
-  work = fired_piece("6mm", "heat to 1000000 at 100")
-  text = wording(work, Controller { ..typical, correction: 1_000_000 })
-  expect text.lines()[3].words().get(2) == "2000000"
-  expect text.contains("\n\nTemperatures are as the controller reads them, 1000000°C high.\n")
+  work = fired_piece("6mm", "heat to 1000000 at 100", scale: "F")
+  text = wording(work, Controller { ..typical, correction: 90 })
+  expect text.lines()[3].words().get(2) == "1000090"
+  expect text.contains("\n\nTemperatures are as the controller reads them, 90°F high.\n")
 }
 
 test "a piece is compared exactly with the reference, in either unit" {
