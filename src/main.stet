@@ -77,10 +77,25 @@ fn Options.kiln(self, scale: Scale) -> Controller {
   }
 }
 
-fn report_mistake(file: cli.File, mistake: FileError) -> u8 {
-  line = if mistake.line_number is some(number) { ":{number}" } else { "" }
-  message = system.unquoted_line("{file.text()}{line}: {mistake.message}")
-  io.report(exit_bad_input, "anneal: {message}")
+// A file that can't be read, or has a mistake.
+type BadFile { message: LogLine }
+
+fn read_file<T: Owned>(file: cli.File, parse: fn(Str) -> T fails FileError) -> T {
+  text = io.read_text(file.path()) catch e { fail BadFile { message: "{e}" } }
+  parse(text) catch mistake {
+    line = if mistake.line_number is some(number) { ":{number}" } else { "" }
+    fail BadFile { message: system.unquoted_line("{file.text()}{line}: {mistake.message}") }
+  }
+}
+
+fn Options.read_piece(self) -> Piece {
+  properties = read_file(@glass, text => glass.parse(text))
+  var heating: Firing? = none
+  if @firing is some(file) {
+    heating = read_file(file, text => firing.parse(text, properties))
+  }
+
+  Piece { glass: properties, thickness: @thickness, firing: heating }
 }
 
 fn main() -> u8 {
@@ -177,25 +192,11 @@ fn main() -> u8 {
   claim (result == exit_output_lost) == (io.write_stdout failed _)
 
   options = cli.read<Options>("anneal", reject_repeats: true) catch e { return cli.report(e) }
-  text = io.read_text(options.glass.path()) catch e {
-    return io.report(exit_bad_input, "anneal: {e}")
-  }
-
-  properties = glass.parse(text) catch e { return report_mistake(options.glass, e) }
-  var heating: Firing? = none
-  if options.firing is some(file) {
-    firing_text = io.read_text(file.path()) catch e {
-      return io.report(exit_bad_input, "anneal: {e}")
-    }
-
-    heating = firing.parse(firing_text, properties) catch e { return report_mistake(file, e) }
-  }
-
-  kiln = options.kiln(properties.scale) catch e {
+  work = options.read_piece() catch e { return io.report(exit_bad_input, "anneal: {e.message}") }
+  kiln = options.kiln(work.glass.scale) catch e {
     return io.report(exit_bad_input, "anneal: {system.unquoted_line(e.message())}")
   }
 
-  work = Piece { glass: properties, thickness: options.thickness, firing: heating }
   planned = schedule.plan(work, kiln) catch refusal {
     io.print_error("anneal: {report.refusal_text(refusal, work, kiln)}")
     return exit_refused
