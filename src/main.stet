@@ -11,6 +11,7 @@ import ./firing { Firing }
 import ./glass
 import ./piece { Piece }
 import ./reading { FileError }
+import ./refusals
 import ./report
 import ./schedule
 import ./units { Hold, Rate, Scale, Thickness }
@@ -198,7 +199,7 @@ fn main() -> u8 {
   }
 
   planned = schedule.plan(work, kiln) catch refusal {
-    io.print_error("anneal: {report.refusal_text(refusal, work, kiln)}")
+    io.print_error("anneal: {refusals.refusal_text(refusal, work, kiln)}")
     return exit_refused
   }
 

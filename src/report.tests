@@ -1,15 +1,10 @@
-import ./samples { fired_piece, piece_of, typical }
+import ./samples { answer_for, fired_piece, piece_of, typical }
 import ./controller { SegmentCount, TemperatureStep }
 import ./corrections { Correction }
 import ./units { Degrees, Hold, Rate, Temperature, Thickness }
 
-fn wording(work: Piece, kiln: Controller) -> Text {
-  planned = schedule.plan(work, kiln) catch refusal { return refusal_text(refusal, work, kiln) }
-  schedule_text(planned, work, kiln)
-}
-
 test "a schedule has a row for each segment, and says what merging cost" {
-  expect wording(piece_of("12mm"), Controller { ..typical, segments: 3 }) == """
+  expect answer_for(piece_of("12mm"), Controller { ..typical, segments: 3 }) == """
     Annealing schedule for a piece 12mm thick
 
     Segment  Rate °C/h  Target °C   Hold  Elapsed
@@ -27,7 +22,7 @@ test "a schedule has a row for each segment, and says what merging cost" {
 test "fractions in rates and targets are printed in full, with the zeros that lead them" {
   work = piece_of("6mm", "cool to 427.0625 at 8.05\ncool to 20.5 at 100.0001", "482.25")
   kiln = Controller { ..typical, temperature_step: 0.0625, rate_step: 0.0001, slowest_rate: 0.0001 }
-  expect wording(work, kiln) == """
+  expect answer_for(work, kiln) == """
     Annealing schedule for a piece 6mm thick
 
     Segment  Rate °C/h  Target °C   Hold  Elapsed
@@ -42,12 +37,12 @@ test "fractions in rates and targets are printed in full, with the zeros that le
 }
 
 test "a schedule with no merges mentions none" {
-  expect not wording(piece_of("12mm"), Controller { ..typical, segments: 4 }).contains("merged")
+  expect not answer_for(piece_of("12mm"), Controller { ..typical, segments: 4 }).contains("merged")
 }
 
 test "a firing counts its heating and its holds, but not the drop" {
   work = fired_piece("6mm", "heat to 321 at 100\nheat to 521 at 200 hold 15m\nheat to 821 at 600")
-  expect wording(work, Controller { ..typical, segments: 5 }) == """
+  expect answer_for(work, Controller { ..typical, segments: 5 }) == """
     Firing schedule for a piece 6mm thick
 
     Segment  Rate °C/h  Target °C   Hold  Elapsed
@@ -65,7 +60,9 @@ test "a firing counts its heating and its holds, but not the drop" {
 }
 
 test "the annealing hold never replaces a hold of the firing's at the same temperature" {
-  expect wording(fired_piece("6mm", "heat to 482 at 461 hold 5m"), typical).lines()[3..5].join("\n")
+  expect answer_for(fired_piece("6mm", "heat to 482 at 461 hold 5m"), typical)
+      .lines()[3..5]
+      .join("\n")
     == """
             1        461        482  0h05m    1h05m
             2       full        482  1h00m    2h05m
@@ -75,8 +72,8 @@ test "the annealing hold never replaces a hold of the firing's at the same tempe
 test "exactly 14.5 minutes longer rounds up to a note, though floats put it just under" {
   kiln = Controller { ..typical, segments: 5, temperature_step: 0.0001 }
   climb = "heat to 538 at 180\nheat to"
-  expect wording(fired_piece("6mm", "{climb} 625 at 360"), kiln).contains(" for 0h15m longer")
-  just_under = wording(fired_piece("6mm", "{climb} 624.9999 at 360"), kiln)
+  expect answer_for(fired_piece("6mm", "{climb} 625 at 360"), kiln).contains(" for 0h15m longer")
+  just_under = answer_for(fired_piece("6mm", "{climb} 624.9999 at 360"), kiln)
   expect just_under.ends_with("to fit 5 segments, which adds 0h14m.\n")
 }
 
@@ -84,7 +81,7 @@ test "only the time above the file's own annealing temperature counts, and warni
   work = fired_piece("6mm", "heat to 400 at 60\nheat to 600 at 120")
   kiln = Controller { ..typical, segments: 3, temperature_step: 25, correction: each(0, 25) }
   annealing = units.degrees_text(482 + kiln.correction)
-  expect wording(work, kiln).contains(
+  expect answer_for(work, kiln).contains(
     "\nMerging keeps the glass above {annealing}°C for 0h59m longer, which may change its shape.\n"
       + "The hold is at "
   )
@@ -92,7 +89,7 @@ test "only the time above the file's own annealing temperature counts, and warni
 
 test "a long merge that's all below the annealing temperature gets no note on shaping" {
   work = fired_piece("6mm", "heat to 100 at 10\nheat to 482 at 400 hold 5m\nheat to 800 at 400")
-  text = wording(work, Controller { ..typical, segments: 4 })
+  text = answer_for(work, Controller { ..typical, segments: 4 })
   expect text.lines()[3].words().get(2) == "482" and not text.contains("Merging")
 }
 
@@ -106,12 +103,12 @@ test "the longest time that merging could add can be printed" {
     fastest_rate: 1_000_000,
   }
 
-  expect wording(work, kiln).contains(" for 9995179999h00m longer")
+  expect answer_for(work, kiln).contains(" for 9995179999h00m longer")
 }
 
 // The lines that follow the two about segment 1.
 fn last_notes(work: Piece, kiln: Controller = typical) -> Text {
-  wording(work, kiln).cut_text("Don't heat cold glass with it.\n").1 else panic("it was refused")
+  answer_for(work, kiln).cut_text("Don't heat cold glass with it.\n").1 else panic("it was refused")
 }
 
 test "a target that moves by the least amount gets a note" {
@@ -148,10 +145,10 @@ test "a firing starts hot only above a real 50°C or 122°F, and its start is co
   correction = each(0, 10, -10)
   kiln = Controller { ..typical, temperature_step: 5, correction: Degrees(correction) }
   at_limit = fired_piece("6mm", "heat to 600 at 200", start: "{limit}", scale: scale)
-  expect not wording(at_limit, kiln).contains("glass")
+  expect not answer_for(at_limit, kiln).contains("glass")
 
   above = fired_piece("6mm", "heat to 600 at 200", start: "{limit}.0001", scale: scale)
-  expect wording(above, kiln).contains("""
+  expect answer_for(above, kiln).contains("""
     Segment 1 is for glass that's already at {limit + correction}.0001°{scale} or hotter.
     Don't heat cold glass with it.
     Segment 2 is the annealing hold.
@@ -160,7 +157,7 @@ test "a firing starts hot only above a real 50°C or 122°F, and its start is co
 
 test "the largest correction can be printed" {
   work = fired_piece("6mm", "heat to 1000000 at 100", scale: "F")
-  text = wording(work, Controller { ..typical, correction: 90 })
+  text = answer_for(work, Controller { ..typical, correction: 90 })
   expect text.lines()[3].words().get(2) == "1000090"
   expect text.contains("\n\nTemperatures are as the controller reads them, 90°F high.\n")
 }
@@ -169,81 +166,6 @@ test "a piece is compared exactly with the reference, in either unit" {
   expect last_notes(piece_of(each("6mm", "6.0001mm", "0.2363in"))) == ""
   expect last_notes(piece_of(each("5.9999mm", "0.2362in")))
     == "This piece is thinner than the 6mm reference. Check that the figures scale down.\n"
-}
-
-test "a refusal gives each limit beside what the piece needs" {
-  expect wording(piece_of("70mm"), Controller { ..typical, segments: 1 }) == """
-    this controller can't safely anneal a piece 70mm thick:
-    - It takes only 1 segment, but the piece needs one to hold and one to cool.
-    - Its longest hold is 99h59m, but the piece needs 136h07m.
-    - Its slowest rate is 1°C/h, but from 482 to 427°C the piece needs 0.5877°C/h or slower.
-    """
-}
-
-test "a firing's refusal gives each value that's in the way, in the order of the firing" {
-  work = fired_piece("12mm", "heat to 482 at 90 hold 7m\nheat to 804 at 24.5 hold 3h05m")
-  kiln = Controller {
-    ..typical,
-    segments: 3,
-    temperature_step: 4,
-    slowest_rate: 25,
-    hold_step: Hold { minutes: 5 },
-    longest_hold: Hold { minutes: 182 },
-  }
-
-  expect wording(work, kiln) == """
-    this controller can't safely fire a piece 12mm thick:
-    - It takes only 3 segments, but the firing needs 4 segments, even with every merge.
-    - Its slowest rate is 25°C/h, but heating from 21 to 482°C the piece needs 22.5°C/h or slower.
-    - Its targets are multiples of 4°C, but the firing heats to 482°C.
-    - Its holds are multiples of 0h05m, but the firing holds for 0h07m at 482°C.
-    - Its slowest rate is 25°C/h, but heating from 482 to 804°C the piece needs 24.5°C/h or slower.
-    - Its longest hold is 3h00m, but the firing holds for 3h05m at 804°C.
-    - Its longest hold is 3h00m, but the piece needs 4h00m.
-    - Its slowest rate is 25°C/h, but from 482 to 427°C the piece needs 20°C/h or slower.
-    """
-}
-
-test "a target below zero is listed with the other reasons, which quote the files' temperatures" {
-  work = fired_piece("12mm", "heat to 804 at 90 hold 7m")
-  kiln = Controller {
-    ..typical,
-    temperature_step: 5,
-    slowest_rate: 25,
-    hold_step: Hold { minutes: 5 },
-    correction: -25,
-  }
-
-  expect wording(work, kiln) == """
-    this controller can't safely fire a piece 12mm thick:
-    - Its slowest rate is 25°C/h, but heating from 21 to 804°C the piece needs 22.5°C/h or slower.
-    - Its targets are multiples of 5°C, but the firing heats to 804°C.
-    - Its holds are multiples of 0h05m, but the firing holds for 0h07m at 804°C.
-    - Its slowest rate is 25°C/h, but from 482 to 427°C the piece needs 20°C/h or slower.
-    - It reads 25°C low, so the target for 21°C would be below zero.
-    """
-}
-
-test "a correction that takes a heating target off the steps is named" {
-  expect wording(fired_piece("6mm", "heat to 804 at 90"), Controller { ..typical, correction: 2.5 })
-    == """
-      this controller can't safely fire a piece 6mm thick:
-      - Its targets are multiples of 1°C and it reads 2.5°C high, but the firing heats to 804°C.
-      """
-}
-
-test "the longest hold that's named is one that the controller can be set to" {
-  kiln = Controller {
-    ..typical,
-    hold_step: Hold { minutes: 45 },
-    longest_hold: Hold { minutes: 70 },
-  }
-
-  expect wording(piece_of("6mm"), kiln).ends_with("is 0h45m, but the piece needs 1h00m.")
-}
-
-test "a rate that's too small to print isn't shown as 0" {
-  expect wording(piece_of("1000000in"), typical).ends_with("needs less than 0.0001°C/h.")
 }
 
 test "the slowest possible schedule can be printed" {
@@ -255,12 +177,12 @@ test "the slowest possible schedule can be printed" {
     slowest_rate: 0.0001,
   }
 
-  expect wording(work, kiln).contains(" 19999980001h00m\n")
+  expect answer_for(work, kiln).contains(" 19999980001h00m\n")
 }
 
 test "a start between the annealing temperature and its target isn't slowed" {
   work = fired_piece("12mm", "heat to 600 at 200", start: "483")
-  expect wording(work, Controller { ..typical, temperature_step: 5 })
+  expect answer_for(work, Controller { ..typical, temperature_step: 5 })
       .lines()[3]
       .words()
       .list()
@@ -277,7 +199,7 @@ test "the slowest possible firing can be printed" {
     longest_hold: Hold { minutes: 600_000 },
   }
 
-  expect wording(work, kiln).contains(" 10000h00m  9999800000h00m\n")
+  expect answer_for(work, kiln).contains(" 10000h00m  9999800000h00m\n")
 }
 
 test "numbers from anywhere in their ranges get a schedule or a refusal" (
@@ -304,7 +226,7 @@ test "numbers from anywhere in their ranges get a schedule or a refusal" (
     fastest_rate: 1_000_000,
   }
 
-  for text in [wording(work, kiln), wording(work, Controller { ..kiln, correction })] {
+  for text in [answer_for(work, kiln), answer_for(work, Controller { ..kiln, correction })] {
     expect text.starts_with("Annealing schedule") or text.contains("thick:\n- ")
   }
 }

@@ -4,6 +4,9 @@ import ./firing { HeatingStage }
 import ./glass
 import ./piece { Piece }
 import ./ramps { Ramp }
+import ./refusals
+import ./report
+import ./schedule
 import ./units { Hold, Rate, Thickness }
 
 pub const three_stages = "cool to 427 at 80\ncool to 371 at 150\ncool to 21 at 500"
@@ -68,6 +71,15 @@ pub const typical = Controller {
   fastest_rate: 9999,
   hold_step: Hold { minutes: 1 },
   longest_hold: Hold { minutes: 5999 },
+}
+
+// The text of the schedule, or of the refusal.
+pub fn answer_for(work: Piece, kiln: Controller) -> Text {
+  planned = schedule.plan(work, kiln) catch refusal {
+    return refusals.refusal_text(refusal, work, kiln)
+  }
+
+  report.schedule_text(planned, work, kiln)
 }
 
 // Ramps down from `start`, each given as its end and its rate.
