@@ -1,12 +1,12 @@
 // Words a schedule.
 import ./controller { Controller, Target }
-import ./firing { HeatingStage }
+import ./estimates
 import ./layout
 import ./piece { Piece }
-import ./ramps { Ramp }
 import ./schedule { Schedule }
+import ./segment_table
 import ./shaping
-import ./units { Degrees, Hold, Rate, Scale, Temperature, degrees_text, minutes_text, rate_text }
+import ./units { Degrees, Scale, Temperature, minutes_text }
 import ./wording
 
 // Merging that keeps the glass hot for this much longer gets a note.
@@ -23,8 +23,7 @@ pub fn schedule_text(planned: Schedule, work: Piece, kiln: Controller) -> Text {
   scale = work.glass.scale
   kind = if planned.heating.is_empty() { "Annealing" } else { "Firing" }
   title = "{kind} schedule for a piece {work.thickness} thick"
-  rows = segment_rows(planned, kiln, scale)
-  table = layout.right_aligned(rows)
+  table = segment_table.lines_for(planned, kiln, scale)
   notes = correction_notes(work, kiln)
     + start_notes(planned, work, kiln)
     + segment_notes(planned)
@@ -82,16 +81,10 @@ fn segment_notes(planned: Schedule) -> List<Text> {
 
   if planned.heating.size < planned.unmerged_heating.size
       or planned.cooling.size < planned.unmerged_cooling.size {
-    to_heating =
-      planned.heating.sum(heating_minutes) - planned.unmerged_heating.sum(heating_minutes)
-    to_cooling =
-      planned.cooling.sum(cooling_minutes) - planned.unmerged_cooling.sum(cooling_minutes)
-
-    // Merging never saves time, but over many thousands of ramps, rounding could make it seem to.
-    added = max(to_heating + to_cooling, 0.0)
+    added = estimates.minutes_added_by_merging(planned)
     segments = planned.hold_segment() + planned.cooling.size
     merged = "Stages were merged at the slower rate to fit {segments} segments"
-    notes.push("{merged}, which adds {estimate_text(added)}.")
+    notes.push("{merged}, which adds {estimates.text(added)}.")
   }
 
   notes
@@ -155,68 +148,6 @@ fn moved_text(target: Target, wanted: Temperature, kiln: Controller, scale: Scal
     + "not {wording.corrected(wanted, kiln, scale)}, to fit the controller's steps."
 }
 
-// The headings, and then the cells of each segment.
-fn segment_rows(planned: Schedule, kiln: Controller, scale: Scale) -> List<List<Text>> {
-  claim result.size == 1 + planned.segment_count()
-  claim every cell in result[0] { layout.is_one_line(cell) }
-  claim every row in result[1..] {
-    every cell in row { units.is_word(cell) }
-  }
-
-  claim shows_segments(result[1..], planned, kiln)
-
-  var rows: List<List<Text>> = [
-    ["Segment", "Rate {scale.symbol}/h", "Target {scale.symbol}", "Hold", "Elapsed"],
-  ]
-  var elapsed = 0.0
-  for index, stage in planned.heating {
-    hold = if index + 1 == planned.hold_segment() { some(planned.hold) } else { stage.hold }
-    elapsed += heating_minutes(stage) + F64(hold?.minutes else 0)
-    rows.push(segment_row(rows.size, stage.rate, kiln.reading(stage.top), hold, elapsed))
-  }
-
-  if planned.has_full_segment() {
-    elapsed += F64(planned.hold.minutes)
-    target = kiln.reading(planned.hold_temperature)
-    rows.push(segment_row(rows.size, none, target, planned.hold, elapsed))
-  }
-
-  for ramp in planned.cooling {
-    elapsed += cooling_minutes(ramp)
-    rows.push(segment_row(rows.size, ramp.rate, kiln.reading(ramp.bottom), none, elapsed))
-  }
-
-  rows
-}
-
-// With no rate, the segment goes as fast as the kiln can.
-fn segment_row(
-  number: Size,
-  rate: Rate?,
-  target: Degrees,
-  hold: Hold?,
-  elapsed: F64,
-) -> List<Text> {
-  claim shows_segment(result, number, rate, target.units, hold)
-  claim every cell in result { units.is_word(cell) }
-
-  rate_cell = if rate is some(per_hour) { rate_text(per_hour) } else { "full" }
-  hold_cell = if hold is some(time) { minutes_text(time.minutes) } else { "-" }
-  ["{number}", rate_cell, degrees_text(target), hold_cell, estimate_text(elapsed)]
-}
-
-// A float will do, since these times are only shown, and nobody enters them.
-fn minutes_taken(span: Degrees, rate: Rate) -> F64 { 60.0 * F64(span) / F64(rate) }
-fn cooling_minutes(ramp: Ramp) -> F64 { minutes_taken(ramp.top - ramp.bottom, ramp.rate) }
-
-fn heating_minutes(stage: HeatingStage) -> F64 {
-  minutes_taken(stage.top - stage.bottom, stage.rate)
-}
-
-fn estimate_text(minutes: F64) -> Text {
-  minutes_text(minutes.round().to_int() else panic("the slowest schedule takes under 2^53 minutes"))
-}
-
 // The rest of this file states what `schedule_text` claims.
 
 // After the title, a blank line and the headings, each segment has a line, in order. A blank line
@@ -224,49 +155,7 @@ fn estimate_text(minutes: F64) -> Text {
 pub spec fn shows(text: [u8], planned: Schedule, kiln: Controller) -> Bool {
   lines = text.line_list()
   end = 3 + planned.segment_count()
-  lines.size > end
-    and shows_segments(lines[3..end].map(line => line.word_list()), planned, kiln)
-    and lines[end] == ""
-}
-
-// The heating, then the annealing hold, and then the cooling. Each target has the correction added.
-spec fn shows_segments(rows: [List<List<u8>>], planned: Schedule, kiln: Controller) -> Bool {
-  added = kiln.correction.units
-  heated = planned.heating.size
-  held = heated + Int(not planned.anneals_on_arrival())
-  rows.size == planned.segment_count()
-    and (every i, stage in planned.heating {
-      hold = if i + 1 == held { some(planned.hold) } else { stage.hold }
-      shows_segment(rows[i], i + 1, stage.rate, stage.top.units + added, hold)
-    })
-    and (if held > heated {
-      shows_segment(rows[heated], held, none, planned.hold_temperature.units + added, planned.hold)
-    })
-    and every i, ramp in planned.cooling {
-      shows_segment(rows[held + i], held + i + 1, ramp.rate, ramp.bottom.units + added, none)
-    }
-}
-
-spec fn shows_segment(
-  cells: [List<u8>],
-  number: Int,
-  rate: Rate?,
-  target_units: Int,
-  hold: Hold?,
-) -> Bool {
-  cells.size == 5
-    and cells[0] == signed_decimal(number)
-    and (if rate is some(per_hour) {
-      units.number_shown(cells[1]) == per_hour.units
-    } else {
-      cells[1] == "full"
-    })
-    and units.number_shown(cells[2]) == target_units
-    and if hold is some(time) {
-      units.minutes_shown(cells[3]) == time.minutes
-    } else {
-      cells[3] == "-"
-    }
+  lines.size > end and segment_table.shows(lines[2..end], planned, kiln) and lines[end] == ""
 }
 
 // With a correction, the first note says how much it is and which way. No other note is about one.
