@@ -171,12 +171,7 @@ fn main() -> u8 {
   claim io.write_stdout.calls.size <= 1
   claim before io.write_stdout(output) {
     any schedule.plan(planned_for, controller) returned best {
-      best.is_best(planned_for, controller)
-        and report.shows(output, best, controller)
-        and report.tells_of_correction(output, best, planned_for, controller)
-        and report.tells_of_hot_start(output, best, planned_for, controller)
-        and report.tells_of_shaping(output, best, planned_for, controller)
-        and report.warns(output, best, planned_for, controller)
+      best.is_best(planned_for, controller) and report.shows(output, best, planned_for, controller)
     }
   }
 
