@@ -19,7 +19,6 @@
 - If the annealing temperature is rounded up, the first cooling stage's rate covers the difference.
 - A cooling stage's boundary that's between two steps moves into the faster stage, with no note. A stage that's narrower than a step may get no segment of its own, but its rate is still respected.
 - If a heating target is refused for being off the steps, and the correction is off them too, that reason gives the correction.
-- Neighbors with the same rate stay apart unless there are too many segments.
 - Merges are compared by the rounded rates, since those are what the kiln runs. In a tie, the cooling keeps as many segments as it can, then the heating after the last hold that divides it, and so on backward. Within each of those parts, the last segment covers as few stages as it can, then the one before it, and so on.
 - Whether a heating stage's rate is scaled goes by the glass file's annealing temperature, and not by the rounded one.
 - In the note that merging keeps the glass hot, exactly half a minute rounds up, so 14.5 minutes gets the note. The total in the note on merging is an estimate, which may round such a half down.
