@@ -175,6 +175,8 @@ fn Paced.extended(self, routes: [Route], made: Int, last: Int) -> Route {
   var least_time = routes[last - made].time.add(@merged_time(last, last, last))
   for first in reverse made..last {
     invariant first <= slowest <= last and first <= best <= last
+
+    // The last ramp runs at the rate of `slowest`, so no ramp that it covers may be slower.
     invariant every i in first..=last { @unmerged[slowest].rate <= @unmerged[i].rate }
     invariant least_time.value() == least_from(@unmerged, @clock.value(), made + 1, last + 1, first)
     invariant least_time.value()
